@@ -1,0 +1,34 @@
+# Notes
+
+## Open questions
+The brief leaves these open. Each says what the app does until the owner decides otherwise.
+
+- **Who is an employee?** Whoever an office manager has invited. Nobody can join by themselves, since a stranger could otherwise take every room.
+- **When has a plan gone stale?** Whenever the same request would now get a different plan, even if the old one could still be kept, as when a left-over date could now have a room.
+- **What if two rooms are free equally often?** The smaller one becomes the usual room. So a large room that's always free still wins over a snug one that's taken once.
+- **What happens to the meetings in a room that's retired?** They keep it. The room only stops being offered.
+
+## Rules that always hold
+Rooms and dates:
+- No room is ever promised to two meetings at once. One meeting may start just as another ends.
+- A meeting is only given a room that's in use and seats everyone, and a room's seats can't be lowered below what a meeting that's still to come needs.
+- The usual room is the one that's free on the most dates, of those that fit. Each of its gaps gets the smallest free room that fits, and a date is only left over if there's none.
+- What's saved is exactly the plan that the organizer saw. If it has gone stale, nothing is saved, and they're shown the new one.
+- Giving back one date leaves the rest of the series exactly where it was.
+- A booked date never moves to another room or time. It can only be given back.
+- Nobody books a time that has begun, or gives back one that's over.
+
+People:
+- A visitor who isn't signed in sees no rooms, meetings or names.
+- An **employee** sees the rooms and who has each one when, plans series of their own, and changes only those.
+- An **office manager** also lists the rooms, sets the office's time zone, invites and disables employees, and can give back anyone's dates, as when an organizer has left. They can't book in someone else's name.
+- An **admin** is an office manager who also gives out roles.
+- Only its organizer sees the name of a private series.
+
+## Other rules
+- Times are on the office's clock, in steps of 15 minutes, and a meeting ends on the day that it starts. A 10:00 meeting stays at 10:00 when the clocks or the time zone change. The zone is UTC until a manager sets it.
+- A run of dates is at most a year long, and ends within two years of today. Its dates that have already begun are left out of the plan.
+- Between rooms that are otherwise equal, the first by name is chosen.
+- A plan that has no room on any date can't be saved.
+- Left-over dates are saved with their series. When a room comes free for one, or for a date that was given back, the organizer is offered it: the usual room, or else the smallest that fits. Nothing is booked until they accept.
+- No two rooms have the same name, whatever its capitals. A room is retired, and never deleted.
