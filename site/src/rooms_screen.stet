@@ -4,7 +4,7 @@ import icons { Icon }
 import extra/data_table
 import ../../src/account
 import ../../src/rooms { ListedRoom }
-import ./layout { Layout }
+import ./layout { Shell }
 import ./room_forms { NewRoomDialog }
 
 // The table sorts by these fields.
@@ -17,26 +17,27 @@ fn RoomRow.new(room: ListedRoom) -> RoomRow {
   RoomRow { id: room.id, name: details.name, seats: details.seats, note: details.note }
 }
 
-view RoomsScreen() at "/" in Layout {
+view RoomsScreen() at "/" in Shell {
   live listed = await Server.rooms.list()
   live is_manager = await Server.account.is_staff()
   var is_adding = false
 
   <title>"Rooms"</title>
-  <header>
-    <hgroup>
-      <h1>"Rooms"</h1>
-      <p>"Every plan chooses from these."</p>
-    </hgroup>
-    if @is_manager {
-      <button class="primary" on.click={@is_adding = true}>
-        <Icon name={icons.plus}/>"Add a room"
-      </button>
-    }
-    <button on.click={Server.sign_out("/")}>"Sign out"</button>
-  </header>
-  <RoomTable listed={@listed}/>
-  if @is_adding { <NewRoomDialog on.close={@is_adding = false}/> }
+  <main class="flow">
+    <header>
+      <hgroup>
+        <h1>"Rooms"</h1>
+        <p>"Every plan chooses from these."</p>
+      </hgroup>
+      if @is_manager {
+        <button class="primary" on.click={@is_adding = true}>
+          <Icon name={icons.plus}/>"Add a room"
+        </button>
+      }
+    </header>
+    <RoomTable listed={@listed}/>
+    if @is_adding { <NewRoomDialog on.close={@is_adding = false}/> }
+  </main>
 }
 
 view RoomTable(listed: List<ListedRoom>) {
