@@ -1,0 +1,14 @@
+// What an organizer asks for: a weekly time, a head count and a run of dates.
+import time { Date }
+import ./room_details { Seats }
+import ./slots { Slot }
+
+// Monday is 1, as in `Date.weekday`.
+pub type Weekday = Int where 1 <= it <= 7
+
+pub data Request { weekday: Weekday, slot: Slot, head_count: Seats, from: Date, until: Date }
+
+// The dates of the run that fall on the weekday, in order. Both ends of the run count.
+pub fn Request.dates(self) -> List<Date> {
+  @from.through(@until).filter(date => date.weekday() == @weekday)
+}

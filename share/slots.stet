@@ -1,0 +1,25 @@
+// Times of day, as the office's clock shows them.
+import time { Date }
+
+pub const minutes_per_day = 24 * 60
+pub const minutes_per_step = 15
+
+// Minutes since midnight. The last one is the midnight that ends the day.
+pub type Minute = Int
+  where 0 <= it <= minutes_per_day and it % minutes_per_step == 0, "Choose a quarter of an hour."
+
+pub data Slot { start: Minute, end: Minute } where start < end
+
+pub fn Slot.overlaps(self, other: Slot) -> Bool {
+  // The rule against double booking rests on this, so it's said a second way: they share a minute.
+  claim result == (max(@start, other.start) < min(@end, other.end))
+
+  @start < other.end and other.start < @end
+}
+
+// What the office's calendar and clock show.
+pub data OfficeTime { today: Date, minute: Int }
+
+pub fn OfficeTime.has_reached(self, date: Date, minute: Int) -> Bool {
+  date < @today or (date == @today and minute <= @minute)
+}
