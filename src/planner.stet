@@ -1,0 +1,82 @@
+// Places a series, given which rooms are free when. It knows nothing of the store or the clock.
+import time { Date }
+import ../share/plan { Placement, Plan, RoomLabel }
+
+// A room, and the dates on which it's free at the time that was asked for.
+pub data Vacancy { room: RoomLabel, free_dates: List<Date> }
+
+// Returns none if no room seats everyone. Between equal rooms, the earlier in `vacancies` wins.
+pub fn place(vacancies: [Vacancy], head_count: Int, dates: [Date]) -> Plan? {
+  claim (result is none) == (every vacancy in vacancies { vacancy.room.seats < head_count })
+
+  // Each date is listed once, in order, with the room that `room_on` gives it.
+  claim if result is some(made) {
+    usual_room(vacancies, head_count) is some(chosen)
+      and made.usual == chosen.room
+      and made.placements.size == dates.size
+      and every i in 0..dates.size {
+        made.placements[i].date == dates[i]
+          and made.placements[i].room == room_on(vacancies, head_count, chosen.room.id, dates[i])
+      }
+  }
+
+  // Nobody is sent to a room that's taken, or where they'd have to stand.
+  claim if result is some(made) {
+    every placement in made.placements {
+      if placement.room is some(room) {
+        any vacancy in vacancies {
+          vacancy.room == room and suits(vacancy, head_count, placement.date)
+        }
+      }
+    }
+  }
+
+  usual = (try usual_room(vacancies, head_count)).room
+  placements =
+    dates.map(date => Placement { date, room: room_on(vacancies, head_count, usual.id, date) })
+  Plan { usual, placements }
+}
+
+spec fn suits(vacancy: Vacancy, head_count: Int, date: Date) -> Bool {
+  head_count <= vacancy.room.seats and vacancy.free_dates.has(date)
+}
+
+fn usual_room(vacancies: [Vacancy], head_count: Int) -> Vacancy? {
+  claim (result is none) == (every vacancy in vacancies { vacancy.room.seats < head_count })
+  claim if result is some(usual) { vacancies.has(usual) and head_count <= usual.room.seats }
+
+  // No room that fits is free more often, or is smaller and free as often.
+  claim every other in vacancies {
+    if result is some(usual) and head_count <= other.room.seats {
+      other.free_dates.size < usual.free_dates.size
+        or (other.free_dates.size == usual.free_dates.size and usual.room.seats <= other.room.seats)
+    }
+  }
+
+  vacancies
+    .filter(vacancy => vacancy.room.seats >= head_count)
+    .min_by(vacancy => (-vacancy.free_dates.size, vacancy.room.seats))
+}
+
+// Returns the usual room if it will do on this date, and otherwise the smallest that will.
+pub fn room_on(vacancies: [Vacancy], head_count: Int, usual_id: Str, date: Date) -> RoomLabel? {
+  claim (result is none) == (every vacancy in vacancies { not suits(vacancy, head_count, date) })
+  claim if result is some(room) {
+    any vacancy in vacancies { vacancy.room == room and suits(vacancy, head_count, date) }
+  }
+
+  spec is_usual_free = any vacancy in vacancies {
+    vacancy.room.id == usual_id and suits(vacancy, head_count, date)
+  }
+
+  claim if is_usual_free { result is some(room) and room.id == usual_id }
+  claim every other in vacancies {
+    if not is_usual_free and suits(other, head_count, date) {
+      result is some(room) and room.seats <= other.room.seats
+    }
+  }
+
+  free = vacancies.filter(it => it.room.seats >= head_count and it.free_dates.has(date))
+  if free.first_where(it => it.room.id == usual_id) is some(usual) { return usual.room }
+  free.min_by(it => it.room.seats)?.room
+}
