@@ -1,10 +1,13 @@
 // What the server saves, and the rules that it follows. Rows are held in memory, and each change is
 // synced to a log on disk before the reply is sent.
+import tzdata
 import unicode
+import zone { Zone }
 import server/members
 import server/saved_state
 import server/store
 import ../share/room_details { RoomDetails }
+import ../share/slots { OfficeTime }
 import ./roles { Role }
 
 // A form shows the message that follows each `where`.
@@ -24,9 +27,15 @@ pub type State {
   // By user id. Show these to others, and not email addresses.
   pub names: store.Table<Text, UserName> = store.Table(),
   pub rooms: store.Table<Text, Room, store.InMemory, RoomIndexes> = store.Table(),  // by id
+  pub time_zone: Text? = none,
 }
 
 pub State is store.Tables
+
+pub fn State.office_time(self, now: Moment) -> OfficeTime {
+  local = (tzdata.load(@time_zone else "UTC") else Zone.new_utc()).to_local(now)
+  OfficeTime { today: local.date, minute: local.time.hour * 60 + local.time.minute }
+}
 
 pub const database = saved_state.Database<State>.new()
 
@@ -50,7 +59,7 @@ pub State is saved_state.Stored {
   // nothing is saved. To add a rule, copy one of these, and test it in state.tests.
   fn rules(before: State, after: State, edit tx: saved_state.Tx) {
     // A new table won't compile until it's listed here. Give it a rule, or write `name: _`.
-    State { names, rooms } = after
+    State { names, rooms, time_zone } = after
 
     only_own_name = names.all_changes(before.names, (member_id, _, _) => member_id == tx.user_id)
     tx.guard_rule(
@@ -61,5 +70,9 @@ pub State is saved_state.Stored {
     may_change_rooms = rooms.all_changes(before.rooms, (_, _, _) => tx.role >= Role.staff.rank())
     kept_rooms = tx.keeps_rule("only an office manager can change the rooms", may_change_rooms)
     proved require kept_rooms
+
+    may_change_zone = time_zone == before.time_zone or tx.role >= Role.staff.rank()
+    kept_zone = tx.keeps_rule("only an office manager can set the time zone", may_change_zone)
+    proved require kept_zone
   }
 }

@@ -25,3 +25,8 @@ test "only an office manager can change the rooms" {
   expect is_allowed("bo", Role.staff.rank(), current => current.rooms.put("nook", room("Nook", 4)))
   expect not is_allowed("bo", current => current.rooms.put(each("cedar", "nook"), room("Nook", 4)))
 }
+
+test "only an office manager can set the time zone" {
+  expect is_allowed("bo", Role.staff.rank(), current => { current.time_zone = "Asia/Tokyo" })
+  expect not is_allowed("bo", current => { current.time_zone = "Asia/Tokyo" })
+}

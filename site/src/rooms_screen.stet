@@ -3,8 +3,10 @@ import fields
 import icons { Icon }
 import extra/data_table
 import ../../src/account
+import ../../src/office
 import ../../src/rooms { ListedRoom }
 import ./layout { Shell }
+import ./office_clock { OfficeClockNote }
 import ./room_forms { NewRoomDialog }
 
 // The table sorts by these fields.
@@ -20,6 +22,7 @@ fn RoomRow.new(room: ListedRoom) -> RoomRow {
 view RoomsScreen() at "/" in Shell {
   live listed = await Server.rooms.list()
   live is_manager = await Server.account.is_staff()
+  live clock = await Server.office.clock()
   var is_adding = false
 
   <title>"Rooms"</title>
@@ -36,6 +39,7 @@ view RoomsScreen() at "/" in Shell {
       }
     </header>
     <RoomTable listed={@listed}/>
+    <OfficeClockNote clock={@clock} is_manager={@is_manager}/>
     if @is_adding { <NewRoomDialog on.close={@is_adding = false}/> }
   </main>
 }

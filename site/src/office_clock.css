@@ -1,0 +1,1 @@
+.office-clock p { flex: 1 1 14rem }

@@ -1,0 +1,31 @@
+// The office's clock, which decides whether a meeting has begun.
+import calls
+import text_search
+import tzdata
+import server/backend { Now, Staff, User }
+import ../share/slots { OfficeTime }
+import ./state { State }
+
+// `time_zone` is none until a manager has chosen one.
+pub data OfficeClock { shows: OfficeTime, time_zone: Text? }
+
+export query clock(_: User, db: State, now: Now) -> OfficeClock {
+  OfficeClock { shows: db.office_time(now), time_zone: db.time_zone }
+}
+
+const max_suggestions = 30
+
+export query find_time_zones(_: Staff, words: Text) -> List<Text> {
+  wanted = words.replace("_", " ")
+  var found = tzdata.names().filter(name => text_search.contains(name.replace("_", " "), wanted))
+  found.truncate(max_suggestions)
+  found
+}
+
+export mutation set_time_zone(_: Staff, edit db: State, time_zone: Text) {
+  if tzdata.load(time_zone) is none {
+    fail calls.invalid("Choose one of the time zones in the list.", field: "time_zone")
+  }
+
+  db.time_zone = time_zone
+}
