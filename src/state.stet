@@ -1,20 +1,24 @@
-// What the server saves, and the rules that it follows. Rows are held in memory, and each change is
-// synced to a log on disk before the reply is sent.
+// What the server saves. Rows are held in memory, and each change is synced to a log on disk before
+// the reply is sent. rules.stet has the rules that every change has to follow.
+part rules
+
+import time { Date }
 import tzdata
 import unicode
 import zone { Zone }
 import server/members
 import server/saved_state
 import server/store
-import ../share/room_details { RoomDetails }
-import ../share/slots { OfficeTime }
+import ../share/requests { Request }
+import ../share/room_details { RoomDetails, Seats }
+import ../share/slots { OfficeTime, Slot }
 import ./roles { Role }
 
 // A form shows the message that follows each `where`.
 pub type UserName = Text
   where not it.is_blank() and it.char_count() <= 100, "Enter a name of up to 100 characters."
 
-pub data Room { details: RoomDetails }
+pub data Room { details: RoomDetails, is_retired: Bool = false }
 pub data RoomIndexes { name: store.Index<Text> }
 
 pub RoomIndexes is store.Indexes<Text, Room> {
@@ -23,11 +27,40 @@ pub RoomIndexes is store.Indexes<Text, Room> {
   }
 }
 
+pub data Series { organizer_id: Text, request: Request, usual_room_id: Text }
+pub data SeriesIndexes { organizer: store.Index<Text> }
+
+pub SeriesIndexes is store.Indexes<Text, Series> {
+  fn add_keys(edit self, _id: Text, series: Series) { @organizer.add(series.organizer_id) }
+}
+
+pub type Status = booked(room_id: Text) | left_over | given_back(user_id: Text)
+
+// One date of a series. Each is a row of its own, so that giving one back can't disturb the rest.
+// It repeats its series' time and head count, so that a rule can judge it by itself.
+pub data Meeting { slot: Slot, head_count: Seats, status: Status }
+
+// The series' id, and the date.
+pub type MeetingKey = (Text, Date)
+
+// Finds the meetings that have a room on a date.
+pub data MeetingIndexes { room_day: store.Index<(Text, Date)> }
+
+pub MeetingIndexes is store.Indexes<MeetingKey, Meeting> {
+  fn add_keys(edit self, key: MeetingKey, meeting: Meeting) {
+    if meeting.status is :booked(room_id) { @room_day.add((room_id, key.1)) }
+  }
+}
+
+pub type Meetings = store.Table<MeetingKey, Meeting, store.InMemory, MeetingIndexes>
+
 pub type State {
   // By user id. Show these to others, and not email addresses.
   pub names: store.Table<Text, UserName> = store.Table(),
   pub rooms: store.Table<Text, Room, store.InMemory, RoomIndexes> = store.Table(),  // by id
   pub time_zone: Text? = none,
+  pub series: store.Table<Text, Series, store.InMemory, SeriesIndexes> = store.Table(),  // by id
+  pub meetings: Meetings = store.Table(),
 }
 
 pub State is store.Tables
@@ -48,31 +81,4 @@ pub const store_options: saved_state.Options = saved_state.Options {
     // the rest, so say that in your README.
     top_role: Role.admin.rank(),
   },
-}
-
-pub State is saved_state.Stored {
-  keeps_members = true
-  keeps_jobs = true
-  staff_role = Role.staff.rank()  // The lowest rank for an export that takes `Staff`.
-
-  // This runs after every change, whichever mutation, job or sign-up made it. If a rule is broken,
-  // nothing is saved. To add a rule, copy one of these, and test it in state.tests.
-  fn rules(before: State, after: State, edit tx: saved_state.Tx) {
-    // A new table won't compile until it's listed here. Give it a rule, or write `name: _`.
-    State { names, rooms, time_zone } = after
-
-    only_own_name = names.all_changes(before.names, (member_id, _, _) => member_id == tx.user_id)
-    tx.guard_rule(
-      "only staff can set someone else's name",
-      only_own_name or tx.role >= Role.staff.rank(),
-    )
-
-    may_change_rooms = rooms.all_changes(before.rooms, (_, _, _) => tx.role >= Role.staff.rank())
-    kept_rooms = tx.keeps_rule("only an office manager can change the rooms", may_change_rooms)
-    proved require kept_rooms
-
-    may_change_zone = time_zone == before.time_zone or tx.role >= Role.staff.rank()
-    kept_zone = tx.keeps_rule("only an office manager can set the time zone", may_change_zone)
-    proved require kept_zone
-  }
 }

@@ -1,32 +1,103 @@
 // These tests break each rule in `State.rules` on purpose. The mutations never do, so nothing else
 // would notice if a rule were weakened or removed. The same works for a rule that you add.
 
-import ../share/room_details { RoomName, Seats }
+import ../share/requests { tuesdays }
+import ../share/room_details { RoomName }
+import ../share/slots { day, hours }
+
+const manager = Role.staff.rank()
 
 fn room(name: RoomName, seats: Seats) -> Room { Room { details: RoomDetails { name, seats } } }
 
-// Returns whether the rules let `user_id` make this edit, starting from a State with one room.
+fn series_of(organizer_id: Str) -> Series {
+  Series { organizer_id, request: tuesdays(), usual_room_id: "cedar" }
+}
+
+fn State.set(edit self, series_id: Str, date: Str, status: Status, slot: Slot = hours(10, 11)) {
+  @meetings.put((series_id, day(date)), Meeting { slot, head_count: 6, status })
+}
+
+// Ann and Bo each have a series, and Ann's has Cedar from 10 to 11 on three Tuesdays.
+fn office() -> State {
+  var db = State {}
+  db.rooms.insert("booth", room("Booth", 5))
+  db.rooms.insert("birch", room("Birch", 6))
+  db.rooms.insert("cedar", room("Cedar", 8))
+  db.rooms.insert("attic", Room { ..room("Attic", 8), is_retired: true })
+  db.series.insert("anns", series_of("ann"))
+  db.series.insert("bos", series_of("bo"))
+  for date in ["2027-03-02", "2027-03-09", "2027-03-16"] { db.set("anns", date, :booked("cedar")) }
+  db
+}
+
+// Returns whether the rules let `user_id` make this edit, halfway through Ann's second meeting.
 fn is_allowed(user_id: Str, role: Int = 0, make_edit: fn(edit State)) -> Bool {
-  var before = State {}
-  before.rooms.insert("cedar", room("Cedar", 8))
-  var after = copy before, tx = saved_state.fake_tx(user_id, Moment.epoch(), role)
+  (before, now) = (office(), day("2027-03-09").start_of_day() + 10h + 30m)
+  var after = copy before, tx = saved_state.fake_tx(user_id, now, role)
   make_edit(edit after)
   saved_state.run_rules(before, after, edit tx)
-  tx.broken_rule is none  // It's an Error, whose text() is the rule's message, or else its name.
+  tx.broken_rule is none
 }
 
 test "only staff can set someone else's name" {
-  expect is_allowed("ann", current => current.names.put("ann", "Ann"))
-  expect not is_allowed("bo", current => current.names.put("ann", "Ann"))
-  expect is_allowed("bo", Role.staff.rank(), current => current.names.put("ann", "Ann"))
+  expect is_allowed("ann", db => db.names.put("ann", "Ann"))
+  expect not is_allowed("bo", db => db.names.put("ann", "Ann"))
+  expect is_allowed("bo", manager, db => db.names.put("ann", "Ann"))
 }
 
 test "only an office manager can change the rooms" {
-  expect is_allowed("bo", Role.staff.rank(), current => current.rooms.put("nook", room("Nook", 4)))
-  expect not is_allowed("bo", current => current.rooms.put(each("cedar", "nook"), room("Nook", 4)))
+  expect is_allowed("bo", manager, db => db.rooms.put("nook", room("Nook", 4)))
+  expect not is_allowed("bo", db => db.rooms.put(each("cedar", "nook"), room("Nook", 4)))
 }
 
 test "only an office manager can set the time zone" {
-  expect is_allowed("bo", Role.staff.rank(), current => { current.time_zone = "Asia/Tokyo" })
-  expect not is_allowed("bo", current => { current.time_zone = "Asia/Tokyo" })
+  expect is_allowed("bo", manager, db => { db.time_zone = "Asia/Tokyo" })
+  expect not is_allowed("bo", db => { db.time_zone = "Asia/Tokyo" })
+}
+
+test "no room is promised to two meetings at once" {
+  clashing = each(hours(10, 11), hours(9, 12), Slot { start: 645, end: 720 })
+  expect not is_allowed("bo", db => db.set("bos", "2027-03-16", :booked("cedar"), clashing))
+  expect is_allowed("bo", db => db.set("bos", "2027-03-16", :booked("birch"), clashing))
+  expect is_allowed("bo", db => db.set("bos", "2027-03-23", :booked("cedar"), clashing))
+  expect is_allowed("bo", db => db.set("bos", "2027-03-16", :booked("cedar"), hours(11, 12)))
+}
+
+test "a series is saved by its organizer, and stays as saved" {
+  expect is_allowed("bo", db => db.series.put("new", series_of("bo")))
+  expect not is_allowed("bo", manager, db => db.series.put("new", series_of("ann")))
+  expect not is_allowed("bo", manager, db => db.series.put("anns", series_of("bo")))
+  expect not is_allowed("ann", db => db.series.remove("anns"))
+}
+
+test "only its organizer books a date, and only they or a manager give it back" {
+  expect is_allowed("ann", db => db.set("anns", "2027-03-16", :given_back("ann")))
+  expect is_allowed("bo", manager, db => db.set("anns", "2027-03-16", :given_back("bo")))
+  expect not is_allowed("bo", db => db.set("anns", "2027-03-16", :given_back("bo")))
+  expect not is_allowed("bo", manager, db => db.set("anns", "2027-03-23", :booked("cedar")))
+}
+
+test "a booked date can only be given back" {
+  expect not is_allowed("ann", db => db.set("anns", "2027-03-16", :booked("birch")))
+  expect not is_allowed("ann", db => db.set("anns", "2027-03-16", :left_over))
+  expect not is_allowed("ann", db => db.set("anns", "2027-03-16", :booked("cedar"), hours(14, 15)))
+  expect not is_allowed("ann", db => db.meetings.remove(("anns", day("2027-03-16"))))
+}
+
+test "a meeting is given a room that's in use and seats everyone" {
+  expect is_allowed("bo", db => db.set("bos", "2027-03-23", :booked("birch")))
+  expect not is_allowed(
+    "bo",
+    db => db.set("bos", "2027-03-23", :booked(each("booth", "attic", "nowhere"))),
+  )
+}
+
+test "nobody books a time that has begun, or changes one that's over" {
+  expect is_allowed("bo", db => db.set("bos", "2027-03-09", :booked("birch"), hours(11, 12)))
+  expect not is_allowed(
+    "bo",
+    db => db.set("bos", each("2027-03-02", "2027-03-09"), :booked("birch")),
+  )
+  expect is_allowed("ann", db => db.set("anns", "2027-03-09", :given_back("ann")))
+  expect not is_allowed("ann", db => db.set("anns", "2027-03-02", :given_back("ann")))
 }

@@ -1,0 +1,112 @@
+// The rules that every change has to follow, whichever mutation makes it. If one is broken, nothing
+// is saved. Each `proved require` has `stet prove` show that no mutation ever breaks that rule.
+part of state
+
+pub State is saved_state.Stored {
+  keeps_members = true
+  keeps_jobs = true
+  staff_role = Role.staff.rank()  // The lowest rank for an export that takes `Staff`.
+
+  fn rules(before: State, after: State, edit tx: saved_state.Tx) {
+    // A new table won't compile until it's listed here.
+    State { names, rooms, time_zone, series, meetings } = after
+    is_manager = tx.role >= Role.staff.rank()
+    clock = before.office_time(tx.now)
+
+    only_own_name = names.all_changes(before.names, (member_id, _, _) => member_id == tx.user_id)
+    tx.guard_rule("only staff can set someone else's name", only_own_name or is_manager)
+
+    may_change_rooms = rooms.all_changes(before.rooms, (_, _, _) => is_manager)
+    kept_rooms = tx.keeps_rule("only an office manager can change the rooms", may_change_rooms)
+    proved require kept_rooms
+
+    may_change_zone = time_zone == before.time_zone or is_manager
+    kept_zone = tx.keeps_rule("only an office manager can set the time zone", may_change_zone)
+    proved require kept_zone
+
+    only_adds_own = series.all_changes(before.series, (_, old_series, new_series) => {
+      old_series is none and new_series?.organizer_id == tx.user_id
+    })
+
+    kept_series =
+      tx.keeps_rule("a series is saved by its organizer, and stays as saved", only_adds_own)
+    proved require kept_series
+
+    may_change_dates = meetings.all_changes(before.meetings, ((series_id, _), _, meeting) => {
+      series.get(series_id)?.organizer_id == tx.user_id
+        or (is_manager and meeting?.status is some(:given_back(_)))
+    })
+
+    kept_dates = tx.keeps_rule(
+      "only its organizer books a date, and only they or a manager give it back",
+      may_change_dates,
+    )
+    proved require kept_dates
+
+    stay_put = meetings.all_changes(before.meetings, (_, old_meeting, new_meeting) => {
+      was = old_meeting else return true
+      now = new_meeting else return false
+      now.slot == was.slot and (was.status is not :booked(_) or now.status is :given_back(_))
+    })
+
+    kept_places = tx.keeps_rule("a booked date can only be given back", stay_put)
+    proved require kept_places
+
+    rooms_suit = meetings.all_changes(before.meetings, (_, _, new_meeting) => {
+      meeting = new_meeting else return true
+      :booked(room_id) = meeting.status else return true
+      rooms.get(room_id) is some(room)
+        and not room.is_retired
+        and meeting.head_count <= room.details.seats
+    })
+
+    kept_seats =
+      tx.keeps_rule("a meeting is given a room that's in use and seats everyone", rooms_suit)
+    proved require kept_seats
+
+    are_in_time = meetings.all_changes(before.meetings, ((_, date), old_meeting, new_meeting) => {
+      if old_meeting is some(was) and clock.has_reached(date, was.slot.end) { return false }
+      meeting = new_meeting else return true
+      meeting.status is not :booked(_) or not clock.has_reached(date, meeting.slot.start)
+    })
+
+    kept_times =
+      tx.keeps_rule("nobody books a time that has begun, or changes one that's over", are_in_time)
+    proved require kept_times
+  }
+
+  fn invariants(before: State, after: State, edit checks: saved_state.Checks) {
+    have_own_rooms = after.meetings.all_changes(before.meetings, (key, _, new_meeting) => {
+      meeting = new_meeting else return true
+      :booked(room_id) = meeting.status else return true
+      neighbors = after.meetings.all_with_key(it => it.room_day, (room_id, key.1)).to_list()
+      neighbors.all(
+        ((other_key, other)) => other_key == key or not other.slot.overlaps(meeting.slot)
+      )
+    })
+
+    kept_promises = checks.keeps_rule("no room is promised to two meetings at once", have_own_rooms)
+    proved require kept_promises
+
+    // That only looks at the rows that changed, through an index. This says that it's enough.
+    proved require if before.is_valid() and checks.have_passed() { after.is_valid() }
+  }
+}
+
+// Of any two meetings that have the same room on the same day, one ends before the other starts.
+spec fn State.is_valid(self) -> Bool {
+  every one_key: MeetingKey {
+    every other_key: MeetingKey {
+      if one_key != other_key
+          and one_key.1 == other_key.1
+          and @meetings.row(one_key) is some(one)
+          and @meetings.row(other_key) is some(other)
+          and one.status is :booked(_)
+          and one.status == other.status {
+        one.slot.end <= other.slot.start or other.slot.end <= one.slot.start
+      }
+    }
+  }
+}
+
+pub proof fn new_state_is_valid() { claim State {}.is_valid() }
