@@ -76,36 +76,55 @@ pub State is saved_state.Stored {
   }
 
   fn invariants(before: State, after: State, edit checks: saved_state.Checks) {
-    have_own_rooms = after.meetings.all_changes(before.meetings, (key, _, new_meeting) => {
-      meeting = new_meeting else return true
-      :booked(room_id) = meeting.status else return true
-      neighbors = after.meetings.all_with_key(it => it.room_day, (room_id, key.1)).to_list()
-      neighbors.all(
-        ((other_key, other)) => other_key == key or not other.slot.overlaps(meeting.slot)
-      )
-    })
-
+    meetings = after.meetings
+    have_own_rooms = meetings.all_changes(before.meetings, (key, _, _) => is_alone(meetings, key))
     kept_promises = checks.keeps_rule("no room is promised to two meetings at once", have_own_rooms)
     proved require kept_promises
 
-    // That only looks at the rows that changed, through an index. This says that it's enough.
+    // When a release starts on stored rows, `before` is empty.
+    starts_valid = before.meetings.size() > 0 or after.has_no_clashes()
+    checks.guard_rule("no room has been promised twice already", starts_valid)
+
+    // Those guards are enough to keep every two meetings apart, and not just those that changed.
     proved require if before.is_valid() and checks.have_passed() { after.is_valid() }
   }
 }
 
-// Of any two meetings that have the same room on the same day, one ends before the other starts.
+// Whether no other meeting has this one's room during any of its time.
+fn is_alone(meetings: Meetings, key: MeetingKey) -> Bool {
+  claim result == (every other_key: MeetingKey { not do_clash(meetings, key, other_key) })
+
+  meeting = meetings.get(key) else return true
+  :booked(room_id) = meeting.status else return true
+  neighbors = meetings.all_with_key(it => it.room_day, (room_id, key.1)).to_list()
+  neighbors.all(((other_key, other)) => other_key == key or not other.slot.overlaps(meeting.slot))
+}
+
+fn State.has_no_clashes(self) -> Bool {
+  claim if result { @is_valid() }
+
+  for key in @meetings.all().keys() {
+    if not is_alone(@meetings, key) { return false }
+  }
+
+  true
+}
+
+// Whether two meetings have the same room on the same day, and neither ends before the other
+// starts.
+spec fn do_clash(meetings: Meetings, one_key: MeetingKey, other_key: MeetingKey) -> Bool {
+  one_key != other_key
+    and one_key.1 == other_key.1
+    and meetings.row(one_key) is some(one)
+    and meetings.row(other_key) is some(other)
+    and one.status is :booked(_)
+    and one.status == other.status
+    and not (one.slot.end <= other.slot.start or other.slot.end <= one.slot.start)
+}
+
 spec fn State.is_valid(self) -> Bool {
-  every one_key: MeetingKey {
-    every other_key: MeetingKey {
-      if one_key != other_key
-          and one_key.1 == other_key.1
-          and @meetings.row(one_key) is some(one)
-          and @meetings.row(other_key) is some(other)
-          and one.status is :booked(_)
-          and one.status == other.status {
-        one.slot.end <= other.slot.start or other.slot.end <= one.slot.start
-      }
-    }
+  every one: MeetingKey {
+    every other: MeetingKey { not do_clash(@meetings, one, other) }
   }
 }
 
