@@ -1,5 +1,5 @@
 // The office's clock, which decides whether a meeting has begun.
-import calls
+import calls { Edit }
 import text_search
 import tzdata
 import server/backend { Now, Staff, User }
@@ -22,10 +22,12 @@ export query find_time_zones(_: Staff, words: Text) -> List<Text> {
   found
 }
 
-export mutation set_time_zone(_: Staff, edit db: State, time_zone: Text) {
-  if tzdata.load(time_zone) is none {
-    fail calls.invalid("Choose one of the time zones in the list.", field: "time_zone")
+export mutation set_time_zone(_: Staff, edit db: State, change: Edit<Text?>) -> Text? {
+  chosen = change.over(db.time_zone)
+  if tzdata.load(chosen else "") is none {
+    fail calls.invalid("Choose one of the time zones in the list.")
   }
 
-  db.time_zone = time_zone
+  db.time_zone = chosen
+  chosen
 }

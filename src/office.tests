@@ -18,9 +18,11 @@ test "a manager finds the office's time zone, and its clock and date follow"
 
 test "only a manager sets the time zone, and only to a real one" with scenarios {
   play(() => {
-    expect joined("ann").send(Server.office.set_time_zone("Asia/Tokyo")) fails e
+    expect joined("ann")
+        .send(Server.office.set_time_zone(Edit<Text?>.of(none, "Asia/Tokyo"))) fails e
       and e.kind is :forbidden
-    expect signed_in("admin").send(Server.office.set_time_zone("Mars")) fails e
+    expect signed_in("admin")
+        .send(Server.office.set_time_zone(Edit<Text?>.of(none, "Mars"))) fails e
       and e.kind is :invalid
   })
 }

@@ -1,4 +1,5 @@
 // Shows the office's time, and lets a manager choose its zone.
+import editing { Draft }
 import icons { Icon }
 import locale
 import widgets/combobox
@@ -38,11 +39,14 @@ fn as_option(zone: Str) -> combobox.Option {
 }
 
 view TimeZoneDialog(current: Text?, on.close) {
+  var draft = Draft.of(current)
   var words = ""
   live found = Server.office.find_time_zones(@words)
 
   <dialog.Dialog aria-label="The office's time zone" on.close={on.close()}>
     <form
+      edits={edit @draft}
+      key={1}
       on.submit={
         await Server.office.set_time_zone(form)
         on.close()
@@ -53,11 +57,12 @@ view TimeZoneDialog(current: Text?, on.close) {
         "Type a nearby city. Meetings that are already booked keep their time on the clock."
       </p>
       <div>
-        <combobox.SearchableSelect
-          name="time_zone"
+        <combobox.SelectField
+          value={edit @draft}
           aria-label="Time zone"
           options={@found.map(zones => zones.map(zone => as_option(zone)))}
-          initial={as_option(current else (locale.zone_name() else "UTC"))}
+          saved={current.map(zone => as_option(zone))}
+          placeholder="Such as {as_option(locale.zone_name() else "UTC").label}"
           on.search={@words = value}
         />
       </div>
