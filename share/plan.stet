@@ -3,6 +3,9 @@ import time { Date }
 
 pub data RoomLabel { key id: Text, name: Text, seats: Int }
 
+// A room, and the dates on which it's free at the time that was asked for.
+pub data Vacancy { room: RoomLabel, free_dates: List<Date> }
+
 // A date with no room is left over.
 pub data Placement { key date: Date, room: RoomLabel? }
 

@@ -1,9 +1,14 @@
 import server/access_test { Customer }
 import server/scenarios { anonymous }
 import server/two_worlds
+import ../share/heading { Title }
+import ../share/requests { tuesdays }
+import ../share/room_details { RoomDetails, RoomName }
 import ./account { joined, signed_in }
 import ./main { play }
 import ./people { invited }
+import ./plans { book }
+import ./rooms
 
 // This fails if a user can see or change what's another's, or use what's only for staff. It finds
 // each export by itself, so keep it when you replace the example. If the app is meant to share
@@ -14,6 +19,7 @@ test "each route keeps users apart" with scenarios {
     :shared("/_calls/account/join"),
     :shared("/_calls/reset/*"),
     :shared("/_calls/rooms/list"),
+    :shared("/_calls/plans/preview"),
   ])
 }
 
@@ -46,6 +52,9 @@ fn set_up_users(name: Str) -> Customer {
   expect signed_out.post("/_calls/sign_out", "").status() == 204
   ((clerk, _), (leaver, leaver_id)) =
     (invited("clerk-{name}", :staff), invited("left-{name}", :staff))
+  room_name = RoomName("Room {admin.send(Server.rooms.list()).size + 1}")
+  admin.send(Server.rooms.add(RoomDetails { name: room_name, seats: 8 }))
+  _ = book(user, Title("Sync with {name}"), tuesdays(), is_private: true)
   Customer {
     people: [user],
     staff: [copy admin, copy clerk],  // They may see every user's data.

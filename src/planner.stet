@@ -1,9 +1,6 @@
 // Places a series, given which rooms are free when. It knows nothing of the store or the clock.
 import time { Date }
-import ../share/plan { Placement, Plan, RoomLabel }
-
-// A room, and the dates on which it's free at the time that was asked for.
-pub data Vacancy { room: RoomLabel, free_dates: List<Date> }
+import ../share/plan { Placement, Plan, RoomLabel, Vacancy }
 
 // Returns none if no room seats everyone. Between equal rooms, the earlier in `vacancies` wins.
 pub fn place(vacancies: [Vacancy], head_count: Int, dates: [Date]) -> Plan? {

@@ -9,7 +9,7 @@ pub State is saved_state.Stored {
 
   fn rules(before: State, after: State, edit tx: saved_state.Tx) {
     // A new table won't compile until it's listed here.
-    State { names, rooms, time_zone, series, meetings } = after
+    State { names, rooms, time_zone, series, titles, meetings } = after
     is_manager = tx.role >= Role.staff.rank()
     clock = before.office_time(tx.now)
 
@@ -24,13 +24,14 @@ pub State is saved_state.Stored {
     kept_zone = tx.keeps_rule("only an office manager can set the time zone", may_change_zone)
     proved require kept_zone
 
-    only_adds_own = series.all_changes(before.series, (_, old_series, new_series) => {
-      old_series is none and new_series?.organizer_id == tx.user_id
-    })
-
-    kept_series =
-      tx.keeps_rule("a series is saved by its organizer, and stays as saved", only_adds_own)
+    only_own_series = series.all_old_rows(before.series, row => row.organizer_id == tx.user_id)
+      and series.all_new_values(before.series, row => row.organizer_id, id => id == tx.user_id)
+    kept_series = tx.keeps_rule("only its organizer can add or change a series", only_own_series)
     proved require kept_series
+
+    only_own_titles = titles.all_old_rows(before.titles, title => title.owner == tx.user_id)
+    kept_titles = tx.keeps_rule("only its organizer can rename a series", only_own_titles)
+    proved require kept_titles
 
     may_change_dates = meetings.all_changes(before.meetings, ((series_id, _), _, meeting) => {
       series.get(series_id)?.organizer_id == tx.user_id

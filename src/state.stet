@@ -7,8 +7,10 @@ import tzdata
 import unicode
 import zone { Zone }
 import server/members
+import server/private_rows { Private }
 import server/saved_state
 import server/store
+import ../share/heading { Title }
 import ../share/requests { Request }
 import ../share/room_details { RoomDetails, Seats }
 import ../share/slots { OfficeTime, Slot }
@@ -27,7 +29,7 @@ pub RoomIndexes is store.Indexes<Text, Room> {
   }
 }
 
-pub data Series { organizer_id: Text, request: Request, usual_room_id: Text }
+pub data Series { organizer_id: Text, request: Request, usual_room_id: Text, is_private: Bool }
 pub data SeriesIndexes { organizer: store.Index<Text> }
 
 pub SeriesIndexes is store.Indexes<Text, Series> {
@@ -39,6 +41,10 @@ pub type Status = booked(room_id: Text) | left_over | given_back(user_id: Text)
 // One date of a series. Each is a row of its own, so that giving one back can't disturb the rest.
 // It repeats its series' time and head count, so that a rule can judge it by itself.
 pub data Meeting { slot: Slot, head_count: Seats, status: Status }
+
+pub fn Meeting.room_id(self) -> Text? {
+  if @status is :booked(room_id) { room_id } else { none }
+}
 
 // The series' id, and the date.
 pub type MeetingKey = (Text, Date)
@@ -60,6 +66,7 @@ pub type State {
   pub rooms: store.Table<Text, Room, store.InMemory, RoomIndexes> = store.Table(),  // by id
   pub time_zone: Text? = none,
   pub series: store.Table<Text, Series, store.InMemory, SeriesIndexes> = store.Table(),  // by id
+  pub titles: store.Table<Text, Private<Title>> = store.Table(),  // by series id
   pub meetings: Meetings = store.Table(),
 }
 

@@ -10,7 +10,7 @@ const manager = Role.staff.rank()
 fn room(name: RoomName, seats: Seats) -> Room { Room { details: RoomDetails { name, seats } } }
 
 fn series_of(organizer_id: Str) -> Series {
-  Series { organizer_id, request: tuesdays(), usual_room_id: "cedar" }
+  Series { organizer_id, request: tuesdays(), usual_room_id: "cedar", is_private: true }
 }
 
 fn State.set(edit self, series_id: Str, date: Str, status: Status, slot: Slot = hours(10, 11)) {
@@ -25,6 +25,7 @@ fn office() -> State {
   db.rooms.insert("cedar", room("Cedar", 8))
   db.rooms.insert("attic", Room { ..room("Attic", 8), is_retired: true })
   db.series.insert("anns", series_of("ann"))
+  db.titles.insert("anns", Private("ann", Title("Sync")))
   db.series.insert("bos", series_of("bo"))
   for date in ["2027-03-02", "2027-03-09", "2027-03-16"] { db.set("anns", date, :booked("cedar")) }
   db
@@ -63,11 +64,11 @@ test "no room is promised to two meetings at once" {
   expect is_allowed("bo", db => db.set("bos", "2027-03-16", :booked("cedar"), hours(11, 12)))
 }
 
-test "a series is saved by its organizer, and stays as saved" {
+test "only its organizer can add or change a series" {
   expect is_allowed("bo", db => db.series.put("new", series_of("bo")))
   expect not is_allowed("bo", manager, db => db.series.put("new", series_of("ann")))
   expect not is_allowed("bo", manager, db => db.series.put("anns", series_of("bo")))
-  expect not is_allowed("ann", db => db.series.remove("anns"))
+  expect not is_allowed("bo", manager, db => db.series.remove("anns"))
 }
 
 test "only its organizer books a date, and only they or a manager give it back" {
@@ -100,4 +101,10 @@ test "nobody books a time that has begun, or changes one that's over" {
   )
   expect is_allowed("ann", db => db.set("anns", "2027-03-09", :given_back("ann")))
   expect not is_allowed("ann", db => db.set("anns", "2027-03-02", :given_back("ann")))
+}
+
+test "only its organizer can rename a series" {
+  renamed = Private("ann", Title("Standup"))
+  expect is_allowed("ann", db => db.titles.put("anns", renamed))
+  expect not is_allowed("bo", manager, db => db.titles.put("anns", renamed))
 }

@@ -1,0 +1,147 @@
+// Making a plan, and saving it as a series. A plan holds no rooms until it's saved.
+import calls
+import time { Date }
+import server/backend { Now, Tx, User }
+import server/private_rows { Private }
+import ../share/heading { Heading }
+import ../share/plan { Placement, Plan, Vacancy }
+import ../share/requests { Request }
+import ../share/slots { OfficeTime }
+import ./planner
+import ./state { Meeting, MeetingKey, Meetings, Series, State }
+import ./vacancies
+
+// A plan, and what explains it. `begun_count` is how many of the run's dates it was too late for.
+pub data Proposal { request: Request, plan: Plan, vacancies: List<Vacancy>, begun_count: Int }
+
+pub type Outcome = saved(series_id: Text) | stale(Proposal)
+
+const max_run_days = 366
+const max_days_ahead = 731
+
+export query preview(_: User, db: State, now: Now, request: Request) -> Proposal {
+  propose(db, db.office_time(now), request)
+}
+
+// `seen` comes from the browser, so it's only compared with a plan that's made here and now.
+export mutation save(
+  edit db: State,
+  edit tx: Tx,
+  request: Request,
+  seen: Plan,
+  heading: Heading,
+) -> Outcome {
+  claim if fails or result is :stale(_) { identical(db, old db) }
+  claim if succeeds and result is :saved(series_id) {
+    every placement in seen.placements {
+      db.meetings.row((series_id, placement.date)) is some(meeting)
+        and meeting.slot == request.slot
+        and meeting.head_count == request.head_count
+        and meeting.room_id() == placement.room?.id
+    }
+  }
+
+  proposal = propose(db, db.office_time(tx.now), request)
+  if proposal.plan != seen { return :stale(proposal) }
+  plan = proposal.plan
+  if plan.placed_count() == 0 { fail calls.invalid("No room is free on any of those dates.") }
+
+  id = tx.new_id()
+  db.series.insert(id, Series {
+    organizer_id: tx.user_id,
+    request,
+    usual_room_id: plan.usual.id,
+    is_private: heading.is_private,
+  })
+
+  db.titles.insert(id, Private(tx.user_id, heading.title))
+  add_meetings(edit db.meetings, id, request, plan.placements)
+  :saved(id)
+}
+
+fn add_meetings(
+  edit meetings: Meetings,
+  series_id: Text,
+  request: Request,
+  placements: [Placement],
+) {
+  claim every placement in placements {
+    meetings.row((series_id, placement.date)) == meeting_for(request, placement)
+  }
+
+  // No other row is touched.
+  claim every key: MeetingKey {
+    identical(meetings.row(key), (old meetings).row(key))
+      or ((old meetings).row(key) is none
+        and any placement in placements { key == (series_id, placement.date) })
+  }
+
+  for placement in placements {
+    meetings.insert((series_id, placement.date), meeting_for(request, placement))
+  }
+}
+
+fn meeting_for(request: Request, placement: Placement) -> Meeting {
+  Meeting {
+    slot: request.slot,
+    head_count: request.head_count,
+    status: if placement.room is some(room) { :booked(room.id) } else { :left_over },
+  }
+}
+
+fn propose(db: State, clock: OfficeTime, request: Request) -> Proposal {
+  claim if succeeds {
+    every placement in result.plan.placements {
+      not clock.has_reached(placement.date, request.slot.start)
+        and if placement.room is some(room) {
+          vacancies.can_host(db, room.id, placement.date, request.slot, request.head_count)
+        }
+    }
+  }
+
+  dates = dates_to_come(request, clock)
+  found = vacancies.find(db, request.slot, dates)
+  plan = planner.place(found, request.head_count, dates) else fail nothing_fits(found)
+  Proposal {
+    request,
+    plan,
+    vacancies: found
+      .filter(it => it.room.seats >= request.head_count)
+      .sorted_by(it => it.room.seats),
+    begun_count: request.dates().size - dates.size,
+  }
+}
+
+fn nothing_fits(found: [Vacancy]) -> calls.CallError {
+  largest = found.max_by(vacancy => vacancy.room.seats)?.room else return calls.invalid(
+    "There are no rooms to book yet. Ask your office manager to list them."
+  )
+  calls.invalid("The largest room, {largest.name}, seats {largest.seats}.", field: "head_count")
+}
+
+// Refuses a run that's too long or too far off, or has no date that can still be booked.
+fn dates_to_come(request: Request, clock: OfficeTime) -> List<Date> {
+  if request.until < request.from {
+    fail calls.invalid("The run can't end before it starts.", field: "until")
+  }
+
+  if time.days_between(request.from, request.until) > max_run_days {
+    fail calls.invalid("A series can run for up to a year.", field: "until")
+  }
+
+  if time.days_between(clock.today, request.until) > max_days_ahead {
+    fail calls.invalid("Rooms can be booked up to two years ahead.", field: "until")
+  }
+
+  dates = request.dates()
+  if dates.is_empty() {
+    fail calls.invalid("That day of the week doesn't fall between those dates.", field: "until")
+  }
+
+  to_come = dates.filter(date => not clock.has_reached(date, request.slot.start))
+  if to_come.is_empty() {
+    fail calls.invalid("It's too late to book any of those dates.", field: "until")
+  }
+
+  to_come
+}

@@ -1,0 +1,138 @@
+// These scenes call the server directly, as anyone could. They start on Monday, March 1, at 9:00.
+import tasks
+import server/scenarios { TestClient, anonymous, kill, start, wait }
+import ../share/heading { Title }
+import ../share/requests { tuesdays }
+import ../share/slots { hours }
+import ./account { joined, signed_in }
+import ./main { play }
+import ./rooms { furnish }
+
+with scenarios
+
+pub fn titled(title: Title) -> Heading { Heading { title, is_private: false } }
+
+pub fn plan_for(organizer: TestClient, request: Request) -> Plan {
+  organizer.send(Server.plans.preview(request)).plan
+}
+
+// Plans a series and saves it. Returns its id.
+pub fn book(
+  organizer: TestClient,
+  title: Title,
+  request: Request,
+  is_private: Bool = false,
+) -> Text {
+  saving = Server.plans.save(request, plan_for(organizer, request), Heading { title, is_private })
+  :saved(id) = organizer.send(saving) else panic("the plan has only just been made")
+  id
+}
+
+// Takes Cedar on March 9, and both Cedar and the Atrium on the 16th, and the Atrium on the 30th.
+pub fn crowd_tuesdays(organizer: TestClient) {
+  _ = book(organizer, "Hiring", tuesdays("2027-03-09", "2027-03-16"))
+  _ = book(organizer, "Board", tuesdays("2027-03-16", "2027-03-16", 15))
+  _ = book(organizer, "Audit", tuesdays("2027-03-30", "2027-03-30", 15))
+}
+
+pub fn rooms_in(plan: Plan) -> Text { plan.placements.map(it => it.room?.name else "-").join(" ") }
+
+test "a plan works around what's booked, at that time alone" {
+  play(() => {
+    admin = furnish()
+    expect rooms_in(plan_for(admin, tuesdays())) == "Cedar Cedar Cedar Cedar Cedar"
+    crowd_tuesdays(admin)
+    expect rooms_in(plan_for(admin, tuesdays())) == "Cedar Atrium - Cedar Cedar"
+    expect rooms_in(plan_for(admin, tuesdays(head_count: 4))) == "Nook Nook Nook Nook Nook"
+    next_hour = Request { ..tuesdays(), slot: hours(11, 12) }
+    expect rooms_in(plan_for(admin, next_hour)) == "Cedar Cedar Cedar Cedar Cedar"
+  })
+}
+
+fn refusal(organizer: TestClient, request: Request) -> Text {
+  _ = plan_for(organizer, request) catch e { return e.message }
+  ""
+}
+
+test "a request that can't be planned is refused, with the reason" {
+  play(() => {
+    expect refusal(signed_in("admin"), tuesdays()).starts_with("There are no rooms to book yet.")
+    admin = furnish()
+    expect refusal(admin, tuesdays(head_count: 21)) == "The largest room, Atrium, seats 20."
+    expect refusal(admin, tuesdays("2027-03-09", "2027-03-08")).contains("end before it starts")
+    expect refusal(admin, tuesdays("2027-03-03", "2027-03-08")).contains("doesn't fall between")
+    expect refusal(admin, tuesdays("2027-02-01", "2027-02-28")).contains("too late")
+    expect refusal(admin, tuesdays("2027-03-01", "2028-03-01")) == ""
+    expect refusal(admin, tuesdays("2027-03-01", "2028-03-02")).contains("up to a year")
+    expect refusal(admin, tuesdays("0000-01-01", "9999-12-31")).contains("up to a year")
+    expect refusal(admin, tuesdays("9999-12-01", "9999-12-31")).contains("two years ahead")
+    expect plan_for(anonymous(), tuesdays()) fails e and e.kind is :signed_out
+  })
+}
+
+test "a stale plan saves nothing, and comes back as it would be now" {
+  play(() => {
+    (admin, ann) = (furnish(), joined("ann"))
+    seen = plan_for(ann, tuesdays())
+    crowd_tuesdays(admin)
+    expect ann.send(Server.plans.save(tuesdays(), seen, titled("Sync"))) is :stale(fresh)
+      and rooms_in(fresh.plan) == "Cedar Atrium - Cedar Cedar"
+    expect rooms_in(plan_for(admin, tuesdays())) == "Cedar Atrium - Cedar Cedar"
+  })
+}
+
+test "a booking that makes no difference to a plan doesn't make it stale" {
+  play(() => {
+    admin = furnish()
+    seen = plan_for(admin, tuesdays())
+    _ = book(admin, "All hands", tuesdays(head_count: 20))
+    expect admin.send(Server.plans.save(tuesdays(), seen, titled("Sync"))) is :saved(_)
+  })
+}
+
+test "a plan goes stale when its first meeting begins" {
+  play(() => {
+    (admin, mondays) = (furnish(), Request { ..tuesdays(), weekday: 1 })
+    seen = plan_for(admin, mondays)
+    wait(1h)
+    expect admin.send(Server.plans.save(mondays, seen, titled("Sync"))) is :stale(fresh)
+      and (seen.placements.size, fresh.plan.placements.size, fresh.begun_count) == (5, 4, 1)
+  })
+}
+
+test "a plan that the caller has made up, or that has no rooms, isn't saved" {
+  play(() => {
+    (admin, large) = (furnish(), tuesdays(head_count: 20))
+    in_the_atrium = plan_for(admin, large)
+    expect admin.send(Server.plans.save(tuesdays(), in_the_atrium, titled("Sync"))) is :stale(_)
+    _ = book(admin, "All hands", large)
+    expect book(admin, "Party", large) fails e
+      and e.message == "No room is free on any of those dates."
+  })
+}
+
+test "of four people who save the same plan at once, exactly one gets it" {
+  play(() => {
+    simulate(only: [], () => {
+      seen = plan_for(furnish(), tuesdays())
+      rivals = ["ann", "bo", "cy", "di"].map(name => joined(name))
+      saving = Server.plans.save(tuesdays(), seen, titled("Sync"))
+      outcomes = tasks.map_index(rivals.size, i => rivals[i].send(saving))
+      expect outcomes.count(outcome => outcome is :saved(_)) == 1
+      expect rooms_in(plan_for(rivals[0], tuesdays())) == "Atrium Atrium Atrium Atrium Atrium"
+    })
+  })
+}
+
+test "a series outlasts a crash, and is saved once if it's sent again" {
+  play(() => {
+    admin = furnish()
+    same_call = admin.with_header("idempotency-key", "k1")
+    saving = Server.plans.save(tuesdays(), plan_for(admin, tuesdays()), titled("Sync"))
+    first = same_call.send(saving)
+    kill()
+    start([])
+    expect first is :saved(_) and same_call.send(saving) == first
+    expect rooms_in(plan_for(admin, tuesdays())) == "Atrium Atrium Atrium Atrium Atrium"
+  })
+}

@@ -1,0 +1,61 @@
+// Finds out from the store which rooms are free.
+import time { Date }
+import unicode
+import ../share/plan { RoomLabel, Vacancy }
+import ../share/slots { Slot }
+import ./state { MeetingKey, Room, State }
+
+pub fn label(id: Str, room: Room) -> RoomLabel {
+  RoomLabel { id, name: room.details.name, seats: room.details.seats }
+}
+
+// Lists the rooms that are in use, by name, each with those of the dates on which it's free.
+pub fn find(db: State, slot: Slot, dates: [Date]) -> List<Vacancy> {
+  claim every vacancy in result {
+    db.rooms.row(vacancy.room.id) is some(room)
+      and not room.is_retired
+      and vacancy.room.seats == room.details.seats
+      and every date in vacancy.free_dates { not is_taken(db, vacancy.room.id, date, slot) }
+  }
+
+  db.rooms.all()
+    .to_list()
+    .filter(((_, room)) => not room.is_retired)
+    .map(((id, room)) => Vacancy {
+      room: label(id, room),
+      free_dates: free_dates(db, id, slot, dates),
+    })
+    .sorted_by(vacancy => unicode.name_key(vacancy.room.name))
+}
+
+fn free_dates(db: State, room_id: Str, slot: Slot, dates: [Date]) -> List<Date> {
+  claim every date: Date {
+    result.has(date) == (dates.has(date) and not is_taken(db, room_id, date, slot))
+  }
+
+  dates.filter(date => is_free(db, room_id, date, slot))
+}
+
+fn is_free(db: State, room_id: Str, date: Date, slot: Slot) -> Bool {
+  claim result == (not is_taken(db, room_id, date, slot))
+
+  booked = db.meetings.all_with_key(it => it.room_day, (room_id, date)).to_list()
+  booked.all(((_, meeting)) => not meeting.slot.overlaps(slot))
+}
+
+pub spec fn can_host(db: State, room_id: Str, date: Date, slot: Slot, head_count: Int) -> Bool {
+  db.rooms.row(room_id) is some(room)
+    and not room.is_retired
+    and head_count <= room.details.seats
+    and not is_taken(db, room_id, date, slot)
+}
+
+pub spec fn is_taken(db: State, room_id: Str, date: Date, slot: Slot) -> Bool {
+  any key: MeetingKey {
+    key.1 == date
+      and db.meetings.row(key) is some(meeting)
+      and meeting.status is :booked(booked_id)
+      and booked_id == room_id
+      and meeting.slot.overlaps(slot)
+  }
+}
