@@ -1,14 +1,14 @@
 import server/access_test { Customer }
 import server/scenarios { anonymous }
 import server/two_worlds
-import ../share/heading { Title }
+import ../share/heading { Heading, Title }
 import ../share/requests { tuesdays }
 import ../share/room_details { RoomDetails, RoomName }
 import ./account { joined, signed_in }
 import ./main { play }
 import ./people { invited }
-import ./plans { book }
-import ./rooms
+import ./plans { book, plan_for }
+import ./rooms { furnish }
 
 // This fails if a user can see or change what's another's, or use what's only for staff. It finds
 // each export by itself, so keep it when you replace the example. If the app is meant to share
@@ -20,6 +20,7 @@ test "each route keeps users apart" with scenarios {
     :shared("/_calls/reset/*"),
     :shared("/_calls/rooms/list"),
     :shared("/_calls/plans/preview"),
+    :shared("/_calls/series/one"),
   ])
 }
 
@@ -36,6 +37,29 @@ test "only staff can tell what a member's email address is" with scenarios {
       () => admin.post_call(Server.people.invite("Ann", "ann@example.com", :member)),
       () => admin.post_call(Server.people.invite("Ann", "amy@example.com", :member)),
     )
+  })
+}
+
+test "nobody else, not even an admin, can tell what a private series is called" with scenarios {
+  set_time_limit(5m)
+  two_worlds.run(play, worlds => {
+    (admin, ann, bo) = (furnish(), joined("ann"), joined("bo"))
+    plan = plan_for(ann, tuesdays())
+    _ = worlds.secretly_either(
+      owner: ann,
+      outsiders: [copy admin, copy bo, anonymous()],
+      () => ann.post_call(Server.plans.save(tuesdays(), plan, Heading {
+        title: "Layoffs",
+        is_private: true,
+      })),
+      () => ann.post_call(Server.plans.save(tuesdays(), plan, Heading {
+        title: "Party",
+        is_private: true,
+      })),
+    )
+
+    // The test can't make up a request that clashes with the secret one.
+    _ = (plan_for(admin, tuesdays()), book(bo, "Sync", tuesdays()))
   })
 }
 

@@ -3,11 +3,13 @@ import server/backend
 import server/http
 import ./account
 import ./account_mail
+import ./dates
 import ./office
 import ./people
 import ./plans
 import ./reset
 import ./rooms
+import ./series
 import ./state { database }
 
 // To keep one user from filling the server, add `calls_per_tenant` (`stet doc OVERLOAD`).
@@ -20,11 +22,13 @@ pub fn config() -> http.Config {
 // A file's add_routes serves its queries and mutations.
 pub fn add(edit router: backend.Router) {
   account.add_routes(edit router)
+  dates.add_routes(edit router)
   office.add_routes(edit router)
   people.add_routes(edit router)
   plans.add_routes(edit router)
   reset.add_routes(edit router)
   rooms.add_routes(edit router)
+  series.add_routes(edit router)
   backend.add_sign_out(edit router, database)
   router.background(() => account_mail.send_codes(database))
   router.background(() => account_mail.send_links(database))

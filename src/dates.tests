@@ -1,0 +1,90 @@
+import calls { ExportCall }
+import server/scenarios { TestClient, anonymous, kill, start, wait }
+import ../share/requests { Request, tuesdays }
+import ../share/slots { day }
+import ./account { joined }
+import ./main { play }
+import ./people { invited }
+import ./plans { book, crowd_tuesdays, plan_for, rooms_in }
+import ./rooms { furnish }
+import ./series
+
+with scenarios
+
+// Gives each date's room, or "-" if it was left over, or "x" if it was given back.
+pub fn outline(viewer: TestClient, id: Str) -> Text {
+  words: List<Text> = viewer.send(Server.series.one(id)).dates.map(it => match it.standing {
+    :booked(room) => room.name
+    :left_over => "-"
+    :given_back(_) => "x"
+  })
+
+  words.join(" ")
+}
+
+fn refusal(caller: TestClient, call: ExportCall<()>) -> Text {
+  caller.send(call) catch e { return e.message }
+  ""
+}
+
+test "giving back a date frees just that date, and leaves the rest where they were" {
+  play(() => {
+    (admin, ann) = (furnish(), joined("ann"))
+    hiring = book(admin, "Hiring", tuesdays("2027-03-09", "2027-03-09"))
+    _ = book(admin, "Audit", tuesdays("2027-03-30", "2027-03-30", 15))
+    sync = book(ann, "Sync", tuesdays())
+
+    // Cedar is now free on the 9th, so planning the series afresh would move that date.
+    admin.send(Server.dates.give_back(hiring, day("2027-03-09")))
+    ann.send(Server.dates.give_back(sync, day("2027-03-30")))
+    kill()
+    start([])
+    expect outline(ann, sync) == "Cedar Atrium Cedar Cedar x"
+    expect rooms_in(plan_for(admin, tuesdays())) == "Atrium Cedar Atrium Atrium Cedar"
+  })
+}
+
+test "a manager can give back someone's dates, and a colleague or a visitor can't" {
+  play(() => {
+    (_, ann, bo, (mia, _)) = (furnish(), joined("ann"), joined("bo"), invited("mia", :staff))
+    sync = book(ann, "Sync", tuesdays())
+    giving =
+      each(Server.dates.give_back(sync, day("2027-03-02")), Server.dates.give_back_rest(sync))
+    expect refusal(bo, giving) == "That isn't your series."
+    expect anonymous().send(giving) fails e and e.kind is :signed_out
+    mia.send(giving)
+    expect ann.send(Server.series.one(sync)).dates[0].standing == :given_back("mia")
+  })
+}
+
+test "only a date that has a room can be given back" {
+  play(() => {
+    admin = furnish()
+    crowd_tuesdays(admin)
+    sync = book(admin, "Sync", tuesdays())
+    admin.send(Server.dates.give_back(sync, day("2027-03-02")))
+    for date in ["2027-03-02", "2027-03-16"] {
+      expect refusal(admin, Server.dates.give_back(sync, day(date)))
+        .contains("no room to give back")
+    }
+
+    expect refusal(admin, Server.dates.give_back(sync, day("2027-03-03"))).contains("doesn't meet")
+    expect refusal(admin, Server.dates.give_back("?", day("2027-03-02")))
+      == "There's no such series."
+  })
+}
+
+test "ending a series spares a meeting that's under way, and one that's over stays as it was" {
+  play(() => {
+    admin = furnish()
+    sync = book(admin, "Sync", Request { ..tuesdays(), weekday: 1 })
+    other = book(admin, "Other", tuesdays())
+    wait(90m)
+    admin.send(Server.dates.give_back_rest(sync))
+    expect outline(admin, sync) == "Cedar x x x x"
+    expect outline(admin, other) == "Cedar Cedar Cedar Cedar Cedar"
+    wait(30m)
+    expect refusal(admin, Server.dates.give_back(sync, day("2027-03-01")))
+      == "That meeting is already over."
+  })
+}

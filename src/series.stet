@@ -1,0 +1,75 @@
+// Saved series, as the page shows them.
+import time { Date }
+import server/backend { Now, User }
+import ../share/heading { Heading }
+import ../share/plan { RoomLabel }
+import ../share/requests { Request }
+import ../share/slots { OfficeTime }
+import ./access
+import ./account
+import ./state { Meeting, Series, State }
+import ./vacancies
+
+// `manager` is the name of whoever gave a date back, unless that was its organizer.
+pub type Standing = booked(RoomLabel) | left_over | given_back(manager: Text?)
+
+pub data SeriesDate { key date: Date, standing: Standing, has_begun: Bool, is_over: Bool }
+
+pub data ShownSeries {
+  key id: Text,
+  heading: Heading,
+  organizer: Text,
+  request: Request,
+  usual: RoomLabel,
+  dates: List<SeriesDate>,
+  may_organize: Bool,
+  may_give_back: Bool,
+}
+
+export query one(user: User, db: State, now: Now, id: Text) -> ShownSeries {
+  show(db, user, db.office_time(now), id)
+}
+
+export query mine(user: User, db: State, now: Now) -> List<ShownSeries> {
+  clock = db.office_time(now)
+  db.series.all_with_key(it => it.organizer, user.id).keys().map(id => show(db, user, clock, id))
+}
+
+fn show(db: State, user: User, clock: OfficeTime, id: Text) -> ShownSeries {
+  saved = access.series(db, user, id, :read)
+  meetings = db.meetings.all().under(id).to_list()
+  ShownSeries {
+    id,
+    heading: Heading { title: access.title(db, user, id), is_private: saved.is_private },
+    organizer: account.name_of(db, saved.organizer_id),
+    request: saved.request,
+    usual: room_label(db, saved.usual_room_id),
+    dates: meetings.map((((_, date), meeting)) => show_date(db, clock, saved, date, meeting)),
+    may_organize: access.may(user, saved, :organize),
+    may_give_back: access.may(user, saved, :give_back),
+  }
+}
+
+fn show_date(
+  db: State,
+  clock: OfficeTime,
+  saved: Series,
+  date: Date,
+  meeting: Meeting,
+) -> SeriesDate {
+  SeriesDate {
+    date,
+    standing: match meeting.status {
+      :booked(room_id) => :booked(room_label(db, room_id))
+      :left_over => :left_over
+      :given_back(user_id) if user_id == saved.organizer_id => :given_back(none)
+      :given_back(user_id) => :given_back(account.name_of(db, user_id))
+    },
+    has_begun: clock.has_reached(date, meeting.slot.start),
+    is_over: clock.has_reached(date, meeting.slot.end),
+  }
+}
+
+fn room_label(db: State, id: Str) -> RoomLabel {
+  vacancies.label(id, db.rooms.get(id) else panic("a room is never removed"))
+}
