@@ -2,8 +2,9 @@
 import calls
 import time { Date }
 import server/backend { Tx, User }
+import ../share/slots { OfficeTime }
 import ./access
-import ./state { MeetingKey, State }
+import ./state { Meeting, MeetingKey, Meetings, State }
 
 export mutation give_back(user: User, edit db: State, edit tx: Tx, series_id: Text, date: Date) {
   claim if succeeds {
@@ -33,11 +34,22 @@ export mutation give_back(user: User, edit db: State, edit tx: Tx, series_id: Te
 export mutation give_back_rest(user: User, edit db: State, edit tx: Tx, series_id: Text) {
   _ = access.series(db, user, series_id, :give_back)
   clock = db.office_time(tx.now)
-  for key in db.meetings.keys_in(:under(series_id)) {
-    var meeting = db.meetings.get(key) else continue
+  end_series(edit db.meetings, series_id, clock, user.id)
+}
+
+fn end_series(edit meetings: Meetings, series_id: Text, clock: OfficeTime, user_id: Text) {
+  // It only gives dates back, and only those of this series that haven't begun.
+  claim every key: MeetingKey {
+    identical(meetings.row(key), (old meetings).row(key))
+      or (key.0 == series_id
+        and (old meetings).row(key) is some(was)
+        and not clock.has_reached(key.1, was.slot.start)
+        and meetings.row(key) == Meeting { ..was, status: :given_back(user_id) })
+  }
+
+  for (key, meeting) in meetings.all().under(series_id).to_list() {
     if meeting.status is :given_back(_) or clock.has_reached(key.1, meeting.slot.start) { continue }
-    meeting.status = :given_back(user.id)
-    db.meetings.put(key, meeting)
+    meetings.put(key, Meeting { ..meeting, status: :given_back(user_id) })
   }
 }
 
