@@ -12,6 +12,12 @@
   --left-over: light-dark(#c62f3e, #f4808a);
 }
 
+.usual { --fill: var(--usual); --edge: var(--usual); --ink: var(--on-usual) }
+.elsewhere { --fill: var(--elsewhere); --edge: var(--elsewhere); --ink: var(--on-elsewhere) }
+.left-over { --fill: transparent; --edge: var(--left-over); --ink: var(--left-over); --line: dashed }
+.given-back { --fill: transparent; --edge: var(--input); --ink: var(--muted-foreground); --line: dotted }
+.over { --fill: var(--muted); --edge: transparent; --ink: var(--muted-foreground) }
+
 .own-name { max-width: 12rem; overflow: hidden; text-overflow: ellipsis; white-space: nowrap }
 
 .sign-in { width: 100%; max-width: 24rem; margin-inline: auto }

@@ -7,6 +7,7 @@ import ./account_screen
 import ./people_screen
 import ./reset_screens
 import ./rooms_screen
+import ./series_screen
 import ./welcome { Welcome }
 
 // The page's settings, which an ordinary app leaves as they are.

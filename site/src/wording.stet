@@ -1,7 +1,8 @@
 // How the screens write times and dates.
 import locale
 import time { Date, TimeOfDay }
-import ../../share/slots { minutes_per_day }
+import ../../share/requests { Request }
+import ../../share/slots { Slot, minutes_per_day }
 
 // As in "10:30 AM".
 pub fn clock_time(minute: Int) -> Text {
@@ -11,4 +12,13 @@ pub fn clock_time(minute: Int) -> Text {
 // As in "Tue, Mar 2".
 pub fn short_date(date: Date) -> Text {
   "{locale.date(date, :short_weekday)}, {locale.date(date, :month_and_day)}"
+}
+
+// As in "10:00 AM – 11:30 AM".
+pub fn time_range(slot: Slot) -> Text { "{clock_time(slot.start)} – {clock_time(slot.end)}" }
+
+// As in "Tuesdays, 10:00 AM – 11:00 AM · 6 people".
+pub fn weekly(request: Request) -> Text {
+  people = request.head_count.with_noun("person", "people")
+  "{locale.weekday_name(request.weekday)}s, {time_range(request.slot)} · {people}"
 }

@@ -1,0 +1,117 @@
+// One series, date by date. Any colleague can open it to see where to go.
+import icons { Icon }
+import locale
+import widgets/dialog
+import widgets/toasts
+import ../../share/plan { RoomLabel }
+import ../../src/dates
+import ../../src/series { SeriesDate, ShownSeries }
+import ./date_tiles { DateKind, DateTile, DateTiles, Tally }
+import ./layout { Shell }
+import ./wording
+
+pub fn kind_of(shown: ShownSeries, day: SeriesDate) -> DateKind {
+  match day.standing {
+    :booked(room) => date_tiles.kind_for(room, shown.usual)
+    :left_over => :left_over
+    :given_back(_) => :given_back
+  }
+}
+
+view SeriesScreen(id: Text) at "/series/{id}" in Shell {
+  live shown = await Server.series.one(id)
+
+  <title>{@shown.heading.title}</title>
+  <main class="flow">
+    <header>
+      <hgroup>
+        <h1>{@shown.heading.title}</h1>
+        <p>"{wording.weekly(@shown.request)} · Organized by {@shown.organizer}"</p>
+      </hgroup>
+      if @shown.may_give_back { <EndButton shown={@shown}/> }
+    </header>
+    <dl class="stats">
+      <div><dt>"Usual room"</dt><dd>{@shown.usual.name}</dd></div>
+      if @shown.dates.first() is some(first) and @shown.dates.last() is some(last) {
+        <div><dt>"First date"</dt><dd>{locale.date(first.date)}</dd></div>
+        <div><dt>"Last date"</dt><dd>{locale.date(last.date)}</dd></div>
+      }
+    </dl>
+    <Tally kinds={@shown.dates.map(day => kind_of(@shown, day))} usual={@shown.usual}/>
+    <DateTiles>
+      for day in @shown.dates { <SavedDate shown={@shown} day={day}/> }
+    </DateTiles>
+  </main>
+}
+
+view SavedDate(shown: ShownSeries, day: SeriesDate) {
+  <DateTile date={day.date} kind={kind_of(shown, day)} is_over={day.is_over}>
+    match day.standing {
+      :booked(room) => {
+        <p>
+          <strong>{room.name}</strong>
+          <small>
+            if day.is_over {
+              "Over"
+            } else if day.has_begun {
+              "Under way"
+            } else {
+              "Seats {room.seats}"
+            }
+          </small>
+        </p>
+        if shown.may_give_back and not day.is_over {
+          <GiveBackButton series_id={shown.id} day={day} room={room}/>
+        }
+      }
+      :left_over => <p><strong>"No room"</strong></p>
+      :given_back(manager) => <p>
+        <strong>"Given back"</strong>
+        if manager is some(name) { <small>"by {name}"</small> }
+      </p>
+    }
+  </DateTile>
+}
+
+view GiveBackButton(series_id: Text, day: SeriesDate, room: RoomLabel) {
+  live when = wording.short_date(day.date)
+
+  <button
+    class="small ghost"
+    aria-label="Give back {@when}"
+    on.click={
+      (question, done) = ("Give back {room.name} on {@when}?", "You've given back {@when}.")
+      detail = "Someone else can then book it. The other dates stay where they are."
+      if await dialog.confirm(
+        question,
+        detail: detail,
+        accept: "Give it back",
+        decline: "Keep it",
+      ) {
+        await Server.dates.give_back(series_id, day.date)
+        toasts.show(done, kind: :success)
+      }
+    }
+  >
+    "Give back"
+  </button>
+}
+
+view EndButton(shown: ShownSeries) {
+  if shown.dates.any(day => not day.has_begun and day.standing is not :given_back(_)) {
+    <button
+      on.click={
+        is_sure = await dialog.confirm(
+          "End this series?",
+          detail: "Every date that hasn't begun is given back, and others can book its room.",
+          accept: "Give them all back",
+          decline: "Keep them",
+          is_destructive: true,
+        )
+        if is_sure { await Server.dates.give_back_rest(shown.id) }
+      }
+    >
+      <Icon name={icons.calendar_x}/>"End series"
+    </button>
+  }
+}

@@ -1,0 +1,76 @@
+// The screens that show saved series. The scenes start on Monday, March 1, at 9:00.
+import test_tabs { BrowserTab, css }
+import server/scenarios { becomes_true, wait }
+import ../share/requests { tuesdays }
+import ./account { joined }
+import ./dates { outline }
+import ./main { play }
+import ./plans { book, crowd_tuesdays }
+import ./rooms { furnish }
+
+with scenarios, test_tabs
+
+pub fn tiles(tab: BrowserTab) -> Text { tab.texts(css(".tile strong")).join(", ") }
+
+test "an organizer sees each date's room, and gives one back" {
+  play(() => {
+    crowd_tuesdays(furnish())
+    ann = joined("ann")
+    tab = ann.open_tab("/series/{book(ann, "Sync", tuesdays())}")
+    expect tab.is_visible("Tuesdays, 10:00 AM – 11:00 AM · 6 people · Organized by ann")
+    expect tab.texts(css("dd")) == ["Cedar", "Mar 2, 2027", "Mar 30, 2027"]
+    expect tab.texts(css(".leaf")) == ["Mar 2", "Mar 9", "Mar 16", "Mar 23", "Mar 30"]
+    expect tab.texts(css(".tally li")) == ["3 in Cedar", "1 in another room", "1 left over"]
+
+    tab.click("Give back Tue, Mar 23")
+    tab.click("Keep it")
+    expect tiles(tab) == "Cedar, Atrium, No room, Cedar, Cedar"
+    tab.click("Give back Tue, Mar 23")
+    tab.click("Give it back")
+    expect tiles(tab) == "Cedar, Atrium, No room, Given back, Cedar"
+    expect tab.texts(css(".tally li"))
+      == ["2 in Cedar", "1 in another room", "1 left over", "1 given back"]
+  })
+}
+
+test "a colleague follows a private series, without its name or its buttons" {
+  play(() => {
+    (admin, ann) = (furnish(), joined("ann"))
+    address =
+      "/series/{book(ann, "Layoffs", tuesdays("2027-03-01", "2027-03-09"), is_private: true)}"
+    (tab, office) = (joined("bo").open_tab(address), admin.open_tab(address))
+    expect tab.is_visible("Private meeting") and not tab.received_text().contains("Layoffs")
+    expect tiles(tab) == "Cedar, Cedar" and tab.count(css("main button")) == 0
+
+    office.click("End series")
+    office.click("Give them all back")
+    expect becomes_true(5s, () => tiles(tab) == "Given back, Given back")
+    expect tab.is_visible("by Admin") and not office.is_visible("End series")
+  })
+}
+
+test "a meeting can be given back until it's over" {
+  play(() => {
+    admin = furnish()
+    sync = book(admin, "Sync", Request { ..tuesdays(), weekday: 1 })
+    wait(119m)
+    tab = admin.open_tab("/series/{sync}")
+    expect tab.is_visible("Under way") and tab.is_visible("Give back Mon, Mar 1")
+    wait(70s)
+    expect tab.is_visible("Over") and not tab.is_visible("Give back Mon, Mar 1")
+  })
+}
+
+test "a date is given back with no complaint, whatever the network does" {
+  play(() => {
+    admin = furnish()
+    sync = book(admin, "Sync", tuesdays())
+    tab = admin.open_tab("/series/{sync}")
+    tab.click("Give back Tue, Mar 9")
+    tab.set_network(each(:lost_request(1), :lost_reply(1), :repeat(5s)), only: "give_back")
+    tab.click("Give it back")
+    expect becomes_true(45s, () => tab.is_visible("You've given back Tue, Mar 9."))
+    wait(10s)  // so that a repeat arrives
+    expect outline(admin, sync) == "Cedar x Cedar Cedar Cedar"
+  })
+}
