@@ -17,6 +17,13 @@ pub fn Slot.overlaps(self, other: Slot) -> Bool {
   @start < other.end and other.start < @end
 }
 
+// Keeps its length, unless that would take it past midnight.
+pub fn Slot.starting_at(self, start: Minute) -> Slot {
+  require start < minutes_per_day
+
+  Slot { start, end: min(start + @end - @start, minutes_per_day) }
+}
+
 // What the office's calendar and clock show.
 pub data OfficeTime { today: Date, minute: Int }
 

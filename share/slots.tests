@@ -13,3 +13,8 @@ test "a time is reached on its first minute" {
   expect not clock.has_reached(day("2027-03-01"), 615)
     and not clock.has_reached(day("2027-03-02"), 0)
 }
+
+test "a slot that's moved keeps its length, but ends by midnight" {
+  expect hours(9, 11).starting_at(14 * 60) == hours(14, 16)
+  expect hours(9, 11).starting_at(23 * 60) == hours(23, 24)
+}

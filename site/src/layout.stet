@@ -35,6 +35,9 @@ pub view Shell(children: view()) in Layout {
     <header>
       <a class="brand" href="/"><Icon name={icons.calendar_sync}/>"Usual Room"</a>
       <nav>
+        <a href="/plan" aria-current={current_if("plan")}>
+          <Icon name={icons.calendar_plus}/>"Plan"
+        </a>
         <a href="/" aria-current={current_if("")}><Icon name={icons.door_open}/>"Rooms"</a>
         if @is_manager {
           <a href="/people" aria-current={current_if("people")}>

@@ -1,0 +1,34 @@
+// Names a planned series and saves it.
+import router
+import widgets/toasts
+import ../../share/heading { Heading }
+import ../../src/plans { Proposal }
+import ./layout { Field }
+
+// `is_outdated` means that the request has been edited since the plan was made.
+pub view SaveForm(proposal: Proposal, is_outdated: Bool, on.stale: Proposal) {
+  fn save(heading: Heading) {
+    match await Server.plans.save(proposal.request, proposal.plan, heading) {
+      :saved(id) => {
+        toasts.show("Your series is saved.", kind: :success)
+        router.push("/series/{id}")
+      }
+      :stale(fresh) => await on.stale(fresh)
+    }
+  }
+
+  <form class="card" on.submit={await save(form)}>
+    <Field label="Name of the meeting" name="title" required autocomplete="off"/>
+    <div class="row">
+      <label><input type="checkbox" name="is_private"/>"Hide the name from everyone else"</label>
+      <button class="primary end" disabled={is_outdated}>
+        "Save and book {proposal.plan.placed_count().with_noun("date", "dates")}"
+      </button>
+    </div>
+    if is_outdated {
+      <p role="status" class="warning">
+        "You've changed the request. Find rooms again before you save."
+      </p>
+    }
+  </form>
+}

@@ -1,0 +1,104 @@
+// Planning a series through the page. The scenes start on Monday, March 1, at 9:00.
+import test_tabs { BrowserTab, css }
+import server/scenarios { TestClient, wait }
+import ../share/requests { tuesdays }
+import ./account { joined }
+import ./main { play }
+import ./plans { book, crowd_tuesdays }
+import ./rooms { furnish }
+import ./series { tiles }
+
+with scenarios, test_tabs
+
+// Asks for the Tuesdays of March, from 10 to 11, for six people.
+fn ask(organizer: TestClient) -> BrowserTab {
+  tab = organizer.open_tab("/plan")
+  tab.click("Tue")
+  tab.type("Until", "2027-03-31")
+  tab.type("Head count", "6")
+  tab.click("Find rooms")
+  tab
+}
+
+test "an organizer reviews a plan with a gap and a date left over, and saves it" {
+  play(() => {
+    crowd_tuesdays(furnish())
+    tab = ask(joined("ann"))
+    expect tab.is_visible("Your usual room is Cedar") and tab.is_visible("Left over: Mar 16.")
+    expect tab.texts(css(".leaf")) == ["Mar 2", "Mar 9", "Mar 16", "Mar 23", "Mar 30"]
+    expect tiles(tab) == "Cedar, Atrium, No room, Cedar, Cedar"
+    expect tab.texts(css(".tally li")) == ["3 in Cedar", "1 in another room", "1 left over"]
+
+    tab.type("Name of the meeting", " ")
+    tab.click("Save and book 4 dates")
+    expect tab.is_visible("Enter a name of up to 80 characters.")
+    tab.type("Name of the meeting", "Sync")
+    tab.click("Hide the name from everyone else")
+    tab.click("Save and book 4 dates")
+    expect tab.title() == "Sync" and tiles(tab) == "Cedar, Atrium, No room, Cedar, Cedar"
+    expect joined("bo").open_tab(tab.address()).title() == "Private meeting"
+  })
+}
+
+test "a plan that has gone stale is shown again, with what changed, before it's saved" {
+  play(() => {
+    (admin, ann) = (furnish(), joined("ann"))
+    tab = ask(ann)
+    tab.type("Name of the meeting", "Sync")
+    crowd_tuesdays(admin)
+    wait(5s)
+    expect tiles(tab) == "Cedar, Cedar, Cedar, Cedar, Cedar"
+
+    tab.double_click("Save and book 5 dates")
+    expect ann.send(Server.series.mine()).is_empty()
+    expect tab.is_focused(css("#stale")) and tab.has_text(css("#stale"), "2 dates are different.")
+    expect tiles(tab) == "Cedar, Atrium, No room, Cedar, Cedar"
+    expect tab.texts(css(".tile:has(mark) .leaf")) == ["Mar 9", "Mar 16"]
+    expect tab.texts(css("mark")) == ["was Cedar", "was Cedar"]
+
+    wait(2s)
+    tab.click("Save and book 4 dates")
+    expect tab.title() == "Sync" and tiles(tab) == "Cedar, Atrium, No room, Cedar, Cedar"
+  })
+}
+
+test "a plan can't be saved once the request has been edited" {
+  play(() => {
+    tab = ask(furnish())
+    tab.type("Ends", "11:30 AM")
+    tab.type("Starts", "2:00 PM")
+    expect tab.is_disabled("Save and book 5 dates")
+    tab.type("Head count", "21")
+    tab.click("Find rooms")
+    expect tab.is_visible("The largest room, Atrium, seats 20.")
+      and tab.is_disabled("Save and book 5 dates")
+    tab.type("Head count", "1")
+    tab.type("From", "2027-02-15")
+    tab.click("Find rooms")
+    expect tab.is_visible("Tuesdays, 2:00 PM – 3:30 PM · 1 person")
+    expect tab.is_visible("This leaves out 2 dates that it's too late to book.")
+    expect tab.is_enabled("Save and book 5 dates")
+  })
+}
+
+test "there's nothing to save if every room is taken" {
+  play(() => {
+    admin = furnish()
+    _ = (book(admin, "One", tuesdays()), book(admin, "Two", tuesdays()))
+    tab = ask(admin)
+    expect tab.is_visible("No room is free at that time")
+      and not tab.is_visible("Name of the meeting")
+  })
+}
+
+test "a series is saved once, whatever the network does" {
+  play(() => {
+    admin = furnish()
+    tab = ask(admin)
+    tab.type("Name of the meeting", "Sync")
+    tab.set_network(each(:lost_request(1), :lost_reply(1), :repeat(5s)), only: "plans/save")
+    tab.click("Save and book 5 dates")
+    wait(45s)
+    expect admin.send(Server.series.mine()).size == 1 and tab.title() == "Sync"
+  })
+}
