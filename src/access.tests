@@ -9,6 +9,8 @@ import ./main { play }
 import ./people { invited }
 import ./plans { book, plan_for }
 import ./rooms { furnish }
+import ./series
+import ./dates
 
 // This fails if a user can see or change what's another's, or use what's only for staff. It finds
 // each export by itself, so keep it when you replace the example. If the app is meant to share
@@ -78,7 +80,10 @@ fn set_up_users(name: Str) -> Customer {
     (invited("clerk-{name}", :staff), invited("left-{name}", :staff))
   room_name = RoomName("Room {admin.send(Server.rooms.list()).size + 1}")
   admin.send(Server.rooms.add(RoomDetails { name: room_name, seats: 8 }))
-  _ = book(user, Title("Sync with {name}"), tuesdays(), is_private: true)
+  series_id = book(user, Title("Sync with {name}"), tuesdays(), is_private: true)
+  shown = user.send(Server.series.one(series_id))
+  user.send(Server.dates.give_back(series_id, shown.dates[0].date))
+  user.send(Server.dates.book(series_id, shown.dates[0].date, shown.usual.id))
   Customer {
     people: [user],
     staff: [copy admin, copy clerk],  // They may see every user's data.

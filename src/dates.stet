@@ -2,9 +2,12 @@
 import calls
 import time { Date }
 import server/backend { Tx, User }
+import ../share/plan { RoomLabel }
 import ../share/slots { OfficeTime }
 import ./access
-import ./state { Meeting, MeetingKey, Meetings, State }
+import ./planner
+import ./state { Meeting, MeetingKey, Meetings, Series, State }
+import ./vacancies
 
 export mutation give_back(user: User, edit db: State, edit tx: Tx, series_id: Text, date: Date) {
   claim if succeeds {
@@ -51,6 +54,51 @@ fn end_series(edit meetings: Meetings, series_id: Text, clock: OfficeTime, user_
     if meeting.status is :given_back(_) or clock.has_reached(key.1, meeting.slot.start) { continue }
     meetings.put(key, Meeting { ..meeting, status: :given_back(user_id) })
   }
+}
+
+// The room that a date could have now, if it has none. It's chosen as it would be in a plan.
+pub fn offer(
+  db: State,
+  clock: OfficeTime,
+  series: Series,
+  date: Date,
+  meeting: Meeting,
+) -> RoomLabel? {
+  claim if result is some(room) {
+    meeting.status is not :booked(_)
+      and not clock.has_reached(date, meeting.slot.start)
+      and vacancies.can_host(db, room.id, date, meeting.slot, meeting.head_count)
+  }
+
+  if meeting.status is :booked(_) or clock.has_reached(date, meeting.slot.start) { return none }
+  found = vacancies.find(db, meeting.slot, [date])
+  planner.room_on(found, meeting.head_count, series.usual_room_id, date)
+}
+
+// `room_id` is the offer that the organizer saw. Like a plan, it's only booked if it still stands.
+export mutation book(
+  user: User,
+  edit db: State,
+  edit tx: Tx,
+  series_id: Text,
+  date: Date,
+  room_id: Text,
+) {
+  series = access.series(db, user, series_id, :organize)
+  meeting = db.meetings.get((series_id, date)) else fail no_such_date()
+  clock = db.office_time(tx.now)
+  if meeting.status is :booked(_) { fail calls.invalid("That date already has a room.") }
+  if clock.has_reached(date, meeting.slot.start) {
+    fail calls.invalid("It's too late to book that date.")
+  }
+
+  room = offer(db, clock, series, date, meeting)
+    else fail calls.invalid("Nothing was booked, since no room is free then any more.")
+  if room.id != room_id {
+    fail calls.invalid("Nothing was booked, since the room on offer is now {room.name}.")
+  }
+
+  db.meetings.put((series_id, date), Meeting { ..meeting, status: :booked(room.id) })
 }
 
 fn no_such_date() -> calls.CallError { calls.not_found("The series doesn't meet on that date.") }

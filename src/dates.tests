@@ -1,4 +1,4 @@
-import calls { ExportCall }
+import calls { Edit, ExportCall }
 import server/scenarios { TestClient, anonymous, kill, start, wait }
 import ../share/requests { Request, tuesdays }
 import ../share/slots { day }
@@ -8,6 +8,7 @@ import ./people { invited }
 import ./plans { book, crowd_tuesdays, plan_for, rooms_in }
 import ./rooms { furnish }
 import ./series
+import ./office
 
 with scenarios
 
@@ -86,5 +87,51 @@ test "ending a series spares a meeting that's under way, and one that's over sta
     wait(30m)
     expect refusal(admin, Server.dates.give_back(sync, day("2027-03-01")))
       == "That meeting is already over."
+  })
+}
+
+// The call that accepts what's on offer for the series' date at this position.
+fn accepting(organizer: TestClient, id: Str, position: Int) -> ExportCall<()> {
+  shown = copy organizer.send(Server.series.one(id)).dates[position]
+  Server.dates.book(id, shown.date, shown.offer?.id else panic("nothing is on offer"))
+}
+
+test "an offer that has gone stale books nothing" {
+  play(() => {
+    admin = furnish()
+    sync = book(admin, "Sync", tuesdays())
+    admin.send(Server.dates.give_back(sync, day("2027-03-02")))
+    cedar = accepting(admin, sync, 0)
+    _ = book(admin, "Hiring", tuesdays("2027-03-02", "2027-03-02"))
+    expect refusal(admin, cedar).ends_with("the room on offer is now Atrium.")
+    _ = book(admin, "Board", tuesdays("2027-03-02", "2027-03-02"))
+    expect refusal(admin, cedar).ends_with("no room is free then any more.")
+    expect outline(admin, sync) == "x Cedar Cedar Cedar Cedar"
+  })
+}
+
+test "a date is offered its usual room before a smaller one, and only its organizer can accept" {
+  play(() => {
+    (admin, ann) = (furnish(), joined("ann"))
+    _ = book(admin, "Hiring", tuesdays("2027-03-09", "2027-03-09"))
+    sync = book(ann, "Sync", tuesdays())
+    ann.send(Server.dates.give_back(sync, day("2027-03-02")))
+    booking = accepting(ann, sync, 0)
+    expect refusal(admin, booking) == "That isn't your series."
+    ann.send(booking)
+    expect outline(ann, sync) == "Atrium Atrium Atrium Atrium Atrium"
+    expect refusal(ann, booking) == "That date already has a room."
+  })
+}
+
+test "an offer lapses when the meeting begins, by the office's clock" {
+  play(() => {
+    admin = furnish()
+    sync = book(admin, "Sync", Request { ..tuesdays(), weekday: 1 })
+    admin.send(Server.dates.give_back(sync, day("2027-03-01")))
+    booking = accepting(admin, sync, 0)
+    _ = admin.send(Server.office.set_time_zone(Edit<Text?>.of(none, "Europe/Berlin")))
+    expect refusal(admin, booking) == "It's too late to book that date."
+    expect admin.send(Server.series.one(sync)).dates[0].offer is none
   })
 }

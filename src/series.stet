@@ -7,13 +7,21 @@ import ../share/requests { Request }
 import ../share/slots { OfficeTime }
 import ./access
 import ./account
+import ./dates
 import ./state { Meeting, Series, State }
 import ./vacancies
 
 // `manager` is the name of whoever gave a date back, unless that was its organizer.
 pub type Standing = booked(RoomLabel) | left_over | given_back(manager: Text?)
 
-pub data SeriesDate { key date: Date, standing: Standing, has_begun: Bool, is_over: Bool }
+// `offer` is a free room for a date that has none.
+pub data SeriesDate {
+  key date: Date,
+  standing: Standing,
+  offer: RoomLabel?,
+  has_begun: Bool,
+  is_over: Bool,
+}
 
 pub data ShownSeries {
   key id: Text,
@@ -65,6 +73,7 @@ fn show_date(
       :given_back(user_id) if user_id == saved.organizer_id => :given_back(none)
       :given_back(user_id) => :given_back(account.name_of(db, user_id))
     },
+    offer: dates.offer(db, clock, saved, date, meeting),
     has_begun: clock.has_reached(date, meeting.slot.start),
     is_over: clock.has_reached(date, meeting.slot.end),
   }

@@ -74,3 +74,17 @@ test "a date is given back with no complaint, whatever the network does" {
     expect outline(admin, sync) == "Cedar x Cedar Cedar Cedar"
   })
 }
+
+test "a left-over date is offered a room that comes free" {
+  play(() => {
+    (admin, ann) = (furnish(), joined("ann"))
+    board = book(admin, "Board", tuesdays("2027-03-09", "2027-03-09", 15))
+    tab = ann.open_tab("/series/{book(ann, "Sync", tuesdays("2027-03-01", "2027-03-16", 15))}")
+    expect tab.is_visible("None that fits is free")
+    admin.send(Server.dates.give_back_rest(board))
+    wait(5s)
+    expect tiles(tab) == "Atrium, No room, Atrium"
+    tab.click("Book Atrium on Tue, Mar 9")
+    expect tiles(tab) == "Atrium, Atrium, Atrium"
+  })
+}

@@ -64,13 +64,34 @@ view SavedDate(shown: ShownSeries, day: SeriesDate) {
           <GiveBackButton series_id={shown.id} day={day} room={room}/>
         }
       }
-      :left_over => <p><strong>"No room"</strong></p>
+      :left_over => <p>
+        <strong>"No room"</strong>
+        if day.offer is not none {
+          <small>"One is free now"</small>
+        } else if not day.has_begun {
+          <small>"None that fits is free"</small>
+        }
+      </p>
       :given_back(manager) => <p>
         <strong>"Given back"</strong>
         if manager is some(name) { <small>"by {name}"</small> }
       </p>
     }
+    if shown.may_organize and day.offer is some(room) {
+      <BookButton series_id={shown.id} day={day} room={room}/>
+    }
   </DateTile>
+}
+
+view BookButton(series_id: Text, day: SeriesDate, room: RoomLabel) {
+  <button
+    class="small offer"
+    aria-label="Book {room.name} on {wording.short_date(day.date)}"
+    data-tip="{room.name} seats {room.seats}"
+    on.click={await Server.dates.book(series_id, day.date, room.id)}
+  >
+    <span>"Book {room.name}"</span>
+  </button>
 }
 
 view GiveBackButton(series_id: Text, day: SeriesDate, room: RoomLabel) {
