@@ -6,7 +6,7 @@ import ./main { play }
 test "a manager finds the office's time zone, and its clock and date follow"
     with scenarios, test_tabs {
   play(() => {
-    tab = signed_in("admin").open_tab("/")
+    tab = signed_in("admin").open_tab("/rooms")
     expect tab.has_text(css(".office-clock"), "It's 9:00 AM on Mon, Mar 1 at the office (UTC). Set")
     tab.click("Set time zone")
     tab.type("Time zone", "pago pago")

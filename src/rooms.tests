@@ -14,7 +14,7 @@ pub fn furnish() -> TestClient {
 
 test "a manager adds a room, and is told of each mistake" with scenarios, test_tabs {
   play(() => {
-    tab = furnish().open_tab("/")
+    tab = furnish().open_tab("/rooms")
     tab.click("Add a room")
     tab.type("Name", " CEDAR")
     tab.type("Number of seats", "5000")
@@ -33,7 +33,7 @@ test "a manager adds a room, and is told of each mistake" with scenarios, test_t
 test "an employee can't add a room, and a visitor can't see any" with scenarios, test_tabs {
   play(() => {
     ann = joined("ann")
-    tab = ann.open_tab("/")
+    tab = ann.open_tab("/rooms")
     expect tab.is_visible("No rooms have been listed yet.") and not tab.is_visible("Add a room")
     expect ann.send(Server.rooms.add(RoomDetails { name: "Mine", seats: 1 })) fails e
       and e.kind is :forbidden

@@ -2,7 +2,8 @@
 import test_tabs { BrowserTab, css }
 import server/scenarios { becomes_true, wait }
 import ../share/requests { tuesdays }
-import ./account { joined }
+import ../share/slots { day }
+import ./account { joined, signed_in }
 import ./dates { outline }
 import ./main { play }
 import ./plans { book, crowd_tuesdays }
@@ -86,5 +87,53 @@ test "a left-over date is offered a room that comes free" {
     expect tiles(tab) == "Atrium, No room, Atrium"
     tab.click("Book Atrium on Tue, Mar 9")
     expect tiles(tab) == "Atrium, Atrium, Atrium"
+  })
+}
+
+test "the first screen has the user's own series, and their next five meetings in order" {
+  play(() => {
+    (admin, ann) = (furnish(), joined("ann"))
+    crowd_tuesdays(admin)
+    sync = book(ann, "Sync", tuesdays())
+    _ = book(ann, "Standup", Request { ..tuesdays(head_count: 3), weekday: 1 })
+    ann.send(Server.dates.give_back(sync, day("2027-03-02")))
+    ann.send(Server.dates.give_back_rest(book(ann, "Retro", tuesdays(head_count: 3))))
+    wait(2h)
+
+    tab = ann.open_tab("/")
+    expect tab.texts(css(".next .leaf")) == ["Mar 8", "Mar 9", "Mar 15", "Mar 16", "Mar 22"]
+    expect tab.texts(css(".next .place"))[1..4]
+      == ["Tue 10:00 AM · Atrium", "Mon 10:00 AM · Nook", "Tue 10:00 AM · No room"]
+    expect tab.texts(css("article h2")) == ["Standup", "Sync"]
+    squares = ["over", "given-back", "elsewhere", "left-over"].flat_map(
+      kind => tab.texts(css(".strip .{kind}"))
+    )
+    expect squares == ["1", "2", "9", "16"]
+    tab.click("Finished (1)")
+    expect tab.texts(css("article h2")) == ["Retro"]
+  })
+}
+
+test "the first screen says when a room comes free, or a manager gives dates back" {
+  play(() => {
+    (admin, ann) = (furnish(), joined("ann"))
+    board = book(admin, "Board", tuesdays("2027-03-09", "2027-03-16", 15))
+    sync = book(ann, "Sync", tuesdays(head_count: 15))
+    ann.send(Server.dates.give_back(sync, day("2027-03-02")))
+    tab = ann.open_tab("/")
+    expect tab.count(css(".status")) == 0
+    admin.send(Server.dates.give_back(board, day("2027-03-09")))
+    expect becomes_true(5s, () => tab.is_visible("A room has come free for 1 left-over date"))
+    admin.send(Server.dates.give_back_rest(sync))
+    expect becomes_true(5s, () => tab.is_visible("An office manager has given back 4 dates"))
+  })
+}
+
+test "a new office's first screen says what to do" {
+  play(() => {
+    tab = joined("ann").open_tab("/")
+    expect tab.is_visible("There are no rooms yet") and not tab.is_visible("List the rooms")
+    expect signed_in("admin").open_tab("/").is_visible("List the rooms")
+    expect furnish().open_tab("/").is_visible("You haven't planned anything yet")
   })
 }

@@ -35,10 +35,13 @@ pub view Shell(children: view()) in Layout {
     <header>
       <a class="brand" href="/"><Icon name={icons.calendar_sync}/>"Usual Room"</a>
       <nav>
+        <a href="/" aria-current={current_if("")}><Icon name={icons.repeat}/>"Meetings"</a>
         <a href="/plan" aria-current={current_if("plan")}>
           <Icon name={icons.calendar_plus}/>"Plan"
         </a>
-        <a href="/" aria-current={current_if("")}><Icon name={icons.door_open}/>"Rooms"</a>
+        <a href="/rooms" aria-current={current_if("rooms")}>
+          <Icon name={icons.door_open}/>"Rooms"
+        </a>
         if @is_manager {
           <a href="/people" aria-current={current_if("people")}>
             <Icon name={icons.users}/>"People"

@@ -17,6 +17,7 @@ pub view RequestForm(first_date: Date, edit slot: Slot, on.change, on.find: Requ
   }
 
   // The times are in a var that a reload forgets, so the other fields mustn't come back alone.
+  // allow(unchecked-edit): The fields only suggest dates, and replace nothing that's saved.
   <form class="card" data-never-store="" on.input={on.change()} on.submit={await find(form)}>
     <WeekdayChoice suggested={first_date.weekday()}/>
     <div class="pair"><SlotFields slot={edit @slot}/></div>

@@ -19,7 +19,7 @@ fn RoomRow.new(room: ListedRoom) -> RoomRow {
   RoomRow { id: room.id, name: details.name, seats: details.seats, note: details.note }
 }
 
-view RoomsScreen() at "/" in Shell {
+view RoomsScreen() at "/rooms" in Shell {
   live listed = await Server.rooms.list()
   live is_manager = await Server.account.is_staff()
   live clock = await Server.office.clock()

@@ -46,41 +46,25 @@ view SeriesScreen(id: Text) at "/series/{id}" in Shell {
 
 view SavedDate(shown: ShownSeries, day: SeriesDate) {
   <DateTile date={day.date} kind={kind_of(shown, day)} is_over={day.is_over}>
-    match day.standing {
-      :booked(room) => {
-        <p>
-          <strong>{room.name}</strong>
-          <small>
-            if day.is_over {
-              "Over"
-            } else if day.has_begun {
-              "Under way"
-            } else {
-              "Seats {room.seats}"
-            }
-          </small>
-        </p>
-        if shown.may_give_back and not day.is_over {
-          <GiveBackButton series_id={shown.id} day={day} room={room}/>
-        }
-      }
-      :left_over => <p>
-        <strong>"No room"</strong>
-        if day.offer is not none {
-          <small>"One is free now"</small>
-        } else if not day.has_begun {
-          <small>"None that fits is free"</small>
-        }
-      </p>
-      :given_back(manager) => <p>
-        <strong>"Given back"</strong>
-        if manager is some(name) { <small>"by {name}"</small> }
-      </p>
+    <p><strong>{wording.place(day.standing)}</strong><small>{remark(day)}</small></p>
+    if shown.may_give_back and not day.is_over and day.standing is :booked(room) {
+      <GiveBackButton series_id={shown.id} day={day} room={room}/>
     }
     if shown.may_organize and day.offer is some(room) {
       <BookButton series_id={shown.id} day={day} room={room}/>
     }
   </DateTile>
+}
+
+fn remark(day: SeriesDate) -> Text {
+  match day.standing {
+    :given_back(some(manager)) => "by {manager}"
+    :given_back(none) => ""
+    _ if day.is_over => "Over"
+    _ if day.has_begun => "Under way"
+    :booked(room) => "Seats {room.seats}"
+    :left_over => if day.offer is none { "None that fits is free" } else { "One is free now" }
+  }
 }
 
 view BookButton(series_id: Text, day: SeriesDate, room: RoomLabel) {

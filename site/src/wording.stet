@@ -3,6 +3,7 @@ import locale
 import time { Date, TimeOfDay }
 import ../../share/requests { Request }
 import ../../share/slots { Slot, minutes_per_day }
+import ../../src/series { Standing }
 
 // As in "10:30 AM".
 pub fn clock_time(minute: Int) -> Text {
@@ -21,4 +22,13 @@ pub fn time_range(slot: Slot) -> Text { "{clock_time(slot.start)} – {clock_tim
 pub fn weekly(request: Request) -> Text {
   people = request.head_count.with_noun("person", "people")
   "{locale.weekday_name(request.weekday)}s, {time_range(request.slot)} · {people}"
+}
+
+// Where a saved date meets.
+pub fn place(standing: Standing) -> Text {
+  match standing {
+    :booked(room) => room.name
+    :left_over => "No room"
+    :given_back(_) => "Given back"
+  }
 }
