@@ -27,6 +27,8 @@
   overflow-wrap: anywhere;
 }
 
+.details :global(p) { margin: 0 }
+.details :global(mark) { padding: 0 .35rem; border-radius: 4px; background: var(--foreground); color: var(--background) }
 .details :global(small) { display: block; color: var(--muted-foreground) }
 
 .leaf {

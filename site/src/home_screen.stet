@@ -78,7 +78,7 @@ view SeriesList(mine: List<ShownSeries>) {
     >
       view label(tab) { "{tab.label} ({mine.count(it => stage_of(it) == tab)})" }
     </tabs.Tabs>
-    <tabs.Panel id="stages" class="stack">
+    <tabs.Panel id="stages" class="stack cards">
       for shown in @listed { <SeriesCard shown={shown}/> }
       if @listed.is_empty() { <p class="empty">"You have no {@stage.name} series."</p> }
     </tabs.Panel>

@@ -1,4 +1,5 @@
 main { --tile-width: 19rem }
 h1 { overflow-wrap: anywhere }
-.offer { max-width: 55% }
-.offer span { overflow: hidden; text-overflow: ellipsis; white-space: nowrap }
+.stats { margin-bottom: 2rem }
+dd { font-size: 1.4rem }
+button { flex: none }

@@ -46,7 +46,11 @@ view SeriesScreen(id: Text) at "/series/{id}" in Shell {
 
 view SavedDate(shown: ShownSeries, day: SeriesDate) {
   <DateTile date={day.date} kind={kind_of(shown, day)} is_over={day.is_over}>
-    <p><strong>{wording.place(day.standing)}</strong><small>{remark(day)}</small></p>
+    <p>
+      <strong>{wording.place(day.standing)}</strong>
+      if day.standing is :given_back(some(manager)) { <span>" by {manager}"</span> }
+      <small>{remark(day)}</small>
+    </p>
     if shown.may_give_back and not day.is_over and day.standing is :booked(room) {
       <GiveBackButton series_id={shown.id} day={day} room={room}/>
     }
@@ -58,23 +62,23 @@ view SavedDate(shown: ShownSeries, day: SeriesDate) {
 
 fn remark(day: SeriesDate) -> Text {
   match day.standing {
-    :given_back(some(manager)) => "by {manager}"
-    :given_back(none) => ""
+    _ if day.offer is some(room) => "{room.name} is free"
+    :given_back(_) => ""
     _ if day.is_over => "Over"
     _ if day.has_begun => "Under way"
     :booked(room) => "Seats {room.seats}"
-    :left_over => if day.offer is none { "None that fits is free" } else { "One is free now" }
+    :left_over => "None that fits is free"
   }
 }
 
 view BookButton(series_id: Text, day: SeriesDate, room: RoomLabel) {
   <button
-    class="small offer"
+    class="small"
     aria-label="Book {room.name} on {wording.short_date(day.date)}"
     data-tip="{room.name} seats {room.seats}"
     on.click={await Server.dates.book(series_id, day.date, room.id)}
   >
-    <span>"Book {room.name}"</span>
+    "Book it"
   </button>
 }
 

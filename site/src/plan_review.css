@@ -1,0 +1,2 @@
+h2 { font-size: 1.4rem }
+.alert p { max-width: none }
