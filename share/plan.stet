@@ -13,3 +13,5 @@ pub data Placement { key date: Date, room: RoomLabel? }
 pub data Plan { usual: RoomLabel, placements: List<Placement> }
 
 pub fn Plan.placed_count(self) -> Int { @placements.count(placement => placement.room is not none) }
+
+pub fn Plan.has_gaps(self) -> Bool { @placements.any(placement => placement.room != @usual) }

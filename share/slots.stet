@@ -24,6 +24,11 @@ pub fn Slot.starting_at(self, start: Minute) -> Slot {
   Slot { start, end: min(start + @end - @start, minutes_per_day) }
 }
 
+// Returns none if it would no longer fit in the day.
+pub fn Slot.shifted(self, minutes: Int) -> Slot? {
+  Slot { start: try Minute.of(@start + minutes), end: try Minute.of(@end + minutes) }
+}
+
 // What the office's calendar and clock show.
 pub data OfficeTime { today: Date, minute: Int }
 

@@ -102,3 +102,34 @@ test "a series is saved once, whatever the network does" {
     expect admin.send(Server.series.mine()).size == 1 and tab.title() == "Sync"
   })
 }
+
+test "the chart shows when each room that fits is free" {
+  play(() => {
+    admin = furnish()
+    crowd_tuesdays(admin)
+    _ = book(admin, "Party", tuesdays("2027-03-23", "2027-03-23", 20))
+    tab = ask(admin)
+    tab.click("Why these rooms?")
+    expect tab.texts(css(".vacancies .room")) == ["Cedar seats 8", "Atrium seats 20"]
+    expect tab.texts(css(".vacancies .count")) == ["Free on 3 of 5", "Free on 2 of 5"]
+    for i, tip in ["2: free", "9: in your plan", "16: taken", "23: taken", "30: taken"] {
+      expect tab.attribute(css(".vacancies li:last-child i:nth-child({i + 1})"), "data-tip")
+        == "Tue, Mar {tip}"
+    }
+  })
+}
+
+test "a plan with gaps suggests nearby times that have none" {
+  play(() => {
+    admin = furnish()
+    crowd_tuesdays(admin)
+    tab = ask(admin)
+    expect tab.texts(css(".other-times button")) == ["9:00 AM", "11:00 AM", "11:30 AM"]
+    tab.click(css(".other-times button", text: "11:00 AM"))
+    expect tab.is_visible("Tuesdays, 11:00 AM – 12:00 PM · 6 people")
+      and tab.value("Starts") == "660"
+    expect tiles(tab) == "Cedar, Cedar, Cedar, Cedar, Cedar"
+      and tab.is_enabled("Save and book 5 dates")
+    expect not tab.is_visible(css(".other-times"))
+  })
+}

@@ -6,7 +6,7 @@ import server/private_rows { Private }
 import ../share/heading { Heading }
 import ../share/plan { Placement, Plan, Vacancy }
 import ../share/requests { Request }
-import ../share/slots { OfficeTime }
+import ../share/slots { OfficeTime, Slot }
 import ./planner
 import ./state { Meeting, MeetingKey, Meetings, Series, State }
 import ./vacancies
@@ -21,6 +21,28 @@ const max_days_ahead = 731
 
 export query preview(_: User, db: State, now: Now, request: Request) -> Proposal {
   propose(db, db.office_time(now), request)
+}
+
+const shifts_in_minutes = [30, -30, 60, -60, 90, -90, 120, -120]
+const max_other_times = 3
+
+// The nearest times at which one room could have every date of the request.
+export query other_times(_: User, db: State, now: Now, request: Request) -> List<Slot> {
+  clock = db.office_time(now)
+  dates = dates_to_come(request, clock)
+  var slots = List<Slot>()
+  for shift in shifts_in_minutes {
+    slot = request.slot.shifted(shift) else continue
+    if dates.any(date => clock.has_reached(date, slot.start)) { continue }
+    found = vacancies.find(db, slot, dates)
+    if found.any(it => it.room.seats >= request.head_count and it.free_dates == dates) {
+      slots.push(slot)
+    }
+
+    if slots.size == max_other_times { break }
+  }
+
+  slots.sorted_by(slot => slot.start)
 }
 
 // `seen` comes from the browser, so it's only compared with a plan that's made here and now.

@@ -136,3 +136,15 @@ test "a series outlasts a crash, and is saved once if it's sent again" {
     expect rooms_in(plan_for(admin, tuesdays())) == "Atrium Atrium Atrium Atrium Atrium"
   })
 }
+
+test "no time is suggested that has begun, or that runs past midnight" {
+  play(() => {
+    admin = furnish()
+    (today, late) = (
+      Request { ..tuesdays(), weekday: 1, slot: Slot { start: 570, end: 600 } },
+      Request { ..tuesdays(), slot: hours(23, 24) },
+    )
+    expect admin.send(Server.plans.other_times(today)).map(it => Int(it.start)) == [600, 630, 660]
+    expect admin.send(Server.plans.other_times(late)).map(it => Int(it.start)) == [1290, 1320, 1350]
+  })
+}

@@ -7,9 +7,11 @@ import ../../share/slots { Slot }
 import ../../src/office
 import ../../src/plans { Proposal }
 import ./layout { Shell }
+import ./other_times { OtherTimes }
 import ./plan_review { PlanReview, StaleNotice }
 import ./request_form { RequestForm }
 import ./save_form { SaveForm }
+import ./vacancy_chart { VacancyChart }
 
 view PlanScreen(from: Date? = none) at "/plan" in Shell {
   live clock = await Server.office.clock()
@@ -25,6 +27,11 @@ view PlanScreen(from: Date? = none) at "/plan" in Shell {
     @proposal = await Server.plans.preview(request)
     (@stale_plan, @is_edited) = (none, false)
     Window.focus("plan")
+  }
+
+  fn try_time(request: Request, other_slot: Slot) {
+    (@slot, @is_edited) = (other_slot, true)
+    await find_rooms(Request { ..request, slot: other_slot })
   }
 
   // Moving the focus keeps a second press of Enter from saving the new plan unread.
@@ -56,6 +63,13 @@ view PlanScreen(from: Date? = none) at "/plan" in Shell {
           }
           <div class="stack review" class.outdated={@is_edited}>
             <PlanReview proposal={proposal} stale_plan={@stale_plan}/>
+            if proposal.plan.has_gaps() and not @is_edited {
+              <OtherTimes
+                request={proposal.request}
+                on.pick={await try_time(proposal.request, value)}
+              />
+            }
+            <VacancyChart vacancies={proposal.vacancies} plan={proposal.plan}/>
           </div>
           if proposal.plan.placed_count() > 0 {
             <SaveForm proposal={proposal} is_outdated={@is_edited} on.stale={show_again(value)}/>
