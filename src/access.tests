@@ -90,7 +90,7 @@ fn set_up_users(name: Str) -> Customer {
     staff_only: [
       "/_calls/office/* except /_calls/office/clock",
       "/_calls/people/*",
-      "/_calls/rooms/* except /_calls/rooms/list",
+      "/_calls/rooms/* except /_calls/rooms/list /_calls/rooms/are_any_listed",
     ],
     refused: [(signed_out, "/_calls/account/my_name"), (clerk, only_for_admins)],
     leavers: [(leaver, admin.new_call(Server.people.set_disabled(leaver_id, true)))],

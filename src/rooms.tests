@@ -1,7 +1,10 @@
 import test_tabs { css }
 import server/scenarios { TestClient, anonymous }
+import ../share/requests { tuesdays }
 import ./account { joined, signed_in }
+import ./dates { outline }
 import ./main { play }
+import ./plans { book, plan_for, titled }
 
 // Lists three rooms, whose order by size isn't their order by name or by age. Returns the admin.
 pub fn furnish() -> TestClient {
@@ -38,5 +41,52 @@ test "an employee can't add a room, and a visitor can't see any" with scenarios,
     expect ann.send(Server.rooms.add(RoomDetails { name: "Mine", seats: 1 })) fails e
       and e.kind is :forbidden
     expect anonymous().send(Server.rooms.list()) fails e and e.kind is :signed_out
+  })
+}
+
+test "a room can't be made too small for a meeting that has it" with scenarios, test_tabs {
+  play(() => {
+    admin = furnish()
+    sync = book(admin, "Sync", tuesdays("2027-03-08", "2027-03-21"))
+    tab = admin.open_tab("/rooms")
+    expect tab.texts(css("tbody tr > :nth-child(4)")) == ["0", "2", "0"]
+    tab.click("Change Cedar")
+    tab.click("Edit")
+    tab.type("Name", "Oak")
+    tab.type("Number of seats", "5")
+    tab.click("Save")
+    expect tab.is_visible("A meeting of 6 has this room on 2027-03-09. Give that date back first.")
+    tab.type("Number of seats", "6")
+    tab.click("Save")
+    expect outline(admin, sync) == "Oak Oak"
+  })
+}
+
+test "a retired room keeps its meetings, and gets no more until it's back"
+    with scenarios, test_tabs {
+  play(() => {
+    (admin, april) = (furnish(), tuesdays("2027-04-01", "2027-04-30"))
+    (sync, seen) = (book(admin, "Sync", tuesdays()), plan_for(admin, april))
+    tab = admin.open_tab("/rooms")
+    tab.click("Change Cedar")
+    tab.click("Retire")
+    tab.click("Retire it")
+    expect tab.is_visible("Retired") and outline(admin, sync) == "Cedar Cedar Cedar Cedar Cedar"
+    expect admin.send(Server.plans.save(april, seen, titled("More"))) is :stale(fresh)
+      and fresh.plan.usual.name == "Atrium"
+    tab.click("Change Cedar")
+    tab.click("Put back in use")
+    expect plan_for(admin, april) == seen
+  })
+}
+
+test "an employee can't edit or retire a room" with scenarios, test_tabs {
+  play(() => {
+    (_, ann) = (furnish(), joined("ann"))
+    expect ann.open_tab("/rooms").count(css("tbody button")) == 0
+    nook = copy ann.send(Server.rooms.list())[0]
+    change = Edit.of(nook.details, RoomDetails { name: "Mine", seats: 1 })
+    expect ann.send(Server.rooms.update(nook.id, change)) fails e and e.kind is :forbidden
+    expect ann.send(Server.rooms.set_retired(nook.id, true)) fails e and e.kind is :forbidden
   })
 }

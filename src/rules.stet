@@ -20,6 +20,14 @@ pub State is saved_state.Stored {
     kept_rooms = tx.keeps_rule("only an office manager can change the rooms", may_change_rooms)
     proved require kept_rooms
 
+    rooms_last = rooms.all_changes(before.rooms, (id, old_room, new_room) => {
+      was = old_room else return true
+      seats = new_room?.details.seats else return false
+      seats >= was.details.seats or first_too_large(meetings, id, seats, clock) is none
+    })
+
+    tx.guard_rule("a room isn't removed, or made too small for a meeting that has it", rooms_last)
+
     may_change_zone = time_zone == before.time_zone or is_manager
     kept_zone = tx.keeps_rule("only an office manager can set the time zone", may_change_zone)
     proved require kept_zone

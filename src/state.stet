@@ -60,6 +60,20 @@ pub MeetingIndexes is store.Indexes<MeetingKey, Meeting> {
 
 pub type Meetings = store.Table<MeetingKey, Meeting, store.InMemory, MeetingIndexes>
 
+// Finds a meeting that has this room, isn't over, and wouldn't fit in that many seats.
+pub fn first_too_large(
+  meetings: Meetings,
+  room_id: Text,
+  seats: Int,
+  clock: OfficeTime,
+) -> (MeetingKey, Meeting)? {
+  booked =
+    meetings.all_by(it => it.room_day).from((room_id, clock.today)).through(room_id).to_list()
+  booked.first_where(((key, meeting)) => {
+    meeting.head_count > seats and not clock.has_reached(key.1, meeting.slot.end)
+  })
+}
+
 pub type State {
   // By user id. Show these to others, and not email addresses.
   pub names: store.Table<Text, UserName> = store.Table(),

@@ -48,7 +48,7 @@ test "only staff can set someone else's name" {
 
 test "only an office manager can change the rooms" {
   expect is_allowed("bo", manager, db => db.rooms.put("nook", room("Nook", 4)))
-  expect not is_allowed("bo", db => db.rooms.put(each("cedar", "nook"), room("Nook", 4)))
+  expect not is_allowed("bo", db => db.rooms.put(each("birch", "nook"), room("Nook", 4)))
 }
 
 test "only an office manager can set the time zone" {
@@ -107,4 +107,11 @@ test "only its organizer can rename a series" {
   renamed = Private("ann", Title("Standup"))
   expect is_allowed("ann", db => db.titles.put("anns", renamed))
   expect not is_allowed("bo", manager, db => db.titles.put("anns", renamed))
+}
+
+test "a room isn't removed, or made too small for a meeting that has it" {
+  expect is_allowed("bo", manager, db => db.rooms.put("cedar", room("Cedar", 6)))
+  expect is_allowed("bo", manager, db => db.rooms.put("birch", room("Birch", 1)))
+  expect not is_allowed("bo", manager, db => db.rooms.put("cedar", room("Cedar", 5)))
+  expect not is_allowed("bo", manager, db => db.rooms.remove("birch"))
 }

@@ -14,7 +14,7 @@ import ./wording
 
 view HomeScreen() at "/" in Shell {
   live mine = await Server.series.mine()
-  live listed_rooms = await Server.rooms.list()
+  live has_rooms = await Server.rooms.are_any_listed()
   live is_manager = await Server.account.is_staff()
 
   <title>"Your meetings"</title>
@@ -23,7 +23,7 @@ view HomeScreen() at "/" in Shell {
       <h1>"Your meetings"</h1>
       <a class="button primary" href="/plan"><Icon name={icons.plus}/>"Plan a series"</a>
     </header>
-    if @listed_rooms.is_empty() {
+    if not @has_rooms {
       <div class="empty">
         <Icon name={icons.door_open}/>
         <h2>"There are no rooms yet"</h2>

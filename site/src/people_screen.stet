@@ -41,7 +41,7 @@ view PeopleScreen() at "/people" in Shell {
   </main>
 }
 
-// The table sorts and searches by these fields.
+// The table finds each column's field by its name.
 data PersonRow { person: Person }
 
 PersonRow is fields.Fields

@@ -2,7 +2,7 @@
 import editing { Draft }
 import widgets/dialog
 import ../../share/room_details { RoomDetails }
-import ../../src/rooms
+import ../../src/rooms { ListedRoom }
 import ./layout { Field }
 
 pub view NewRoomDialog(on.close) {
@@ -22,6 +22,28 @@ pub view NewRoomDialog(on.close) {
       <footer>
         <button type="button" on.click={on.close()}>"Cancel"</button>
         <button class="primary">"Add room"</button>
+      </footer>
+    </form>
+  </dialog.Dialog>
+}
+
+pub view EditRoomDialog(room: ListedRoom, on.close) {
+  var draft = Draft.of(room.details)
+
+  <dialog.Dialog aria-label="Edit room" on.close={on.close()}>
+    <form
+      edits={edit @draft}
+      key={room.id}
+      on.submit={
+        await Server.rooms.update(room.id, form)
+        on.close()
+      }
+    >
+      <h2>"Edit room"</h2>
+      <RoomFields details={edit @draft}/>
+      <footer>
+        <button type="button" on.click={on.close()}>"Cancel"</button>
+        <button class="primary">"Save"</button>
       </footer>
     </form>
   </dialog.Dialog>
