@@ -11,6 +11,7 @@ import ./plans { book, plan_for }
 import ./rooms { furnish }
 import ./series
 import ./dates
+import ./schedule
 
 // This fails if a user can see or change what's another's, or use what's only for staff. It finds
 // each export by itself, so keep it when you replace the example. If the app is meant to share
@@ -23,6 +24,7 @@ test "each route keeps users apart" with scenarios {
     :shared("/_calls/rooms/list"),
     :shared("/_calls/plans/preview"),
     :shared("/_calls/series/one"),
+    :shared("/_calls/schedule/day"),
   ])
 }
 
@@ -60,7 +62,8 @@ test "nobody else, not even an admin, can tell what a private series is called" 
       })),
     )
 
-    // The test can't make up a request that clashes with the secret one.
+    // The test can't make up a date or a request that meets the secret series.
+    _ = bo.send(Server.schedule.day(plan.placements[0].date))
     _ = (plan_for(admin, tuesdays()), book(bo, "Sync", tuesdays()))
   })
 }

@@ -9,6 +9,7 @@ import ./people
 import ./plans
 import ./reset
 import ./rooms
+import ./schedule
 import ./series
 import ./state { database }
 
@@ -28,6 +29,7 @@ pub fn add(edit router: backend.Router) {
   plans.add_routes(edit router)
   reset.add_routes(edit router)
   rooms.add_routes(edit router)
+  schedule.add_routes(edit router)
   series.add_routes(edit router)
   backend.add_sign_out(edit router, database)
   router.background(() => account_mail.send_codes(database))

@@ -9,6 +9,7 @@ import ./people_screen
 import ./plan_screen
 import ./reset_screens
 import ./rooms_screen
+import ./schedule_screen
 import ./series_screen
 import ./welcome { Welcome }
 

@@ -39,6 +39,9 @@ pub view Shell(children: view()) in Layout {
         <a href="/plan" aria-current={current_if("plan")}>
           <Icon name={icons.calendar_plus}/>"Plan"
         </a>
+        <a href="/schedule" aria-current={current_if("schedule")}>
+          <Icon name={icons.calendar_range}/>"Schedule"
+        </a>
         <a href="/rooms" aria-current={current_if("rooms")}>
           <Icon name={icons.door_open}/>"Rooms"
         </a>

@@ -1,0 +1,77 @@
+// One day's bookings, for every room.
+import icons { Icon }
+import locale
+import time { Date }
+import ../../src/schedule
+import ./layout { Shell }
+import ./timeline { Timeline }
+
+view ScheduleScreen(edit date: Date? = none) at "/schedule" in Shell {
+  live day = await Server.schedule.day(@date)
+  live booking_count = @day.rooms.sum(room => room.bookings.size)
+
+  <title>"Schedule"</title>
+  <main class="flow">
+    <header>
+      <hgroup>
+        <h1>{locale.date(@day.date, :full)}</h1>
+        <p>
+          if @booking_count == 0 {
+            "Nothing is booked."
+          } else {
+            "{@booking_count.with_noun("meeting", "meetings")}"
+          }
+        </p>
+      </hgroup>
+      <div class="row">
+        <a class="button" href="/schedule">"Today"</a>
+        <input
+          type="date"
+          aria-label="Go to date"
+          value={some(@date else @day.date)}
+          on.change={if value is not none { @date = value }}
+        />
+      </div>
+    </header>
+    <Week chosen={@day.date} today={@day.clock.today}/>
+    if @day.rooms.is_empty() {
+      <p class="empty">"There are no rooms to show."</p>
+    } else {
+      <Timeline day={@day}/>
+      if @day.date >= @day.clock.today {
+        <p><a href="/plan?from={@day.date}">"Plan a series that starts on this day"</a></p>
+      }
+    }
+  </main>
+}
+
+view Week(chosen: Date, today: Date) {
+  <div class="week">
+    <a
+      class="button ghost icon"
+      aria-label="Previous week"
+      href="/schedule?date={chosen.plus_days(-7) else chosen}"
+    >
+      <Icon name={icons.chevron_left}/>
+    </a>
+    for weekday in 1..=7 {
+      date = chosen.plus_days(weekday - chosen.weekday()) else continue
+      <a
+        class="day"
+        class.today={date == today}
+        href="/schedule?date={date}"
+        aria-current={if date == chosen { "date" }}
+      >
+        <small>{locale.date(date, :short_weekday)}</small>
+        " {date.day}"
+      </a>
+    }
+    <a
+      class="button ghost icon"
+      aria-label="Next week"
+      href="/schedule?date={chosen.plus_days(7) else chosen}"
+    >
+      <Icon name={icons.chevron_right}/>
+    </a>
+  </div>
+}

@@ -1,0 +1,61 @@
+import test_tabs { BrowserTab, css }
+import server/scenarios
+import ../share/requests { Request, tuesdays }
+import ../share/slots { hours }
+import ./account { joined }
+import ./dates
+import ./main { play }
+import ./plans { book }
+import ./rooms { furnish }
+
+// Reads the hours that an element covers off the drawing, given the first and last that it shows.
+fn hours_drawn(tab: BrowserTab, target: Str, first: F64, last: F64) -> Text {
+  (track, box) = (tab.bounding_boxes(css(".track"))[0], tab.bounding_boxes(target)[0])
+  edges = [box.x, box.x + box.width].map(x => first + (x - track.x) / track.width * (last - first))
+  edges.map(hour => hour.to_fixed(1)).join(" to ")
+}
+
+test "the schedule draws each of a day's meetings in its room, at its time"
+    with scenarios, test_tabs {
+  play(() => {
+    (admin, ann) = (furnish(), joined("ann"))
+    _ = book(
+      admin,
+      "Layoffs",
+      Request { ..tuesdays(head_count: 15), slot: hours(17, 20) },
+      is_private: true,
+    )
+    sync = book(ann, "Sync", tuesdays())
+    ann.send(Server.dates.give_back(sync, slots.day("2027-03-09")))
+
+    tab = ann.open_tab("/schedule")
+    expect tab.is_visible("Monday, March 1, 2027") and tab.is_visible("Nothing is booked.")
+    expect hours_drawn(tab, css(".now"), 8.0, 18.0) == "9.0 to 9.0"
+
+    tab.click("Tue 2")
+    expect tab.is_visible("2 meetings") and tab.count(css(".now")) == 0
+    expect tab.texts(css("[aria-label=Cedar] .mine b")) == ["Sync"]
+    expect tab.texts(css("[aria-label=Atrium] .booking:not(.mine) b")) == ["Private meeting"]
+    labels = tab.texts(css("small.hour"))
+    expect labels.size == 12 and labels[0] == "8:00 AM"
+    expect hours_drawn(tab, "Sync, 10:00 AM – 11:00 AM, ann", 8.0, 20.0) == "10.0 to 11.0"
+    expect hours_drawn(tab, "Private meeting, 5:00 PM – 8:00 PM, Admin", 8.0, 20.0)
+      == "17.0 to 20.0"
+
+    tab.click("Next week")
+    expect tab.texts(css(".booking b")) == ["Private meeting"]
+    tab.type("Go to date", "2027-04-06")
+    expect tab.is_visible("Tuesday, April 6, 2027") and tab.is_visible("Nothing is booked.")
+  })
+}
+
+test "a retired room is on the schedule only while it has meetings" with scenarios {
+  play(() => {
+    admin = furnish()
+    _ = book(admin, "Sync", tuesdays())
+    admin.send(Server.rooms.set_retired(admin.send(Server.rooms.list())[1].id, true))
+    (monday, tuesday) = (Server.schedule.day(none), Server.schedule.day(slots.day("2027-03-02")))
+    expect admin.send(monday).rooms.map(it => it.room.name) == ["Nook", "Atrium"]
+    expect admin.send(tuesday).rooms.map(it => it.room.name) == ["Nook", "Atrium", "Cedar"]
+  })
+}
