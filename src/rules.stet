@@ -37,7 +37,10 @@ pub State is saved_state.Stored {
     kept_series = tx.keeps_rule("only its organizer can add or change a series", only_own_series)
     proved require kept_series
 
-    only_own_titles = titles.all_old_rows(before.titles, title => title.owner == tx.user_id)
+    only_own_titles = titles.all_changes(before.titles, (id, _, title) => {
+      series.get(id)?.organizer_id == tx.user_id and title?.owner == tx.user_id
+    })
+
     kept_titles = tx.keeps_rule("only its organizer can rename a series", only_own_titles)
     proved require kept_titles
 

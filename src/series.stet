@@ -1,6 +1,8 @@
 // Saved series, as the page shows them.
+import calls { Edit }
 import time { Date }
 import server/backend { Now, User }
+import server/private_rows { Private }
 import ../share/heading { Heading }
 import ../share/plan { RoomLabel }
 import ../share/requests { Request }
@@ -41,6 +43,14 @@ export query one(user: User, db: State, now: Now, id: Text) -> ShownSeries {
 export query mine(user: User, db: State, now: Now) -> List<ShownSeries> {
   clock = db.office_time(now)
   db.series.all_with_key(it => it.organizer, user.id).keys().map(id => show(db, user, clock, id))
+}
+
+export mutation rename(user: User, edit db: State, id: Text, change: Edit<Heading>) -> Heading {
+  saved = access.series(db, user, id, :organize)
+  heading = change.over(Heading { title: access.title(db, user, id), is_private: saved.is_private })
+  db.series.put(id, Series { ..saved, is_private: heading.is_private })
+  db.titles.put(id, Private(user.id, heading.title))
+  heading
 }
 
 fn show(db: State, user: User, clock: OfficeTime, id: Text) -> ShownSeries {

@@ -6,7 +6,7 @@ import ../share/slots { day }
 import ./account { joined, signed_in }
 import ./dates { outline }
 import ./main { play }
-import ./plans { book, crowd_tuesdays }
+import ./plans { book, crowd_tuesdays, titled }
 import ./rooms { furnish }
 
 with scenarios, test_tabs
@@ -135,5 +135,22 @@ test "a new office's first screen says what to do" {
     expect tab.is_visible("There are no rooms yet") and not tab.is_visible("List the rooms")
     expect signed_in("admin").open_tab("/").is_visible("List the rooms")
     expect furnish().open_tab("/").is_visible("You haven't planned anything yet")
+  })
+}
+
+test "only its organizer can rename a series, or make its name public" {
+  play(() => {
+    (admin, ann) = (furnish(), joined("ann"))
+    id = book(ann, "Party", tuesdays(), is_private: true)
+    exposing = Edit.of(admin.send(Server.series.one(id)).heading, titled("Exposed"))
+    expect admin.send(Server.series.rename(id, exposing)) fails e and e.kind is :forbidden
+    expect not admin.open_tab("/series/{id}").is_visible("Rename")
+
+    tab = ann.open_tab("/series/{id}")
+    tab.click("Rename")
+    tab.type("Name of the meeting", "Bo's party")
+    tab.click("Hide the name from everyone else")
+    tab.click("Save")
+    expect admin.send(Server.series.one(id)).heading == titled("Bo's party")
   })
 }

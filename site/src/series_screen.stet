@@ -8,6 +8,7 @@ import ../../src/dates
 import ../../src/series { SeriesDate, ShownSeries }
 import ./date_tiles { DateKind, DateTile, DateTiles, Tally }
 import ./layout { Shell }
+import ./rename_series { RenameButton }
 import ./wording
 
 pub fn kind_of(shown: ShownSeries, day: SeriesDate) -> DateKind {
@@ -28,7 +29,15 @@ view SeriesScreen(id: Text) at "/series/{id}" in Shell {
         <h1>{@shown.heading.title}</h1>
         <p>"{wording.weekly(@shown.request)} · Organized by {@shown.organizer}"</p>
       </hgroup>
-      if @shown.may_give_back { <EndButton shown={@shown}/> }
+      <div class="row">
+        if @shown.may_organize {
+          if @shown.heading.is_private {
+            <span class="badge"><Icon name={icons.lock}/>"Private"</span>
+          }
+          <RenameButton shown={@shown}/>
+        }
+        if @shown.may_give_back { <EndButton shown={@shown}/> }
+      </div>
     </header>
     <dl class="stats">
       <div><dt>"Usual room"</dt><dd>{@shown.usual.name}</dd></div>
