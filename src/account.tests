@@ -75,3 +75,12 @@ test "signing out clears every tab" with scenarios, test_tabs {
     expect tab.is_visible("Sign in") and not tab.is_visible("Change password")
   })
 }
+
+test "the first admin can give their real name" with scenarios, test_tabs {
+  play(() => {
+    tab = signed_in("admin").open_tab("/account")
+    tab.type("The name that colleagues see", "Mia Okafor")
+    tab.click("Save name")
+    expect tab.has_text("Account menu", "Mia Okafor")
+  })
+}
