@@ -36,6 +36,8 @@ test "the schedule draws each of a day's meetings in its room, at its time"
     expect tab.is_visible("2 meetings") and tab.count(css(".now")) == 0
     expect tab.texts(css("[aria-label=Cedar] .mine b")) == ["Sync"]
     expect tab.texts(css("[aria-label=Atrium] .booking:not(.mine) b")) == ["Private meeting"]
+    expect tab.texts(css(".agenda .when")) == ["10:00 AM – 11:00 AM", "5:00 PM – 8:00 PM"]
+    expect tab.texts(css(".agenda small")) == ["Cedar · ann", "Atrium · Admin"]
     labels = tab.texts(css("small.hour"))
     expect labels.size == 12 and labels[0] == "8:00 AM"
     expect hours_drawn(tab, "Sync, 10:00 AM – 11:00 AM, ann", 8.0, 20.0) == "10.0 to 11.0"
@@ -46,6 +48,8 @@ test "the schedule draws each of a day's meetings in its room, at its time"
     expect tab.texts(css(".booking b")) == ["Private meeting"]
     tab.type("Go to date", "2027-04-06")
     expect tab.is_visible("Tuesday, April 6, 2027") and tab.is_visible("Nothing is booked.")
+    tab.click("Plan from here")
+    expect tab.value("From") == "2027-04-06" and tab.is_checked("Tue")
   })
 }
 

@@ -18,3 +18,5 @@ input { width: auto }
 .day:hover { background: var(--muted) }
 .day.today { box-shadow: inset 0 0 0 1px var(--primary) }
 .day[aria-current] { background: var(--primary); color: var(--primary-foreground) }
+.when { flex: none; width: 9.75rem }
+.agenda div { flex: 1 1 10rem; overflow-wrap: anywhere }

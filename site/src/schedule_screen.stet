@@ -2,9 +2,10 @@
 import icons { Icon }
 import locale
 import time { Date }
-import ../../src/schedule
+import ../../src/schedule { Day }
 import ./layout { Shell }
 import ./timeline { Timeline }
+import ./wording
 
 view ScheduleScreen(edit date: Date? = none) at "/schedule" in Shell {
   live day = await Server.schedule.day(@date)
@@ -31,6 +32,9 @@ view ScheduleScreen(edit date: Date? = none) at "/schedule" in Shell {
           value={some(@date else @day.date)}
           on.change={if value is not none { @date = value }}
         />
+        if @day.date >= @day.clock.today {
+          <a class="button primary" href="/plan?from={@day.date}">"Plan from here"</a>
+        }
       </div>
     </header>
     <Week chosen={@day.date} today={@day.clock.today}/>
@@ -38,9 +42,7 @@ view ScheduleScreen(edit date: Date? = none) at "/schedule" in Shell {
       <p class="empty">"There are no rooms to show."</p>
     } else {
       <Timeline day={@day}/>
-      if @day.date >= @day.clock.today {
-        <p><a href="/plan?from={@day.date}">"Plan a series that starts on this day"</a></p>
-      }
+      if @booking_count > 0 { <Agenda day={@day}/> }
     }
   </main>
 }
@@ -74,4 +76,23 @@ view Week(chosen: Date, today: Date) {
       <Icon name={icons.chevron_right}/>
     </a>
   </div>
+}
+
+// The same meetings in order of time, with room for their whole names.
+view Agenda(day: Day) {
+  live meetings = day.rooms
+    .flat_map(line => line.bookings.map(booking => (line.room.name, booking)))
+    .sorted_by(((_, booking)) => booking.slot.start)
+
+  <ol class="list agenda" aria-label="Meetings in order of time">
+    for (room_name, booking) in @meetings key booking.series_id {
+      <li>
+        <span class="muted when">{wording.time_range(booking.slot)}</span>
+        <div>
+          <a href="/series/{booking.series_id}">{booking.title}</a>
+          <small>"{room_name} · {booking.organizer}"</small>
+        </div>
+      </li>
+    }
+  </ol>
 }

@@ -20,6 +20,7 @@ small { color: var(--muted-foreground) }
 .track { position: relative; display: flex; flex: 1 }
 .bookings { min-height: 4.25rem }
 .hour { flex: 1 1 0; min-width: 0; padding: .4rem; border-right: 1px solid var(--border); font-size: .75rem }
+.hour:last-of-type { border-right-color: transparent }
 
 .booking {
   position: absolute;

@@ -68,9 +68,11 @@ view Block(booking: Booking, hours: Hours) {
     style.left="{hours.percent_at(booking.slot.start)}%"
     style.width="{hours.percent_for(booking.slot.end - booking.slot.start)}%"
   >
-    <b>{booking.title}</b>
-    <small>
-      if booking.is_mine { "You" } else { "{booking.organizer}" }
-    </small>
+    if booking.slot.end - booking.slot.start >= 30 {
+      <b>{booking.title}</b>
+      <small>
+        if booking.is_mine { "You" } else { "{booking.organizer}" }
+      </small>
+    }
   </a>
 }
