@@ -121,6 +121,17 @@ fn propose(db: State, clock: OfficeTime, request: Request) -> Proposal {
     }
   }
 
+  // A date is only left over if no room could have it.
+  claim if succeeds {
+    every placement in result.plan.placements {
+      every id: Text {
+        if vacancies.can_host(db, id, placement.date, request.slot, request.head_count) {
+          placement.room is not none
+        }
+      }
+    }
+  }
+
   dates = dates_to_come(request, clock)
   found = vacancies.find(db, request.slot, dates)
   plan = planner.place(found, request.head_count, dates) else fail nothing_fits(found)

@@ -15,17 +15,26 @@ pub fn find(db: State, slot: Slot, dates: [Date]) -> List<Vacancy> {
     db.rooms.row(vacancy.room.id) is some(room)
       and not room.is_retired
       and vacancy.room.seats == room.details.seats
-      and every date in vacancy.free_dates { not is_taken(db, vacancy.room.id, date, slot) }
+      and every date: Date {
+        vacancy.free_dates.has(date)
+          == (dates.has(date) and not is_taken(db, vacancy.room.id, date, slot))
+      }
   }
 
-  db.rooms.all()
-    .to_list()
-    .filter(((_, room)) => not room.is_retired)
-    .map(((id, room)) => Vacancy {
-      room: label(id, room),
-      free_dates: free_dates(db, id, slot, dates),
-    })
-    .sorted_by(vacancy => unicode.name_key(vacancy.room.name))
+  // No room is overlooked.
+  claim every id: Text {
+    if db.rooms.row(id) is some(room) and not room.is_retired {
+      any vacancy in result { vacancy.room.id == id }
+    }
+  }
+
+  var found = List<Vacancy>()
+  for (id, room) in db.rooms.all().to_list() {
+    if room.is_retired { continue }
+    found.push(Vacancy { room: label(id, room), free_dates: free_dates(db, id, slot, dates) })
+  }
+
+  found.sorted_by(vacancy => unicode.name_key(vacancy.room.name))
 }
 
 fn free_dates(db: State, room_id: Str, slot: Slot, dates: [Date]) -> List<Date> {
@@ -50,7 +59,7 @@ pub spec fn can_host(db: State, room_id: Str, date: Date, slot: Slot, head_count
     and not is_taken(db, room_id, date, slot)
 }
 
-pub spec fn is_taken(db: State, room_id: Str, date: Date, slot: Slot) -> Bool {
+spec fn is_taken(db: State, room_id: Str, date: Date, slot: Slot) -> Bool {
   any key: MeetingKey {
     key.1 == date
       and db.meetings.row(key) is some(meeting)
