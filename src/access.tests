@@ -1,4 +1,5 @@
 import server/access_test { Customer }
+import server/request_search
 import server/scenarios { anonymous }
 import server/two_worlds
 import ../share/heading { Heading, Title }
@@ -66,6 +67,13 @@ test "nobody else, not even an admin, can tell what a private series is called" 
     _ = bo.send(Server.schedule.day(plan.placements[0].date))
     _ = (plan_for(admin, tuesdays()), book(bo, "Sync", tuesdays()))
   })
+}
+
+// This sends generated requests, moves the clock and restarts the server.
+test "no request breaks a rule or makes the server panic" (seed: request_search.Seed)
+    with scenarios {
+  set_time_limit(5m)
+  request_search.run(play, seed, set_up_users)
 }
 
 // List what a lower role may use after `except`, so that a route that's added later is refused too.

@@ -1,0 +1,99 @@
+#!/usr/bin/env python3
+"""Fills a large office through the built server, with several callers racing for the same rooms.
+
+Every series is as long as one can be. The server is then killed and started again, and has to have
+exactly the plans that it said it had saved, with no room promised twice.
+"""
+import concurrent.futures
+import json
+import os
+import subprocess
+import time
+import urllib.request
+import uuid
+from datetime import date, timedelta
+
+ROOMS, SERIES, CALLERS = 60, 600, 4
+URL = os.environ["URL"]
+EMAIL, PASSWORD = "admin@example.com", "a-long-password"
+browser = urllib.request.build_opener(
+    urllib.request.ProxyHandler({}), urllib.request.HTTPCookieProcessor()
+)
+
+
+def call(export, **arguments):
+    headers = {"Content-Type": "application/json", "Origin": URL, "Idempotency-Key": str(uuid.uuid4())}
+    request = urllib.request.Request(f"{URL}/_calls/{export}", json.dumps(arguments).encode(), headers)
+    with browser.open(request, timeout=60) as reply:
+        return json.loads(reply.read() or "null")
+
+
+def with_server(work):
+    settings = dict(os.environ, ADMIN_EMAIL=EMAIL, ADMIN_PASSWORD=PASSWORD)
+    with open("server.log", "ab") as log:
+        server = subprocess.Popen([os.environ["PROGRAM"]], env=settings, stdout=log, stderr=log)
+    try:
+        wait_until_serving()
+        call("account/sign_in", email=EMAIL, password=PASSWORD)
+        return work()
+    finally:
+        server.kill()
+        server.wait()
+
+
+def wait_until_serving():
+    for _ in range(600):
+        try:
+            return browser.open(f"{URL}/healthz", timeout=5).close()
+        except OSError:
+            time.sleep(0.1)
+    raise SystemExit("the server didn't start:\n" + open("server.log").read())
+
+
+def book(number):
+    first = date.today() + timedelta(days=2 + number % 200)
+    start = 9 * 60 + number % 7 * 30
+    request = {
+        "weekday": 1 + number * 5 // SERIES,
+        "slot": {"start": start, "end": start + 120},
+        "head_count": 2 + number % 11,
+        "from": str(first),
+        "until": str(first + timedelta(days=366)),
+    }
+    heading = {"title": f"Series {number}", "is_private": False}
+    plan = call("plans/preview", request=request)["plan"]
+    while any(placement.get("room") for placement in plan["placements"]):
+        outcome = call("plans/save", request=request, seen=plan, heading=heading)
+        if "saved" in outcome:
+            return outcome["saved"], plan
+        plan = outcome["stale"]["plan"]
+    return None
+
+
+def fill():
+    for number in range(ROOMS):
+        call("rooms/add", details={"name": f"Room {number}", "seats": 2 + number % 20, "note": ""})
+    with concurrent.futures.ThreadPoolExecutor(CALLERS) as callers:
+        return dict(saved for saved in callers.map(book, range(SERIES)) if saved)
+
+
+def check(plans):
+    taken = set()
+    listed = call("series/mine")
+    assert len(listed) == len(plans) > SERIES // 2
+    for series in listed:
+        slot = series["request"]["slot"]
+        rooms = [(day["date"], booked_room(day["standing"])) for day in series["dates"]]
+        assert rooms == [(it["date"], it.get("room")) for it in plans[series["id"]]["placements"]]
+        quarters = range(slot["start"], slot["end"], 15)
+        needed = {(day, room["id"], minute) for day, room in rooms if room for minute in quarters}
+        assert taken.isdisjoint(needed), f"{series['heading']['title']} shares a room"
+        taken |= needed
+
+
+def booked_room(standing):
+    return standing.get("booked") if isinstance(standing, dict) else None
+
+
+saved_plans = with_server(fill)
+with_server(lambda: check(saved_plans))
