@@ -60,13 +60,23 @@ fn expected_rooms(entries: [Entry], wish: Wish) -> List<Text> {
     .map(week => preferred.first_where(room => is_free(entries, room, week, wish)) else "-")
 }
 
+// Leaves each of the larger rooms taken in a different week, so that later plans have gaps with a
+// choice of rooms to fill them. Generated steps seldom get there by themselves.
+const opening: List<Step> = [
+  :ask(Wish { first_week: 0, more_weeks: 0, hour: 9, length: 2, head_count: 6 }),
+  :ask(Wish { first_week: 0, more_weeks: 1, hour: 9, length: 2, head_count: 6 }),
+  :ask(Wish { first_week: 2, more_weeks: 0, hour: 9, length: 2, head_count: 9 }),
+  :give_back(1),
+  :ask(Wish { first_week: 0, more_weeks: 2, hour: 9, length: 1, head_count: 6 }),
+]
+
 test "the server books what a plain room book would" (steps: [Step; 12]) with scenarios {
   set_time_limit(2m)
   play(() => {
     admin = furnish()
     admin.send(Server.rooms.add(RoomDetails { name: "Birch", seats: 8 }))
     var entries = List<Entry>()
-    for step in steps {
+    for step in opening + steps {
       match step {
         :ask(wish) => {
           expected = expected_rooms(entries, wish)

@@ -27,6 +27,7 @@ test "an organizer reviews a plan with a gap and a date left over, and saves it"
     expect tab.is_visible("Your usual room is Cedar") and tab.is_visible("Left over: Mar 16.")
     expect tab.texts(css(".leaf")) == ["Mar 2", "Mar 9", "Mar 16", "Mar 23", "Mar 30"]
     expect tiles(tab) == "Cedar, Atrium, No room, Cedar, Cedar"
+    expect tab.texts(css(".details small")) == ["Seats 8", "Seats 20", "Seats 8", "Seats 8"]
     expect tab.texts(css(".tally li")) == ["3 in Cedar", "1 in another room", "1 left over"]
 
     tab.type("Name of the meeting", " ")

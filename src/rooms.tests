@@ -1,6 +1,6 @@
 import test_tabs { css }
-import server/scenarios { TestClient, anonymous }
-import ../share/requests { tuesdays }
+import server/scenarios { TestClient, anonymous, wait }
+import ../share/requests { Request, tuesdays }
 import ./account { joined, signed_in }
 import ./dates { outline }
 import ./main { play }
@@ -88,5 +88,23 @@ test "an employee can't edit or retire a room" with scenarios, test_tabs {
     change = Edit.of(nook.details, RoomDetails { name: "Mine", seats: 1 })
     expect ann.send(Server.rooms.update(nook.id, change)) fails e and e.kind is :forbidden
     expect ann.send(Server.rooms.set_retired(nook.id, true)) fails e and e.kind is :forbidden
+  })
+}
+
+test "a meeting that's over no longer holds a room's size, and is counted until the day ends"
+    with scenarios {
+  play(() => {
+    admin = furnish()
+    _ = book(admin, "Sync", Request { ..tuesdays("2027-03-01", "2027-03-01"), weekday: 1 })
+    wait(2h)
+    cedar = copy admin.send(Server.rooms.list())[1]
+    _ = admin.send(Server.rooms.update(cedar.id, Edit.of(cedar.details, RoomDetails {
+      name: "Cedar",
+      seats: 5,
+    })))
+
+    expect cedar.booking_count == 1
+    wait(13h)
+    expect admin.send(Server.rooms.list()).all(room => room.booking_count == 0)
   })
 }

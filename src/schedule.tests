@@ -46,6 +46,14 @@ test "the schedule draws each of a day's meetings in its room, at its time"
 
     tab.click("Next week")
     expect tab.texts(css(".booking b")) == ["Private meeting"]
+    _ = book(ann, "Early", Request {
+      ..tuesdays(),
+      weekday: 3,
+      slot: Slot { start: 390, end: 450 },
+    })
+
+    tab.click("Wed 10")
+    expect hours_drawn(tab, "Early, 6:30 AM – 7:30 AM, ann", 6.0, 18.0) == "6.5 to 7.5"
     tab.type("Go to date", "2027-04-06")
     expect tab.is_visible("Tuesday, April 6, 2027") and tab.is_visible("Nothing is booked.")
     tab.click("Plan from here")

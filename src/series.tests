@@ -21,6 +21,8 @@ test "an organizer sees each date's room, and gives one back" {
     expect tab.is_visible("Tuesdays, 10:00 AM – 11:00 AM · 6 people · Organized by ann")
     expect tab.texts(css("dd")) == ["Cedar", "Mar 2, 2027", "Mar 30, 2027"]
     expect tab.texts(css(".leaf")) == ["Mar 2", "Mar 9", "Mar 16", "Mar 23", "Mar 30"]
+    expect tab.texts(css(".details small"))[..3]
+      == ["Seats 8", "Seats 20", "None that fits is free"]
     expect tab.texts(css(".tally li")) == ["3 in Cedar", "1 in another room", "1 left over"]
 
     tab.click("Give back Tue, Mar 23")
