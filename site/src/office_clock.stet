@@ -56,7 +56,7 @@ view TimeZoneDialog(current: Text?, on.close) {
       <p class="muted">
         "Type a nearby city. Meetings that are already booked keep their time on the clock."
       </p>
-      <div>
+      <div class="zone-field">
         <combobox.SelectField
           value={edit @draft}
           aria-label="Time zone"
