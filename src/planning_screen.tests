@@ -1,8 +1,9 @@
 // Planning a series through the page. The scenes start on Monday, March 1, at 9:00.
 import test_tabs { BrowserTab, css }
-import server/scenarios { TestClient, wait }
+import server/scenarios { TestClient, becomes_true, move_clock, wait }
 import ../share/requests { tuesdays }
 import ./account { joined }
+import ./dates
 import ./main { play }
 import ./plans { book, crowd_tuesdays }
 import ./rooms { furnish }
@@ -10,11 +11,11 @@ import ./series { tiles }
 
 with scenarios, test_tabs
 
-// Asks for the Tuesdays of March, from 10 to 11, for six people.
-fn ask(organizer: TestClient) -> BrowserTab {
+// Asks for Tuesdays from 10 to 11, for six people.
+fn ask(organizer: TestClient, until: Str = "2027-03-31") -> BrowserTab {
   tab = organizer.open_tab("/plan")
   tab.click("Tue")
-  tab.type("Until", "2027-03-31")
+  tab.type("Until", until)
   tab.type("Head count", "6")
   tab.click("Find rooms")
   tab
@@ -132,5 +133,34 @@ test "a plan with gaps suggests nearby times that have none" {
     expect tiles(tab) == "Cedar, Cedar, Cedar, Cedar, Cedar"
       and tab.is_enabled("Save and book 5 dates")
     expect not tab.is_visible(css(".other-times"))
+  })
+}
+
+// The night passes by `move_clock`, and not by `wait(24h)`. A wait that long moves the server's
+// clock in jumps, at which `follow_changes` can fall back to polling. A whole jump's polls then
+// reach the server at one instant, and the scene takes them for a loop.
+test "tabs that are left open overnight catch up, and go on following changes" {
+  set_time_limit(3m)
+  play(() => {
+    (admin, ann) = (furnish(), joined("ann"))
+    crowd_tuesdays(admin)
+    tab = ask(ann, until: "2027-05-31")
+    tab.type("Name of the meeting", "Sync")
+    _ = book(admin, "Interview", tuesdays("2027-04-06", "2027-04-06"))
+    tab.click("Save and book 12 dates")
+    expect tab.is_visible(css("#stale"))
+    wait(3s)
+    tab.click("Save and book 12 dates")
+
+    (home, office) = (ann.open_tab("/"), admin.open_tab("/rooms"))
+    wait(10m)  // This is the longest wait that has no jumps.
+    move_clock(24h)
+    wait(5s)
+    expect ann.open_tab("/schedule").title() == "Schedule" and tab.title() == "Sync"
+    expect office.has_text(css(".office-clock"), "It's 9:10 AM on Tue, Mar 2")
+
+    admin.send(Server.dates.give_back_rest(ann.send(Server.series.mine())[0].id))
+    expect becomes_true(5s, () => home.is_visible("An office manager has given back 13 dates"))
+    expect becomes_true(5s, () => tab.texts(css(".tally li")) == ["13 given back"])
   })
 }
