@@ -10,5 +10,13 @@ pub data Request { weekday: Weekday, slot: Slot, head_count: Seats, from: Date, 
 
 // The dates of the run that fall on the weekday, in order. Both ends of the run count.
 pub fn Request.dates(self) -> List<Date> {
+  claim every date: Date {
+    result.has(date) == (@from <= date <= @until and date.weekday() == @weekday)
+  }
+
+  claim every i in 0..result.size {
+    every j in 0..i { result[j] < result[i] }
+  }
+
   @from.through(@until).filter(date => date.weekday() == @weekday)
 }

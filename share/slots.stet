@@ -33,5 +33,10 @@ pub fn Slot.shifted(self, minutes: Int) -> Slot? {
 pub data OfficeTime { today: Date, minute: Int }
 
 pub fn OfficeTime.has_reached(self, date: Date, minute: Int) -> Bool {
+  // Every rule about time rests on this, so it's said a second way, in minutes from today's start.
+  claim if 0 <= @minute < minutes_per_day and 0 <= minute <= minutes_per_day {
+    result == (time.days_between(@today, date) * minutes_per_day + minute <= @minute)
+  }
+
   date < @today or (date == @today and minute <= @minute)
 }

@@ -5,6 +5,7 @@ import server/backend { Tx, User }
 import ../share/plan { RoomLabel }
 import ../share/slots { OfficeTime }
 import ./access
+import ./choices
 import ./planner
 import ./state { Meeting, MeetingKey, Meetings, Series, State }
 import ./vacancies
@@ -67,7 +68,7 @@ pub fn offer(
   claim if result is some(room) {
     meeting.status is not :booked(_)
       and not clock.has_reached(date, meeting.slot.start)
-      and vacancies.can_host(db, room.id, date, meeting.slot, meeting.head_count)
+      and choices.can_host(db, room.id, date, meeting.slot, meeting.head_count)
   }
 
   if meeting.status is :booked(_) or clock.has_reached(date, meeting.slot.start) { return none }

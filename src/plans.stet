@@ -7,6 +7,7 @@ import ../share/heading { Heading }
 import ../share/plan { Placement, Plan, Vacancy }
 import ../share/requests { Request }
 import ../share/slots { OfficeTime, Slot }
+import ./choices
 import ./planner
 import ./state { Meeting, MeetingKey, Meetings, Series, State }
 import ./vacancies
@@ -20,6 +21,9 @@ const max_run_days = 366
 const max_days_ahead = 731
 
 export query preview(_: User, db: State, now: Now, request: Request) -> Proposal {
+  claim succeeds == can_be_planned(db, db.office_time(now), request)
+  claim if succeeds { is_right_plan(db, db.office_time(now), request, result.plan) }
+
   propose(db, db.office_time(now), request)
 }
 
@@ -111,12 +115,54 @@ fn meeting_for(request: Request, placement: Placement) -> Meeting {
   }
 }
 
+// Whether this is a plan that the rules allow, for the rooms and meetings that are stored.
+spec fn is_right_plan(db: State, clock: OfficeTime, request: Request, plan: Plan) -> Bool {
+  (slot, head_count) = (request.slot, request.head_count)
+  dates = plan.placements.map(it => it.date)
+  lists_wanted_dates(dates, request, clock)
+    and choices.is_right_usual(db, plan.usual.id, dates, slot, head_count)
+    and every it in plan.placements {
+      choices.is_right_room(db, it.room?.id, plan.usual.id, it.date, slot, head_count)
+    }
+}
+
+// Each is listed once, in order.
+spec fn lists_wanted_dates(dates: [Date], request: Request, clock: OfficeTime) -> Bool {
+  (every date: Date { dates.has(date) == is_wanted(date, request, clock) })
+    and every i in 0..dates.size {
+      every j in 0..i { dates[j] < dates[i] }
+    }
+}
+
+spec fn is_wanted(date: Date, request: Request, clock: OfficeTime) -> Bool {
+  request.from <= date <= request.until
+    and date.weekday() == request.weekday
+    and not clock.has_reached(date, request.slot.start)
+}
+
+spec fn can_be_planned(db: State, clock: OfficeTime, request: Request) -> Bool {
+  is_bookable_run(request, clock) and any id: Text { choices.fits(db, id, request.head_count) }
+}
+
+// The limits are written out again, so that a slip in the constants isn't shared.
+spec fn is_bookable_run(request: Request, clock: OfficeTime) -> Bool {
+  time.days_between(request.from, request.until) <= 366
+    and time.days_between(clock.today, request.until) <= 365 + 366
+    and any date: Date { is_wanted(date, request, clock) }
+}
+
 fn propose(db: State, clock: OfficeTime, request: Request) -> Proposal {
+  claim succeeds == can_be_planned(db, clock, request)
+  claim if succeeds {
+    result.request == request and is_right_plan(db, clock, request, result.plan)
+  }
+
+  // Nobody is sent to a room that's taken or too small, or to a time that has begun.
   claim if succeeds {
     every placement in result.plan.placements {
       not clock.has_reached(placement.date, request.slot.start)
         and if placement.room is some(room) {
-          vacancies.can_host(db, room.id, placement.date, request.slot, request.head_count)
+          choices.can_host(db, room.id, placement.date, request.slot, request.head_count)
         }
     }
   }
@@ -125,7 +171,7 @@ fn propose(db: State, clock: OfficeTime, request: Request) -> Proposal {
   claim if succeeds {
     every placement in result.plan.placements {
       every id: Text {
-        if vacancies.can_host(db, id, placement.date, request.slot, request.head_count) {
+        if choices.can_host(db, id, placement.date, request.slot, request.head_count) {
           placement.room is not none
         }
       }
@@ -154,6 +200,9 @@ fn nothing_fits(found: [Vacancy]) -> calls.CallError {
 
 // Refuses a run that's too long or too far off, or has no date that can still be booked.
 fn dates_to_come(request: Request, clock: OfficeTime) -> List<Date> {
+  claim succeeds == is_bookable_run(request, clock)
+  claim if succeeds { lists_wanted_dates(result, request, clock) }
+
   if request.until < request.from {
     fail calls.invalid("The run can't end before it starts.", field: "until")
   }

@@ -3,7 +3,8 @@ import time { Date }
 import unicode
 import ../share/plan { RoomLabel, Vacancy }
 import ../share/slots { Slot }
-import ./state { MeetingKey, Room, State }
+import ./choices { free_count, is_taken }
+import ./state { Room, State }
 
 pub fn label(id: Str, room: Room) -> RoomLabel {
   RoomLabel { id, name: room.details.name, seats: room.details.seats }
@@ -14,7 +15,9 @@ pub fn find(db: State, slot: Slot, dates: [Date]) -> List<Vacancy> {
   claim every vacancy in result {
     db.rooms.row(vacancy.room.id) is some(room)
       and not room.is_retired
+      and vacancy.room.name == room.details.name
       and vacancy.room.seats == room.details.seats
+      and vacancy.free_dates.size == free_count(db, vacancy.room.id, dates, slot)
       and every date: Date {
         vacancy.free_dates.has(date)
           == (dates.has(date) and not is_taken(db, vacancy.room.id, date, slot))
@@ -38,6 +41,7 @@ pub fn find(db: State, slot: Slot, dates: [Date]) -> List<Vacancy> {
 }
 
 fn free_dates(db: State, room_id: Str, slot: Slot, dates: [Date]) -> List<Date> {
+  claim result.size == free_count(db, room_id, dates, slot)
   claim every date: Date {
     result.has(date) == (dates.has(date) and not is_taken(db, room_id, date, slot))
   }
@@ -50,21 +54,4 @@ fn is_free(db: State, room_id: Str, date: Date, slot: Slot) -> Bool {
 
   booked = db.meetings.all_with_key(it => it.room_day, (room_id, date)).to_list()
   booked.all(((_, meeting)) => not meeting.slot.overlaps(slot))
-}
-
-pub spec fn can_host(db: State, room_id: Str, date: Date, slot: Slot, head_count: Int) -> Bool {
-  db.rooms.row(room_id) is some(room)
-    and not room.is_retired
-    and head_count <= room.details.seats
-    and not is_taken(db, room_id, date, slot)
-}
-
-spec fn is_taken(db: State, room_id: Str, date: Date, slot: Slot) -> Bool {
-  any key: MeetingKey {
-    key.1 == date
-      and db.meetings.row(key) is some(meeting)
-      and meeting.status is :booked(booked_id)
-      and booked_id == room_id
-      and meeting.slot.overlaps(slot)
-  }
 }

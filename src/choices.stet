@@ -1,0 +1,71 @@
+// Which room a series or a date has to get, said of the stored rows alone. Nothing here runs. It's
+// what the claims in plans.stet and dates.stet hold the planner to, so it shares no code with it.
+import time { Date }
+import ../share/slots { Slot }
+import ./state { MeetingKey, State }
+
+// No room that fits is free on more of the dates, or is smaller and free on as many.
+pub spec fn is_right_usual(
+  db: State,
+  usual_id: Str,
+  dates: [Date],
+  slot: Slot,
+  head_count: Int,
+) -> Bool {
+  most = free_count(db, usual_id, dates, slot)
+  fits(db, usual_id, head_count) and every other_id: Text {
+    if fits(db, other_id, head_count) {
+      free_count(db, other_id, dates, slot) < most
+        or (free_count(db, other_id, dates, slot) == most
+          and seats(db, usual_id) <= seats(db, other_id))
+    }
+  }
+}
+
+// A date gets the usual room if it can, or else the smallest that it can, and has none only if
+// there's none to be had.
+pub spec fn is_right_room(
+  db: State,
+  chosen: Text?,
+  usual_id: Str,
+  date: Date,
+  slot: Slot,
+  head_count: Int,
+) -> Bool {
+  match chosen {
+    none => every id: Text { not can_host(db, id, date, slot, head_count) }
+    some(room_id) => can_host(db, room_id, date, slot, head_count)
+      and if can_host(db, usual_id, date, slot, head_count) {
+        room_id == usual_id
+      } else {
+        every id: Text {
+          if can_host(db, id, date, slot, head_count) { seats(db, room_id) <= seats(db, id) }
+        }
+      }
+  }
+}
+
+pub spec fn can_host(db: State, room_id: Str, date: Date, slot: Slot, head_count: Int) -> Bool {
+  fits(db, room_id, head_count) and not is_taken(db, room_id, date, slot)
+}
+
+// Whether the room is in use, and seats everyone.
+pub spec fn fits(db: State, room_id: Str, head_count: Int) -> Bool {
+  db.rooms.row(room_id) is some(room) and not room.is_retired and head_count <= room.details.seats
+}
+
+spec fn seats(db: State, room_id: Str) -> Int { db.rooms.row(room_id)?.details.seats else 0 }
+
+pub spec fn free_count(db: State, room_id: Str, dates: [Date], slot: Slot) -> Int {
+  dates.count(date => not is_taken(db, room_id, date, slot))
+}
+
+pub spec fn is_taken(db: State, room_id: Str, date: Date, slot: Slot) -> Bool {
+  any key: MeetingKey {
+    key.1 == date
+      and db.meetings.row(key) is some(meeting)
+      and meeting.status is :booked(booked_id)
+      and booked_id == room_id
+      and meeting.slot.overlaps(slot)
+  }
+}
