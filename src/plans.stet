@@ -24,6 +24,9 @@ export query preview(_: User, db: State, now: Now, request: Request) -> Proposal
   claim succeeds == can_be_planned(db, db.office_time(now), request)
   claim if succeeds { is_right_plan(db, db.office_time(now), request, result.plan) }
 
+  // It's the same plan that `save` compares with.
+  claim if succeeds { result == propose(db, db.office_time(now), request) }
+
   propose(db, db.office_time(now), request)
 }
 
@@ -57,6 +60,25 @@ export mutation save(
   seen: Plan,
   heading: Heading,
 ) -> Outcome {
+  spec clock = (old db).office_time((old tx).now)
+
+  // It's stale just when the request would now get another plan, which is the one that's sent back.
+  // A fresh plan is saved, unless it has no room on any date.
+  claim if propose(old db, clock, request) returns fresh {
+    if fresh.plan != seen {
+      succeeds and result == :stale(fresh)
+    } else if any placement in seen.placements { placement.room is not none } {
+      succeeds and result is :saved(_)
+    } else {
+      fails
+    }
+  }
+
+  // Whatever the browser sends, it's only saved if it's right for the rooms as they are now.
+  claim if succeeds and result is :saved(_) {
+    can_be_planned(old db, clock, request) and is_right_plan(old db, clock, request, seen)
+  }
+
   claim if fails or result is :stale(_) { identical(db, old db) }
   claim if succeeds and result is :saved(series_id) {
     every placement in seen.placements {
@@ -66,6 +88,31 @@ export mutation save(
         and meeting.room_id() == placement.room?.id
     }
   }
+
+  // It adds the plan's dates and one series, which is the caller's, and changes nothing else.
+  claim if succeeds and result is :saved(series_id) {
+    every key: MeetingKey {
+      identical(db.meetings.row(key), (old db).meetings.row(key))
+        or ((old db).meetings.row(key) is none
+          and any placement in seen.placements { key == (series_id, placement.date) })
+    }
+  }
+
+  claim if succeeds and result is :saved(series_id) {
+    (old db).series.row(series_id) is none
+      and db.series.row(series_id) is some(added)
+      and (added.organizer_id, added.request) == (tx.user_id, request)
+      and (added.usual_room_id, added.is_private) == (seen.usual.id, heading.is_private)
+      and db.series.differs_only_at((old db).series, series_id)
+      and db.titles.differs_only_at((old db).titles, series_id)
+  }
+
+  claim identical(db, State {
+    ..old db,
+    series: db.series,
+    titles: db.titles,
+    meetings: db.meetings,
+  })
 
   proposal = propose(db, db.office_time(tx.now), request)
   if proposal.plan != seen { return :stale(proposal) }
