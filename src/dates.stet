@@ -7,12 +7,22 @@ import ../share/slots { OfficeTime }
 import ./access
 import ./choices
 import ./planner
+import ./roles { Role }
 import ./state { Meeting, MeetingKey, Meetings, Series, State }
 import ./vacancies
 
 export mutation give_back(user: User, edit db: State, edit tx: Tx, series_id: Text, date: Date) {
+  spec clock = (old db).office_time((old tx).now)
+  spec stored = (old db).meetings.row((series_id, date))
+  claim succeeds
+    == (may_give_back(old db, user, series_id)
+      and stored is some(was)
+      and was.status is :booked(_)
+      and not clock.has_reached(date, was.slot.end))
+
   claim if succeeds {
-    db.meetings.row((series_id, date))?.status is some(:given_back(_))
+    stored is some(was)
+      and db.meetings.row((series_id, date)) == Meeting { ..was, status: :given_back(user.id) }
   }
 
   // Every other date, of this series or any other, is exactly as it was, and so is everything else.
@@ -33,15 +43,50 @@ export mutation give_back(user: User, edit db: State, edit tx: Tx, series_id: Te
   db.meetings.put((series_id, date), meeting)
 }
 
+spec fn may_give_back(db: State, user: User, series_id: Text) -> Bool {
+  db.series.row(series_id) is some(series)
+    and (series.organizer_id == user.id or user.role >= Role.staff.rank())
+}
+
 // Gives back every date that hasn't begun. That includes those that were left over, so that they no
 // longer count as needing a room.
 export mutation give_back_rest(user: User, edit db: State, edit tx: Tx, series_id: Text) {
+  claim succeeds == may_give_back(old db, user, series_id)
+  claim if succeeds {
+    is_ended((old db).meetings, db.meetings, series_id, db.office_time(tx.now), user.id)
+  }
+
+  claim identical(db, State { ..old db, meetings: db.meetings })
+
   _ = access.series(db, user, series_id, :give_back)
   clock = db.office_time(tx.now)
   end_series(edit db.meetings, series_id, clock, user.id)
 }
 
+// A date that has been given back already is left alone, so that it still says who did that.
+spec fn is_still_to_give(meeting: Meeting, date: Date, clock: OfficeTime) -> Bool {
+  meeting.status is not :given_back(_) and not clock.has_reached(date, meeting.slot.start)
+}
+
+spec fn is_ended(
+  before: Meetings,
+  after: Meetings,
+  series_id: Text,
+  clock: OfficeTime,
+  user_id: Text,
+) -> Bool {
+  every key: MeetingKey {
+    if key.0 == series_id and before.row(key) is some(was) and is_still_to_give(was, key.1, clock) {
+      after.row(key) == Meeting { ..was, status: :given_back(user_id) }
+    } else {
+      identical(after.row(key), before.row(key))
+    }
+  }
+}
+
 fn end_series(edit meetings: Meetings, series_id: Text, clock: OfficeTime, user_id: Text) {
+  claim is_ended(old meetings, meetings, series_id, clock, user_id)
+
   // It only gives dates back, and only those of this series that haven't begun.
   claim every key: MeetingKey {
     identical(meetings.row(key), (old meetings).row(key))
@@ -51,7 +96,22 @@ fn end_series(edit meetings: Meetings, series_id: Text, clock: OfficeTime, user_
         and meetings.row(key) == Meeting { ..was, status: :given_back(user_id) })
   }
 
-  for (key, meeting) in meetings.all().under(series_id).to_list() {
+  rows = meetings.all().under(series_id).to_list()
+  for done, (key, meeting) in rows {
+    invariant every other: MeetingKey {
+      identical(meetings.row(other), (old meetings).row(other))
+        or (other.0 == series_id
+          and (old meetings).row(other) is some(was)
+          and is_still_to_give(was, other.1, clock)
+          and meetings.row(other) == Meeting { ..was, status: :given_back(user_id) })
+    }
+
+    invariant every (earlier, was) in rows[..done] {
+      if is_still_to_give(was, earlier.1, clock) {
+        meetings.row(earlier) == Meeting { ..was, status: :given_back(user_id) }
+      }
+    }
+
     if meeting.status is :given_back(_) or clock.has_reached(key.1, meeting.slot.start) { continue }
     meetings.put(key, Meeting { ..meeting, status: :given_back(user_id) })
   }
@@ -71,6 +131,17 @@ pub fn offer(
       and choices.can_host(db, room.id, date, meeting.slot, meeting.head_count)
   }
 
+  claim if meeting.status is not :booked(_) and not clock.has_reached(date, meeting.slot.start) {
+    choices.is_right_room(
+      db,
+      result?.id,
+      series.usual_room_id,
+      date,
+      meeting.slot,
+      meeting.head_count,
+    )
+  }
+
   if meeting.status is :booked(_) or clock.has_reached(date, meeting.slot.start) { return none }
   found = vacancies.find(db, meeting.slot, [date])
   planner.room_on(found, meeting.head_count, series.usual_room_id, date)
@@ -85,6 +156,22 @@ export mutation book(
   date: Date,
   room_id: Text,
 ) {
+  spec office_time = (old db).office_time((old tx).now)
+  spec stored = (old db).meetings.row((series_id, date))
+  claim succeeds
+    == ((old db).series.row(series_id) is some(saved)
+      and saved.organizer_id == user.id
+      and stored is some(was)
+      and offer(old db, office_time, saved, date, was)?.id == room_id)
+
+  claim if succeeds {
+    stored is some(was)
+      and db.meetings.row((series_id, date)) == Meeting { ..was, status: :booked(room_id) }
+  }
+
+  claim db.meetings.differs_only_at((old db).meetings, (series_id, date))
+  claim identical(db, State { ..old db, meetings: db.meetings })
+
   series = access.series(db, user, series_id, :organize)
   meeting = db.meetings.get((series_id, date)) else fail no_such_date()
   clock = db.office_time(tx.now)
