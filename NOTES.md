@@ -11,7 +11,7 @@ The brief leaves these open. Each says what the app does until the owner decides
 ## Rules that always hold
 Rooms and dates:
 - No room is ever promised to two meetings at once. One meeting may start just as another ends.
-- A meeting is only given a room that's in use and seats everyone, and a room's seats can't be lowered below what a meeting that's still to come needs.
+- A meeting is only given a room that's in use and seats everyone, and a room's seats can't be lowered below what a meeting that's still to come needs. Nor can the time zone be changed to one that would bring back a meeting whose room is now too small.
 - The usual room is the one that's free on the most dates, of those that fit. Each of its gaps gets the smallest free room that fits, and a date is only left over if there's none.
 - What's saved is exactly the plan that the organizer saw. If it has gone stale, nothing is saved, and they're shown the new one.
 - Giving back one date leaves the rest of the series exactly where it was.

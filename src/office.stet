@@ -2,7 +2,7 @@
 import calls { Edit }
 import text_search
 import tzdata
-import server/backend { Now, Staff, User }
+import server/backend { Now, Staff, Tx, User }
 import ../share/slots { OfficeTime }
 import ./state { State }
 
@@ -22,12 +22,20 @@ export query find_time_zones(_: Staff, words: Text) -> List<Text> {
   found
 }
 
-export mutation set_time_zone(_: Staff, edit db: State, change: Edit<Text?>) -> Text? {
+export mutation set_time_zone(_: Staff, edit db: State, edit tx: Tx, change: Edit<Text?>) -> Text? {
   chosen = change.over(db.time_zone)
   if tzdata.load(chosen else "") is none {
     fail calls.invalid("Choose one of the time zones in the list.")
   }
 
   db.time_zone = chosen
+
+  // Turning the clock back revives meetings that were over, whose rooms may have shrunk since.
+  if db.first_misfit(db.office_time(tx.now)) is some((room, key, meeting)) {
+    fail calls.invalid(
+      "In that zone, a meeting of {meeting.head_count} on {key.1} isn't over, and {room.details.name} now seats {room.details.seats}. Wait until it's over, or add the seats back."
+    )
+  }
+
   chosen
 }

@@ -32,6 +32,13 @@ pub State is saved_state.Stored {
     kept_zone = tx.keeps_rule("only an office manager can set the time zone", may_change_zone)
     proved require kept_zone
 
+    zone_suits =
+      time_zone == before.time_zone or after.first_misfit(after.office_time(tx.now)) is none
+    tx.guard_rule(
+      "a new time zone leaves no meeting to come in a room that's too small",
+      zone_suits,
+    )
+
     only_own_series = series.all_old_rows(before.series, row => row.organizer_id == tx.user_id)
       and series.all_new_values(before.series, row => row.organizer_id, id => id == tx.user_id)
     kept_series = tx.keeps_rule("only its organizer can add or change a series", only_own_series)

@@ -91,6 +91,17 @@ pub fn State.office_time(self, now: Moment) -> OfficeTime {
   OfficeTime { today: local.date, minute: local.time.hour * 60 + local.time.minute }
 }
 
+// The same as `first_too_large`, for every room as it is.
+pub fn State.first_misfit(self, clock: OfficeTime) -> (Room, MeetingKey, Meeting)? {
+  for (id, room) in @rooms.all().to_list() {
+    if first_too_large(@meetings, id, room.details.seats, clock) is some((key, meeting)) {
+      return (room, key, meeting)
+    }
+  }
+
+  none
+}
+
 pub const database = saved_state.Database<State>.new()
 
 // Users sign in with an email address that they've shown is theirs. Their session is in a cookie.

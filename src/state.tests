@@ -32,8 +32,13 @@ fn office() -> State {
 }
 
 // Returns whether the rules let `user_id` make this edit, halfway through Ann's second meeting.
-fn is_allowed(user_id: Str, role: Int = 0, make_edit: fn(edit State)) -> Bool {
-  (before, now) = (office(), day("2027-03-09").start_of_day() + 10h + 30m)
+fn is_allowed(
+  user_id: Str,
+  role: Int = 0,
+  before: State = office(),
+  make_edit: fn(edit State),
+) -> Bool {
+  now = day("2027-03-09").start_of_day() + 10h + 30m
   var after = copy before, tx = saved_state.fake_tx(user_id, now, role)
   make_edit(edit after)
   saved_state.run_rules(before, after, edit tx)
@@ -114,4 +119,12 @@ test "a room isn't removed, or made too small for a meeting that has it" {
   expect is_allowed("bo", manager, db => db.rooms.put("birch", room("Birch", 1)))
   expect not is_allowed("bo", manager, db => db.rooms.put("cedar", room("Cedar", 5)))
   expect not is_allowed("bo", manager, db => db.rooms.remove("birch"))
+}
+
+test "a new time zone leaves no meeting to come in a room that's too small" {
+  var shrunk = office()
+  shrunk.set("bos", "2027-03-09", :booked("booth"), hours(9, 10))
+  expect is_allowed("bo", manager, before: shrunk, db => { db.time_zone = "Asia/Tokyo" })
+  expect not is_allowed("bo", manager, before: shrunk, db => { db.time_zone = "Atlantic/Azores" })
+  expect is_allowed("bo", manager, db => { db.time_zone = "Atlantic/Azores" })
 }
