@@ -12,6 +12,7 @@ pub State is saved_state.Stored {
     State { names, rooms, time_zone, series, titles, meetings } = after
     is_manager = tx.role >= Role.staff.rank()
     clock = before.office_time(tx.now)
+    new_clock = if time_zone == before.time_zone { clock } else { after.office_time(tx.now) }
 
     only_own_name = names.all_changes(before.names, (member_id, _, _) => member_id == tx.user_id)
     tx.guard_rule("only staff can set someone else's name", only_own_name or is_manager)
@@ -26,18 +27,20 @@ pub State is saved_state.Stored {
       seats >= was.details.seats or first_too_large(meetings, id, seats, clock) is none
     })
 
-    tx.guard_rule("a room isn't removed, or made too small for a meeting that has it", rooms_last)
+    kept_sizes =
+      tx.keeps_rule("a room isn't removed, or made too small for a meeting that has it", rooms_last)
+    proved require kept_sizes
 
     may_change_zone = time_zone == before.time_zone or is_manager
     kept_zone = tx.keeps_rule("only an office manager can set the time zone", may_change_zone)
     proved require kept_zone
 
-    zone_suits =
-      time_zone == before.time_zone or after.first_misfit(after.office_time(tx.now)) is none
-    tx.guard_rule(
+    zone_suits = time_zone == before.time_zone or after.first_misfit(new_clock) is none
+    kept_fit = tx.keeps_rule(
       "a new time zone leaves no meeting to come in a room that's too small",
       zone_suits,
     )
+    proved require kept_fit
 
     only_own_series = series.all_old_rows(before.series, row => row.organizer_id == tx.user_id)
       and series.all_new_values(before.series, row => row.organizer_id, id => id == tx.user_id)
@@ -92,6 +95,11 @@ pub State is saved_state.Stored {
     kept_times =
       tx.keeps_rule("nobody books a time that has begun, or changes one that's over", are_in_time)
     proved require kept_times
+
+    // Those rules are enough for every meeting, and not just those that changed.
+    if not tx.skips_proof {
+      proved require if before.all_meetings_fit(clock) { after.all_meetings_fit(new_clock) }
+    }
   }
 
   fn invariants(before: State, after: State, edit checks: saved_state.Checks) {
@@ -148,3 +156,22 @@ spec fn State.is_valid(self) -> Bool {
 }
 
 pub proof fn new_state_is_valid() { claim State {}.is_valid() }
+
+// Whether every booked room exists, and seats everyone unless its meeting is over.
+spec fn State.all_meetings_fit(self, clock: OfficeTime) -> Bool {
+  every key: MeetingKey {
+    if @meetings.row(key) is some(meeting) and meeting.status is :booked(room_id) {
+      @rooms.row(room_id) is some(room)
+        and (meeting.head_count <= room.details.seats or clock.has_reached(key.1, meeting.slot.end))
+    }
+  }
+}
+
+pub proof fn new_state_fits(clock: OfficeTime) { claim State {}.all_meetings_fit(clock) }
+
+// This covers the time between one change and the next.
+pub proof fn meetings_still_fit(db: State, earlier: OfficeTime, later: OfficeTime) {
+  require db.all_meetings_fit(earlier) and later.has_reached(earlier.today, earlier.minute)
+
+  claim db.all_meetings_fit(later)
+}

@@ -67,11 +67,30 @@ pub fn first_too_large(
   seats: Int,
   clock: OfficeTime,
 ) -> (MeetingKey, Meeting)? {
-  booked =
-    meetings.all_by(it => it.room_day).from((room_id, clock.today)).through(room_id).to_list()
+  claim match result {
+    some((key, _)) => is_too_large(meetings, key, room_id, seats, clock)
+    none => every key: MeetingKey { not is_too_large(meetings, key, room_id, seats, clock) }
+  }
+
+  // This reads the room's past meetings too, since a proof can't follow a walk that starts at a
+  // date.
+  booked = meetings.all_by(it => it.room_day).under(room_id).to_list()
   booked.first_where(((key, meeting)) => {
     meeting.head_count > seats and not clock.has_reached(key.1, meeting.slot.end)
   })
+}
+
+pub spec fn is_too_large(
+  meetings: Meetings,
+  key: MeetingKey,
+  room_id: Text,
+  seats: Int,
+  clock: OfficeTime,
+) -> Bool {
+  meetings.row(key) is some(meeting)
+    and meeting.status == :booked(room_id)
+    and meeting.head_count > seats
+    and not clock.has_reached(key.1, meeting.slot.end)
 }
 
 pub type State {
@@ -93,6 +112,14 @@ pub fn State.office_time(self, now: Moment) -> OfficeTime {
 
 // The same as `first_too_large`, for every room as it is.
 pub fn State.first_misfit(self, clock: OfficeTime) -> (Room, MeetingKey, Meeting)? {
+  claim (result is none) == (every id: Text {
+    if @rooms.row(id) is some(room) {
+      every key: MeetingKey {
+        not is_too_large(@meetings, key, id, room.details.seats, clock)
+      }
+    }
+  })
+
   for (id, room) in @rooms.all().to_list() {
     if first_too_large(@meetings, id, room.details.seats, clock) is some((key, meeting)) {
       return (room, key, meeting)
