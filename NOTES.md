@@ -15,7 +15,7 @@ Rooms and dates:
 - The usual room is the one that's free on the most dates, of those that fit. Each of its gaps gets the smallest free room that fits, and a date is only left over if there's none.
 - What's saved is exactly the plan that the organizer saw. If it has gone stale, nothing is saved, and they're shown the new one.
 - Giving back one date leaves the rest of the series exactly where it was.
-- A booked date never moves to another room or time. It can only be given back.
+- A booked date never moves to another room or time. It can only be given back. A series keeps its time, head count and usual room, and is never deleted.
 - Nobody books a time that has begun, or gives back one that's over.
 
 People:

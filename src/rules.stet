@@ -47,6 +47,16 @@ pub State is saved_state.Stored {
     kept_series = tx.keeps_rule("only its organizer can add or change a series", only_own_series)
     proved require kept_series
 
+    // The page takes a series' time and usual room from its row, so an edit would seem to move it.
+    series_last = series.all_changes(before.series, (_, old_series, new_series) => {
+      was = old_series else return true
+      now = new_series else return false
+      now.request == was.request and now.usual_room_id == was.usual_room_id
+    })
+
+    kept_requests = tx.keeps_rule("a series keeps its request and its usual room", series_last)
+    proved require kept_requests
+
     only_own_titles = titles.all_changes(before.titles, (id, _, title) => {
       series.get(id)?.organizer_id == tx.user_id and title?.owner == tx.user_id
     })
@@ -68,7 +78,9 @@ pub State is saved_state.Stored {
     stay_put = meetings.all_changes(before.meetings, (_, old_meeting, new_meeting) => {
       was = old_meeting else return true
       now = new_meeting else return false
-      now.slot == was.slot and (was.status is not :booked(_) or now.status is :given_back(_))
+      now.slot == was.slot
+        and now.head_count == was.head_count
+        and (was.status is not :booked(_) or now.status is :given_back(_))
     })
 
     kept_places = tx.keeps_rule("a booked date can only be given back", stay_put)

@@ -128,3 +128,22 @@ test "a new time zone leaves no meeting to come in a room that's too small" {
   expect not is_allowed("bo", manager, before: shrunk, db => { db.time_zone = "Atlantic/Azores" })
   expect is_allowed("bo", manager, db => { db.time_zone = "Atlantic/Azores" })
 }
+
+test "a series keeps its request and its usual room" {
+  saved = series_of("ann")
+  later = Request { ..tuesdays(), slot: hours(14, 15) }
+  expect is_allowed("ann", db => db.series.put("anns", Series { ..saved, is_private: false }))
+  expect not is_allowed("ann", db => db.series.put("anns", Series { ..saved, request: later }))
+  expect not is_allowed("ann", db => db.series.put("anns", Series {
+    ..saved,
+    usual_room_id: "birch",
+  }))
+
+  expect not is_allowed("ann", db => db.series.remove("anns"))
+}
+
+test "a date that's given back keeps its time and its head count" {
+  (slot, head_count) = each((hours(14, 15), Seats(6)), (hours(10, 11), Seats(1)))
+  changed = Meeting { slot, head_count, status: :given_back("ann") }
+  expect not is_allowed("ann", db => db.meetings.put(("anns", day("2027-03-16")), changed))
+}
