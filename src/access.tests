@@ -1,13 +1,15 @@
+import calls { Edit }
 import server/access_test { Customer }
 import server/request_search
-import server/scenarios { anonymous }
+import server/scenarios { TestClient, anonymous }
 import server/two_worlds
 import ../share/heading { Heading, Title }
 import ../share/requests { tuesdays }
 import ../share/room_details { RoomDetails, RoomName }
 import ./account { joined, signed_in }
 import ./main { play }
-import ./people { invited }
+import ./office
+import ./people { id_of, invited }
 import ./plans { book, plan_for }
 import ./rooms { furnish }
 import ./series
@@ -34,13 +36,16 @@ test "each route keeps users apart" with scenarios {
 test "only staff can tell what a member's email address is" with scenarios {
   set_time_limit(5m)
   two_worlds.run(play, worlds => {
-    (admin, (bo, _)) = (signed_in("admin"), invited("bo"))
+    (admin, (bo, _)) = (furnish(), invited("bo"))
     _ = worlds.secretly_either(
       owner: admin,
       outsiders: [bo, anonymous()],
       () => admin.post_call(Server.people.invite("Ann", "ann@example.com", :member)),
       () => admin.post_call(Server.people.invite("Ann", "amy@example.com", :member)),
     )
+
+    _ = (plan_for(admin, tuesdays()), plan_for(bo, tuesdays()))
+    set_time_zone(admin)
   })
 }
 
@@ -65,7 +70,13 @@ test "nobody else, not even an admin, can tell what a private series is called" 
     // The test can't make up a date or a request that meets the secret series.
     _ = bo.send(Server.schedule.day(plan.placements[0].date))
     _ = (plan_for(admin, tuesdays()), book(bo, "Sync", tuesdays()))
+    set_time_zone(admin)
   })
+}
+
+// This shows two_worlds a zone's name, which it can't make up.
+fn set_time_zone(admin: TestClient) {
+  _ = admin.send(Server.office.set_time_zone(Edit<Text?>.of(none, "Europe/London")))
 }
 
 // This sends generated requests, moves the clock and restarts the server.
@@ -88,6 +99,10 @@ fn set_up_users(name: Str) -> Customer {
   expect signed_out.post("/_calls/sign_out", "").status() == 204
   ((clerk, _), (leaver, leaver_id)) =
     (invited("clerk-{name}", :staff), invited("left-{name}", :staff))
+  admin.send(Server.people.invite("Guest", "guest-{name}@example.com", :member))
+  guest_id = id_of(admin, "guest-{name}")
+  admin.send(Server.people.set_role(guest_id, :staff))
+  admin.send(Server.people.withdraw(guest_id))
   room_name = RoomName("Room {admin.send(Server.rooms.list()).size + 1}")
   admin.send(Server.rooms.add(RoomDetails { name: room_name, seats: 8 }))
   series_id = book(user, Title("Sync with {name}"), tuesdays(), is_private: true)

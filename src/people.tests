@@ -1,5 +1,5 @@
-import test_tabs { open_tab }
-import server/scenarios { TestClient, anonymous, checkpoint }
+import test_tabs { css, open_tab }
+import server/scenarios { TestClient, anonymous, checkpoint, stored_rows }
 import ./account { mailed_code, signed_in }
 import ./main { play }
 import ./people
@@ -14,7 +14,7 @@ pub fn invited(name: Str, role: Role = :member) -> (TestClient, Text) {
   (signed_in(name), id_of(admin, name))
 }
 
-fn id_of(staff: TestClient, name: Str) -> Text {
+pub fn id_of(staff: TestClient, name: Str) -> Text {
   everyone = staff.send(Server.people.list())
   copy (everyone.first_where(it => it.email == "{name}@example.com") else panic("not listed")).id
 }
@@ -59,5 +59,37 @@ test "an admin can disable another, even the first, but not themselves" with sce
     ann.send(Server.people.set_disabled(id_of(ann, "admin"), true))
     expect first.send(Server.people.list()) fails e and e.kind is :signed_out
     expect ann.send(Server.people.set_disabled(ann_id, true)) fails e and e.kind is :forbidden
+  })
+}
+
+test "a manager withdraws an invitation, which ends its link and frees its address"
+    with scenarios, test_tabs {
+  play(() => {
+    ((mia, _), since) = (invited("mia", :staff), checkpoint())
+    mia.send(Server.people.invite("ann", "ann@example.com", :member))
+    code = mailed_code("ann", since)
+    office = mia.open_tab("/people")
+    office.click("Change ann@example.com")
+    office.click("Withdraw invitation")
+    expect office.texts(css("tbody tr > :nth-child(2)")) == ["admin@example.com", "mia@example.com"]
+    expect stored_rows("names").size == 2
+    expect anonymous().send(Server.reset.set_password(code, "a-password")) fails _
+
+    (ann, _) = invited("ann")
+    expect anonymous().send(Server.reset.set_password(code, "another-password")) fails _
+    expect ann.send(Server.account.my_name()) == "ann"
+  })
+}
+
+test "an invitation can't be withdrawn once it's accepted, or from below" with scenarios {
+  play(() => {
+    (admin, (mia, _), (ann, ann_id)) = (signed_in("admin"), invited("mia", :staff), invited("ann"))
+    admin.send(Server.people.invite("bo", "bo@example.com", :member))
+    admin.send(Server.people.invite("cy", "cy@example.com", :admin))
+    before = admin.send(Server.people.list())
+    expect admin.send(Server.people.withdraw(ann_id)) fails e and e.code == "in_use"
+    expect ann.send(Server.people.withdraw(id_of(admin, "bo"))) fails e and e.kind is :forbidden
+    expect mia.send(Server.people.withdraw(id_of(admin, "cy"))) fails e and e.kind is :forbidden
+    expect admin.send(Server.people.list()) == before
   })
 }
