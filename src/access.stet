@@ -34,6 +34,13 @@ pub fn series(db: State, user: User, id: Str, action: Action) -> Series {
 
 const hidden_title: Title = "Private meeting"
 
+// Whether `shown` is the stand-in for the title, if the series is private and someone else's.
+pub spec fn is_discreet(db: State, user: User, series_id: Str, shown: Str) -> Bool {
+  if db.series.row(series_id) is some(row) and row.is_private and row.organizer_id != user.id {
+    shown == hidden_title
+  }
+}
+
 // This is the only function that can read a saved title, as main.stet claims.
 pub fn title(db: State, user: User, series_id: Str) -> Title {
   claim if db.series.row(series_id) is some(row)

@@ -15,6 +15,12 @@ pub data Day { date: Date, clock: OfficeTime, rooms: List<RoomDay> }
 
 // With no date, this gives today. A retired room is only listed if it has a meeting.
 export query day(user: User, db: State, now: Now, chosen: Date?) -> Day {
+  claim if succeeds {
+    every line in result.rooms {
+      every it in line.bookings { access.is_discreet(db, user, it.series_id, it.title) }
+    }
+  }
+
   clock = db.office_time(now)
   date = chosen else clock.today
   listed = rooms.in_order(db).map(((id, room)) => RoomDay {
@@ -27,6 +33,10 @@ export query day(user: User, db: State, now: Now, chosen: Date?) -> Day {
 }
 
 fn bookings(db: State, user: User, room_id: Str, date: Date) -> List<Booking> {
+  claim if succeeds {
+    every it in result { access.is_discreet(db, user, it.series_id, it.title) }
+  }
+
   meetings = db.meetings.all_with_key(it => it.room_day, (room_id, date)).to_list()
   meetings
     .map(((key, meeting)) => booking(db, user, key.0, meeting.slot))
@@ -34,6 +44,8 @@ fn bookings(db: State, user: User, room_id: Str, date: Date) -> List<Booking> {
 }
 
 fn booking(db: State, user: User, series_id: Str, slot: Slot) -> Booking {
+  claim if succeeds { access.is_discreet(db, user, result.series_id, result.title) }
+
   series = access.series(db, user, series_id, :read)
   Booking {
     series_id,
