@@ -1,10 +1,15 @@
 import test_tabs { css, open_tab }
 import server/scenarios { TestClient, anonymous, checkpoint, stored_rows }
+import ../share/requests { tuesdays }
 import ./account { mailed_code, signed_in }
+import ./dates { outline }
 import ./main { play }
 import ./people
+import ./plans { book }
 import ./reset
 import ./roles { Role }
+import ./rooms { furnish }
+import ./series
 
 // Returns someone whom the admin has invited, and their account's id.
 pub fn invited(name: Str, role: Role = :member) -> (TestClient, Text) {
@@ -91,5 +96,24 @@ test "an invitation can't be withdrawn once it's accepted, or from below" with s
     expect ann.send(Server.people.withdraw(id_of(admin, "bo"))) fails e and e.kind is :forbidden
     expect mia.send(Server.people.withdraw(id_of(admin, "cy"))) fails e and e.kind is :forbidden
     expect admin.send(Server.people.list()) == before
+  })
+}
+
+test "a disabled account keeps its series, and can sign in once it's enabled" with scenarios {
+  play(() => {
+    (admin, (ann, ann_id)) = (furnish(), invited("ann"))
+    sync = book(ann, "Sync", tuesdays())
+    admin.send(Server.people.set_disabled(ann_id, true))
+    expect anonymous().send(Server.account.sign_in("ann@example.com", "a-password")) fails _
+    expect outline(admin, sync) == "Cedar Cedar Cedar Cedar Cedar"
+    admin.send(Server.people.set_disabled(ann_id, false))
+    expect signed_in("ann").send(Server.series.mine()).map(it => it.id) == [sync]
+  })
+}
+
+test "nobody can join without an invitation" with scenarios {
+  play(() => {
+    joining = Server.account.join("eve", "eve@example.com", "a-password", none)
+    expect anonymous().send(joining) fails e and e.message == "You need an invitation to join."
   })
 }

@@ -3,6 +3,7 @@ import tasks
 import server/scenarios { TestClient, anonymous, kill, start, wait }
 import ../share/heading { Title }
 import ../share/requests { tuesdays }
+import ../share/room_details { RoomDetails }
 import ../share/slots { hours }
 import ./account { joined, signed_in }
 import ./main { play }
@@ -146,5 +147,26 @@ test "no time is suggested that has begun, or that runs past midnight" {
     )
     expect admin.send(Server.plans.other_times(today)).map(it => Int(it.start)) == [600, 630, 660]
     expect admin.send(Server.plans.other_times(late)).map(it => Int(it.start)) == [1290, 1320, 1350]
+  })
+}
+
+test "a time is suggested if a room just fits then, and it's within two hours" {
+  play(() => {
+    (admin, full) = (furnish(), tuesdays(head_count: 20))
+    _ = book(admin, "Training", Request {
+      ..tuesdays("2027-03-09", "2027-03-09", 20),
+      slot: hours(9, 12),
+    })
+
+    expect admin.send(Server.plans.other_times(full)) == [hours(8, 9), hours(12, 13)]
+    expect admin.send(Server.plans.preview(full)).vacancies.map(it => it.room.name) == ["Atrium"]
+  })
+}
+
+test "between equal rooms, the first by name is chosen, whatever its capitals" {
+  play(() => {
+    admin = furnish()
+    admin.send(Server.rooms.add(RoomDetails { name: "birch", seats: 8 }))
+    expect plan_for(admin, tuesdays()).usual.name == "birch"
   })
 }

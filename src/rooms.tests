@@ -108,3 +108,14 @@ test "a meeting that's over no longer holds a room's size, and is counted until 
     expect admin.send(Server.rooms.list()).all(room => room.booking_count == 0)
   })
 }
+
+test "a room can't be given another's name, but can have its own respelled" with scenarios {
+  play(() => {
+    admin = furnish()
+    nook = copy admin.send(Server.rooms.list())[0]
+    (taken, own) = (RoomDetails { name: "cedar", seats: 4 }, RoomDetails { name: "NOOK", seats: 4 })
+    expect admin.send(Server.rooms.update(nook.id, Edit.of(nook.details, taken))) fails e
+      and e.message == "There's already a room called Cedar."
+    expect admin.send(Server.rooms.update(nook.id, Edit.of(nook.details, own))) == own
+  })
+}
