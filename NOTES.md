@@ -7,6 +7,8 @@ The brief leaves these open. Each says what the app does until the owner decides
 - **When has a plan gone stale?** Whenever the same request would now get a different plan, even if the old one could still be kept, as when a left-over date could now have a room.
 - **What if two rooms are free equally often?** The smaller one becomes the usual room. So a large room that's always free still wins over a snug one that's taken once.
 - **What happens to the meetings in a room that's retired?** They keep it. The room only stops being offered.
+- **What if a new time zone would bring back a meeting that was over, and its room has since been made too small?** The zone is refused, until that meeting is over there too or the seats are added back.
+- **What about the hour that's repeated when summer time ends?** The office's clock is taken as it reads, so a meeting in that hour has its room both times. Once it has ended the first time, its room can be made too small for the second.
 
 ## Rules that always hold
 Rooms and dates:
@@ -26,7 +28,7 @@ People:
 - Only its organizer sees the name of a private series.
 
 ## Other rules
-- Times are on the office's clock, in steps of 15 minutes, and a meeting ends on the day that it starts. A 10:00 meeting stays at 10:00 when the clocks or the time zone change. The zone is UTC until a manager sets it.
+- Times are on the office's clock, in steps of 15 minutes, and a meeting ends on the day that it starts. A 10:00 meeting stays at 10:00 when the clocks or the time zone change. One in the hour that the clocks skip keeps its room, and is over as soon as they've gone forward. The zone is UTC until a manager sets it.
 - A run of dates is at most a year long, and ends within two years of today. Its dates that have already begun are left out of the plan.
 - Between rooms that are otherwise equal, the first by name is chosen.
 - A plan that has no room on any date can't be saved.
@@ -36,3 +38,4 @@ People:
 - A plan with gaps suggests up to three other times, in half hours and within two hours, at which one room is free on every date.
 - When a manager gives back someone's dates, the organizer's first screen says so until those dates are over or booked again. No mail is sent.
 - Disabling an account leaves its series booked, until a manager ends them.
+- An invitation can be withdrawn until it's accepted, which ends its link and frees its address.
