@@ -74,9 +74,10 @@ test "nobody else, not even an admin, can tell what a private series is called" 
   })
 }
 
-// This shows two_worlds a zone's name, which it can't make up.
+// This shows the generated requests a zone's name, which they can't make up.
 fn set_time_zone(admin: TestClient) {
-  _ = admin.send(Server.office.set_time_zone(Edit<Text?>.of(none, "Europe/London")))
+  current = admin.send(Server.office.clock()).time_zone
+  _ = admin.send(Server.office.set_time_zone(Edit<Text?>.of(current, "Europe/London")))
 }
 
 // This sends generated requests, moves the clock and restarts the server.
@@ -103,6 +104,7 @@ fn set_up_users(name: Str) -> Customer {
   guest_id = id_of(admin, "guest-{name}")
   admin.send(Server.people.set_role(guest_id, :staff))
   admin.send(Server.people.withdraw(guest_id))
+  set_time_zone(admin)
   room_name = RoomName("Room {admin.send(Server.rooms.list()).size + 1}")
   admin.send(Server.rooms.add(RoomDetails { name: room_name, seats: 8 }))
   series_id = book(user, Title("Sync with {name}"), tuesdays(), is_private: true)
