@@ -4,6 +4,7 @@ import calls { Edit }
 import time
 import server/scenarios { TestClient, checkpoint, move_clock }
 import ../share/requests { Request, tuesdays }
+import ../share/room_details { RoomDetails }
 import ../share/slots { Slot, day, hours }
 import ./account { signed_in }
 import ./dates { outline }
@@ -88,5 +89,27 @@ test "a meeting in the hour that's repeated has its room both times" {
     expect progress(admin, shift) == "ahead ahead"
     expect rooms_in(plan_for(admin, request)) == "Atrium Atrium"
     expect progress(move_to("2027-10-31", "01:45"), shift) == "over ahead"
+  })
+}
+
+test "a room that's shrunk once its meeting is over isn't needed again when the clocks go back" {
+  play(() => {
+    shift = book(office_in_berlin(), "Night shift", small_hours("2027-10-31", "2027-10-31"))
+    admin = move_to("2027-10-31", "00:50")
+    cedar = copy admin.send(Server.rooms.list())[1]
+    shrinking = Edit.of(cedar.details, RoomDetails { name: "Cedar", seats: 5 })
+    _ = admin.send(Server.rooms.update(cedar.id, shrinking))
+    expect progress(move_to("2027-10-31", "01:00"), shift) == "over"
+  })
+}
+
+test "ending a series spares a meeting that began before the clocks went back" {
+  play(() => {
+    until_four = Slot { start: 135, end: 240 }
+    request = Request { ..small_hours("2027-10-31", "2027-11-07"), slot: until_four }
+    shift = book(office_in_berlin(), "Night shift", request)
+    admin = move_to("2027-10-31", "01:00")
+    admin.send(Server.dates.give_back_rest(shift))
+    expect outline(admin, shift) == "Cedar x"
   })
 }
