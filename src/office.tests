@@ -2,6 +2,7 @@ import test_tabs { css }
 import server/scenarios { wait }
 import ../share/requests { Request, tuesdays }
 import ../share/room_details { RoomDetails }
+import ../share/slots { day }
 import ./account { joined, signed_in }
 import ./main { play }
 import ./plans { book }
@@ -50,4 +51,26 @@ test "a time zone can't bring back a meeting that its room is now too small for"
     expect admin.send(moving) == "America/New_York"
     expect not admin.send(Server.series.one(sync)).dates[0].has_begun
   })
+}
+
+type Year = Int where 2027 <= it <= 2100
+
+// Every rule about what has begun or is over needs a clock that never runs backward. This goes
+// through the hours around each change of the clocks.
+test "in every zone, the office's time is the latest that its clocks have shown" (year: Year) {
+  set_time_limit(2m)
+  for name in tzdata.names() {
+    (db, office_zone) = (State { time_zone: name }, tzdata.load(name) else panic("it's listed"))
+    var change = day("{year}-01-01").start_of_day()
+    for _ in 0..2 {
+      change = office_zone.next_change(change) else break
+      var latest = (day("2000-01-01"), 0)
+      for minutes in [-61, -1, 0, 1, 29, 30, 59, 60, 61, 119, 120, 121, 24 * 60] {
+        now = change + 1m * minutes
+        shown = office_zone.to_local(now)
+        latest = max(latest, (shown.date, shown.time.hour * 60 + shown.time.minute))
+        expect db.office_time(now) == OfficeTime { today: latest.0, minute: latest.1 }
+      }
+    }
+  }
 }
