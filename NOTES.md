@@ -8,7 +8,7 @@ The brief leaves these open. Each says what the app does until the owner decides
 - **What if two rooms are free equally often?** The smaller one becomes the usual room. So a large room that's always free still wins over a snug one that's taken once.
 - **What happens to the meetings in a room that's retired?** They keep it. The room only stops being offered.
 - **What if a new time zone would bring back a meeting that was over, and its room has since been made too small?** The zone is refused, until that meeting is over there too or the seats are added back.
-- **What about the hour that's repeated when summer time ends?** The office's clock is taken as it reads, so a meeting in that hour has its room both times. Once it has ended the first time, its room can be made too small for the second.
+- **What about the hour that's repeated when summer time ends?** A time in it means its first showing. The app's clock stands still through the second, as at 2:59, so nothing that has begun or is over comes back, and nothing can be booked to start in it.
 
 ## Rules that always hold
 Rooms and dates:

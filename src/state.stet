@@ -105,8 +105,19 @@ pub type State {
 
 pub State is store.Tables
 
+// When the clocks go back, this stands still until they've caught up. So whatever has begun or is
+// over stays that way.
 pub fn State.office_time(self, now: Moment) -> OfficeTime {
-  local = (tzdata.load(@time_zone else "UTC") else Zone.new_utc()).to_local(now)
+  // A later tzdata may drop a saved name. A panic here would keep a manager from choosing another.
+  office_zone = tzdata.load(@time_zone else "UTC") else Zone.new_utc()
+  shown = time_in(office_zone, now)
+  last_change = office_zone.previous_change(now + 1ms) else return shown
+  shown_before = time_in(office_zone, last_change - 1ms)
+  if shown.has_reached(shown_before.today, shown_before.minute) { shown } else { shown_before }
+}
+
+fn time_in(office_zone: Zone, moment: Moment) -> OfficeTime {
+  local = office_zone.to_local(moment)
   OfficeTime { today: local.date, minute: local.time.hour * 60 + local.time.minute }
 }
 

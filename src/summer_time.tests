@@ -80,14 +80,14 @@ test "a meeting in the hour that's skipped is over once the clocks have gone for
   })
 }
 
-test "a meeting in the hour that's repeated has its room both times" {
+test "a meeting in the hour that's repeated happens once, and its time can't be booked again" {
   play(() => {
     request = small_hours("2027-10-31", "2027-11-07")
     shift = book(office_in_berlin(), "Night shift", request)
     expect progress(move_to("2027-10-31", "00:45"), shift) == "over ahead"
     admin = move_to("2027-10-31", "01:00")
-    expect progress(admin, shift) == "ahead ahead"
-    expect rooms_in(plan_for(admin, request)) == "Atrium Atrium"
+    expect progress(admin, shift) == "over ahead"
+    expect rooms_in(plan_for(admin, request)) == "Atrium"
     expect progress(move_to("2027-10-31", "01:45"), shift) == "over ahead"
   })
 }
