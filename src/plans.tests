@@ -170,3 +170,14 @@ test "between equal rooms, the first by name is chosen, whatever its capitals" {
     expect plan_for(admin, tuesdays()).usual.name == "birch"
   })
 }
+
+test "a later time isn't suggested if it would add today, when no room is free" {
+  play(() => {
+    (admin, mondays) = (furnish(), Request { ..tuesdays(head_count: 20), weekday: 1 })
+    _ = book(admin, "Training", Request { ..mondays, slot: hours(10, 11), until: mondays.from })
+
+    // Today's 9:00 has begun, but 9:30, 10:00 and 10:30 haven't, and they run into the training.
+    suggested = admin.send(Server.plans.other_times(Request { ..mondays, slot: hours(9, 10) }))
+    expect suggested.map(it => Int(it.start)) == [450, 480, 510]
+  })
+}
