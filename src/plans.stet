@@ -35,6 +35,12 @@ const max_other_times = 3
 
 // The nearest times at which one room could have every date of the request.
 export query other_times(_: User, db: State, now: Now, request: Request) -> List<Slot> {
+  claim if succeeds {
+    every it in result {
+      has_one_room(db, db.office_time(now), Request { ..request, slot: it })
+    }
+  }
+
   clock = db.office_time(now)
   dates = dates_to_come(request, clock)
   var slots = List<Slot>()
@@ -50,6 +56,17 @@ export query other_times(_: User, db: State, now: Now, request: Request) -> List
   }
 
   slots.sorted_by(slot => slot.start)
+}
+
+// Whether some room could have every date that a plan for this request would list.
+spec fn has_one_room(db: State, clock: OfficeTime, request: Request) -> Bool {
+  any id: Text {
+    every date: Date {
+      if is_wanted(date, request, clock) {
+        choices.can_host(db, id, date, request.slot, request.head_count)
+      }
+    }
+  }
 }
 
 // `seen` comes from the browser, so it's only compared with a plan that's made here and now.
