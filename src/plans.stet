@@ -47,15 +47,20 @@ export query other_times(_: User, db: State, now: Now, request: Request) -> List
   for shift in shifts_in_minutes {
     slot = request.slot.shifted(shift) else continue
     if dates.any(date => clock.has_reached(date, slot.start)) { continue }
-    found = vacancies.find(db, slot, dates)
-    if found.any(it => it.room.seats >= request.head_count and it.free_dates == dates) {
-      slots.push(slot)
-    }
-
+    if is_one_room_free(db, clock, Request { ..request, slot }) { slots.push(slot) }
     if slots.size == max_other_times { break }
   }
 
   slots.sorted_by(slot => slot.start)
+}
+
+// This works out the dates afresh, since at a later time it may not be too late for today.
+fn is_one_room_free(db: State, clock: OfficeTime, request: Request) -> Bool {
+  claim if succeeds and result { has_one_room(db, clock, request) }
+
+  dates = dates_to_come(request, clock)
+  found = vacancies.find(db, request.slot, dates)
+  found.any(it => it.room.seats >= request.head_count and it.free_dates == dates)
 }
 
 // Whether some room could have every date that a plan for this request would list.
