@@ -78,6 +78,26 @@ test "a date is given back with no complaint, whatever the network does" {
   })
 }
 
+test "agreeing to give back one room doesn't give back another" {
+  play(() => {
+    (admin, ann, date) = (furnish(), joined("ann"), day("2027-03-02"))
+    sync = book(ann, "Sync", tuesdays())
+    [_, cedar, atrium] = admin.send(Server.rooms.list()) else panic("there are three")
+    admin.send(Server.rooms.set_retired(cedar.id, true))
+    office = admin.open_tab("/series/{sync}")
+    office.click("Give back Tue, Mar 2")
+
+    // While the manager is being asked, Ann moves out of Cedar by herself.
+    ann.send(Server.dates.give_back(sync, date))
+    ann.send(Server.dates.book(sync, date, atrium.id))
+    wait(5s)
+    expect office.is_visible("Give back Cedar on Tue, Mar 2?")
+    office.click("Give it back")
+    expect outline(ann, sync) == "Atrium Cedar Cedar Cedar Cedar"
+    expect office.is_visible("Nothing was given back, since that date now has another room.")
+  })
+}
+
 test "a left-over date is offered a room that comes free" {
   play(() => {
     (admin, ann) = (furnish(), joined("ann"))
