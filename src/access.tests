@@ -109,7 +109,7 @@ fn set_up_users(name: Str) -> Customer {
   admin.send(Server.rooms.add(RoomDetails { name: room_name, seats: 8 }))
   series_id = book(user, Title("Sync with {name}"), tuesdays(), is_private: true)
   shown = user.send(Server.series.one(series_id))
-  user.send(Server.dates.give_back(series_id, shown.dates[0].date))
+  user.send(Server.dates.give_back(series_id, shown.dates[0].date, shown.usual.id))
   user.send(Server.dates.book(series_id, shown.dates[0].date, shown.usual.id))
   Customer {
     people: [user],

@@ -11,13 +11,21 @@ import ./roles { Role }
 import ./state { Meeting, MeetingKey, Meetings, Series, State }
 import ./vacancies
 
-export mutation give_back(user: User, edit db: State, edit tx: Tx, series_id: Text, date: Date) {
+// `room_id` is the room that the user agreed to give back. The date may have another by now.
+export mutation give_back(
+  user: User,
+  edit db: State,
+  edit tx: Tx,
+  series_id: Text,
+  date: Date,
+  room_id: Text,
+) {
   spec clock = (old db).office_time((old tx).now)
   spec stored = (old db).meetings.row((series_id, date))
   claim succeeds
     == (may_give_back(old db, user, series_id)
       and stored is some(was)
-      and was.status is :booked(_)
+      and was.status == :booked(room_id)
       and not clock.has_reached(date, was.slot.end))
 
   claim if succeeds {

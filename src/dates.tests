@@ -23,6 +23,13 @@ pub fn outline(viewer: TestClient, id: Str) -> Text {
   words.join(" ")
 }
 
+// The call that gives back the room that this date has now, if it has one.
+pub fn giving_back(viewer: TestClient, id: Str, date: Date) -> ExportCall<()> {
+  shown = viewer.send(Server.series.one(id))
+  standing = shown.dates.first_where(it => it.date == date)?.standing
+  Server.dates.give_back(id, date, if standing is some(:booked(room)) { room.id } else { "" })
+}
+
 fn refusal(caller: TestClient, call: ExportCall<()>) -> Text {
   caller.send(call) catch e { return e.message }
   ""
@@ -36,8 +43,8 @@ test "giving back a date frees just that date, and leaves the rest where they we
     sync = book(ann, "Sync", tuesdays())
 
     // Cedar is now free on the 9th, so planning the series afresh would move that date.
-    admin.send(Server.dates.give_back(hiring, day("2027-03-09")))
-    ann.send(Server.dates.give_back(sync, day("2027-03-30")))
+    admin.send(giving_back(admin, hiring, day("2027-03-09")))
+    ann.send(giving_back(ann, sync, day("2027-03-30")))
     kill()
     start([])
     expect outline(ann, sync) == "Cedar Atrium Cedar Cedar x"
@@ -49,8 +56,7 @@ test "a manager can give back someone's dates, and a colleague or a visitor can'
   play(() => {
     (_, ann, bo, (mia, _)) = (furnish(), joined("ann"), joined("bo"), invited("mia", :staff))
     sync = book(ann, "Sync", tuesdays())
-    giving =
-      each(Server.dates.give_back(sync, day("2027-03-02")), Server.dates.give_back_rest(sync))
+    giving = each(giving_back(ann, sync, day("2027-03-02")), Server.dates.give_back_rest(sync))
     expect refusal(bo, giving) == "That isn't your series."
     expect anonymous().send(giving) fails e and e.kind is :signed_out
     mia.send(giving)
@@ -63,14 +69,13 @@ test "only a date that has a room can be given back" {
     admin = furnish()
     crowd_tuesdays(admin)
     sync = book(admin, "Sync", tuesdays())
-    admin.send(Server.dates.give_back(sync, day("2027-03-02")))
+    admin.send(giving_back(admin, sync, day("2027-03-02")))
     for date in ["2027-03-02", "2027-03-16"] {
-      expect refusal(admin, Server.dates.give_back(sync, day(date)))
-        .contains("no room to give back")
+      expect refusal(admin, giving_back(admin, sync, day(date))).contains("no room to give back")
     }
 
-    expect refusal(admin, Server.dates.give_back(sync, day("2027-03-03"))).contains("doesn't meet")
-    expect refusal(admin, Server.dates.give_back("?", day("2027-03-02")))
+    expect refusal(admin, giving_back(admin, sync, day("2027-03-03"))).contains("doesn't meet")
+    expect refusal(admin, Server.dates.give_back("?", day("2027-03-02"), "?"))
       == "There's no such series."
   })
 }
@@ -85,7 +90,7 @@ test "ending a series spares a meeting that's under way, and one that's over sta
     expect outline(admin, sync) == "Cedar x x x x"
     expect outline(admin, other) == "Cedar Cedar Cedar Cedar Cedar"
     wait(30m)
-    expect refusal(admin, Server.dates.give_back(sync, day("2027-03-01")))
+    expect refusal(admin, giving_back(admin, sync, day("2027-03-01")))
       == "That meeting is already over."
   })
 }
@@ -100,7 +105,7 @@ test "an offer that has gone stale books nothing" {
   play(() => {
     admin = furnish()
     sync = book(admin, "Sync", tuesdays())
-    admin.send(Server.dates.give_back(sync, day("2027-03-02")))
+    admin.send(giving_back(admin, sync, day("2027-03-02")))
     cedar = accepting(admin, sync, 0)
     _ = book(admin, "Hiring", tuesdays("2027-03-02", "2027-03-02"))
     expect refusal(admin, cedar).ends_with("the room on offer is now Atrium.")
@@ -115,7 +120,7 @@ test "a date is offered its usual room before a smaller one, and only its organi
     (admin, ann) = (furnish(), joined("ann"))
     _ = book(admin, "Hiring", tuesdays("2027-03-09", "2027-03-09"))
     sync = book(ann, "Sync", tuesdays())
-    ann.send(Server.dates.give_back(sync, day("2027-03-02")))
+    ann.send(giving_back(ann, sync, day("2027-03-02")))
     booking = accepting(ann, sync, 0)
     expect refusal(admin, booking) == "That isn't your series."
     ann.send(booking)
@@ -128,7 +133,7 @@ test "an offer lapses when the meeting begins, by the office's clock" {
   play(() => {
     admin = furnish()
     sync = book(admin, "Sync", Request { ..tuesdays(), weekday: 1 })
-    admin.send(Server.dates.give_back(sync, day("2027-03-01")))
+    admin.send(giving_back(admin, sync, day("2027-03-01")))
     booking = accepting(admin, sync, 0)
     _ = admin.send(Server.office.set_time_zone(Edit<Text?>.of(none, "Europe/Berlin")))
     expect refusal(admin, booking) == "It's too late to book that date."

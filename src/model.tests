@@ -5,7 +5,7 @@ import server/scenarios
 import ../share/requests { Request }
 import ../share/room_details { RoomDetails }
 import ../share/slots { day, hours }
-import ./dates { outline }
+import ./dates { giving_back, outline }
 import ./main { play }
 import ./plans { book }
 import ./rooms { furnish }
@@ -94,7 +94,7 @@ test "the server books what a plain room book would" (steps: [Step; 12]) with sc
           if entries.is_empty() { continue }
           edit entry = entries[Int(number) % entries.size]
           if entry.room is "-" | "x" { continue }
-          admin.send(Server.dates.give_back(entry.series_id, tuesday(entry.week)))
+          admin.send(giving_back(admin, entry.series_id, tuesday(entry.week)))
           entry.room = "x"
         }
       }

@@ -3,7 +3,7 @@ import server/scenarios
 import ../share/requests { Request, tuesdays }
 import ../share/slots { hours }
 import ./account { joined }
-import ./dates
+import ./dates { giving_back }
 import ./main { play }
 import ./plans { book }
 import ./rooms { furnish }
@@ -26,7 +26,7 @@ test "the schedule draws each of a day's meetings in its room, at its time"
       is_private: true,
     )
     sync = book(ann, "Sync", tuesdays())
-    ann.send(Server.dates.give_back(sync, slots.day("2027-03-09")))
+    ann.send(giving_back(ann, sync, slots.day("2027-03-09")))
 
     tab = ann.open_tab("/schedule")
     expect tab.is_visible("Monday, March 1, 2027") and tab.is_visible("Nothing is booked.")

@@ -4,7 +4,7 @@ import server/scenarios { becomes_true, wait }
 import ../share/requests { tuesdays }
 import ../share/slots { day }
 import ./account { joined, signed_in }
-import ./dates { outline }
+import ./dates { giving_back, outline }
 import ./main { play }
 import ./plans { book, crowd_tuesdays, titled }
 import ./rooms { furnish }
@@ -88,7 +88,7 @@ test "agreeing to give back one room doesn't give back another" {
     office.click("Give back Tue, Mar 2")
 
     // While the manager is being asked, Ann moves out of Cedar by herself.
-    ann.send(Server.dates.give_back(sync, date))
+    ann.send(giving_back(ann, sync, date))
     ann.send(Server.dates.book(sync, date, atrium.id))
     wait(5s)
     expect office.is_visible("Give back Cedar on Tue, Mar 2?")
@@ -118,7 +118,7 @@ test "the first screen has the user's own series, and their next five meetings i
     crowd_tuesdays(admin)
     sync = book(ann, "Sync", tuesdays())
     _ = book(ann, "Standup", Request { ..tuesdays(head_count: 3), weekday: 1 })
-    ann.send(Server.dates.give_back(sync, day("2027-03-02")))
+    ann.send(giving_back(ann, sync, day("2027-03-02")))
     ann.send(Server.dates.give_back_rest(book(ann, "Retro", tuesdays(head_count: 3))))
     wait(2h)
 
@@ -141,10 +141,10 @@ test "the first screen says when a room comes free, or a manager gives dates bac
     (admin, ann) = (furnish(), joined("ann"))
     board = book(admin, "Board", tuesdays("2027-03-09", "2027-03-16", 15))
     sync = book(ann, "Sync", tuesdays(head_count: 15))
-    ann.send(Server.dates.give_back(sync, day("2027-03-02")))
+    ann.send(giving_back(ann, sync, day("2027-03-02")))
     tab = ann.open_tab("/")
     expect tab.count(css(".status")) == 0
-    admin.send(Server.dates.give_back(board, day("2027-03-09")))
+    admin.send(giving_back(admin, board, day("2027-03-09")))
     expect becomes_true(5s, () => tab.is_visible("A room has come free for 1 left-over date"))
     admin.send(Server.dates.give_back_rest(sync))
     expect becomes_true(5s, () => tab.is_visible("An office manager has given back 4 dates"))

@@ -99,6 +99,7 @@ view GiveBackButton(series_id: Text, day: SeriesDate, room: RoomLabel) {
     aria-label="Give back {@when}"
     on.click={
       (question, done) = ("Give back {room.name} on {@when}?", "You've given back {@when}.")
+      room_id = copy room.id  // `room` may change while they're being asked.
       detail = "Someone else can then book it. The other dates stay where they are."
       if await dialog.confirm(
         question,
@@ -106,7 +107,7 @@ view GiveBackButton(series_id: Text, day: SeriesDate, room: RoomLabel) {
         accept: "Give it back",
         decline: "Keep it",
       ) {
-        await Server.dates.give_back(series_id, day.date)
+        await Server.dates.give_back(series_id, day.date, room_id)
         toasts.show(done, kind: :success)
       }
     }
