@@ -16,7 +16,7 @@ Rooms and dates:
 - A meeting is only given a room that's in use and seats everyone, and a room's seats can't be lowered below what a meeting that's still to come needs. Nor can the time zone be changed to one that would bring back a meeting whose room is now too small.
 - The usual room is the one that's free on the most dates, of those that fit. Each of its gaps gets the smallest free room that fits, and a date is only left over if there's none.
 - What's saved is exactly the plan that the organizer saw. If it has gone stale, nothing is saved, and they're shown the new one.
-- Giving back one date leaves the rest of the series exactly where it was.
+- Giving back one date leaves the rest of the series exactly where it was. If that date has got another room since the person was asked, nothing is given back.
 - A booked date never moves to another room or time. It can only be given back. A series keeps its time, head count and usual room, and is never deleted.
 - Nobody books a time that has begun, or gives back one that's over.
 

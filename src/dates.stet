@@ -43,6 +43,10 @@ export mutation give_back(
   _ = access.series(db, user, series_id, :give_back)
   var meeting = db.meetings.get((series_id, date)) else fail no_such_date()
   if meeting.status is not :booked(_) { fail calls.invalid("That date has no room to give back.") }
+  if meeting.status != :booked(room_id) {
+    fail calls.invalid("Nothing was given back, since that date now has another room.")
+  }
+
   if db.office_time(tx.now).has_reached(date, meeting.slot.end) {
     fail calls.invalid("That meeting is already over.")
   }
