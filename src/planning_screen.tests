@@ -83,6 +83,30 @@ test "a plan can't be saved once the request has been edited" {
   })
 }
 
+test "a plan can't be saved if the request was edited while that plan was on its way" {
+  play(() => {
+    admin = furnish()
+    crowd_tuesdays(admin)
+    tab = ask(admin)
+    tab.set_network(:late_request(5s), only: "plans/preview")
+    tab.click(css(".other-times button", text: "11:00 AM"))
+    tab.type("Head count", "15")
+    wait(10s)
+    expect tab.is_visible("Tuesdays, 11:00 AM – 12:00 PM · 6 people")
+    expect tab.is_disabled("Save and book 5 dates")
+  })
+}
+
+test "a request doesn't change by itself overnight" {
+  play(() => {
+    tab = furnish().open_tab("/plan")
+    tab.click("Find rooms")
+    move_clock(24h)
+    wait(70s)
+    expect tab.is_checked("Mon") and tab.value("Until") == "2027-05-23"
+  })
+}
+
 test "there's nothing to save if every room is taken" {
   play(() => {
     admin = furnish()
