@@ -97,6 +97,21 @@ test "a plan can't be saved if the request was edited while that plan was on its
   })
 }
 
+test "a field that doesn't fit says why, and the plan can be saved again once it's put back" {
+  play(() => {
+    tab = ask(furnish())
+    tab.type("Head count", "1001")
+    tab.click("Find rooms")
+    expect tab.is_visible("Enter a number from 1 to 1,000.")
+    expect tab.is_disabled("Save and book 5 dates")
+    tab.type("Head count", "6")
+    tab.type("Until", "")
+    expect tab.is_disabled("Save and book 5 dates")
+    tab.type("Until", "2027-03-31")
+    expect tab.is_enabled("Save and book 5 dates")
+  })
+}
+
 test "a request doesn't change by itself overnight" {
   play(() => {
     tab = furnish().open_tab("/plan")

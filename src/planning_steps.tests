@@ -50,7 +50,7 @@ test "a plan can only be saved while it's for what the form asks" (steps: [Step;
     tab = admin.open_tab("/plan")
     tab.type("Head count", "6")
     tab.click("Find rooms")
-    for step in steps {
+    for step in steps[..] + [Step.pause] {  // so that a slow reply arrives
       take_step(tab, step)
       if tab.is_enabled(css(save_button)) {
         expect tab.texts(css(".review hgroup p")) == [asked_for(tab)]

@@ -9,28 +9,28 @@ import ../../src/plans { Proposal }
 import ./layout { Shell }
 import ./other_times { OtherTimes }
 import ./plan_review { PlanReview, StaleNotice }
-import ./request_form { RequestForm }
+import ./request_form { Entries, RequestForm }
 import ./save_form { SaveForm }
 import ./vacancy_chart { VacancyChart }
 
 view PlanScreen(from: Date? = none) at "/plan" in Shell {
   live clock = await Server.office.clock()
-  var slot = Slot { start: 10 * 60, end: 11 * 60 }
+  var entries = Entries.suggested(from else @clock.shows.today)
 
   // This isn't a live query, since a plan mustn't change under the eyes of someone who is about to
   // save it. If it goes stale, they're told when they try.
   var proposal: Proposal? = none
   var stale_plan: Plan? = none
-  var is_edited = false
+  live is_edited = @entries.request() != @proposal?.request
 
   fn find_rooms(request: Request) {
     @proposal = await Server.plans.preview(request)
-    (@stale_plan, @is_edited) = (none, false)
+    @stale_plan = none
     Window.focus("plan")
   }
 
   fn try_time(request: Request, other_slot: Slot) {
-    (@slot, @is_edited) = (other_slot, true)
+    @entries.slot = other_slot
     await find_rooms(Request { ..request, slot: other_slot })
   }
 
@@ -50,12 +50,7 @@ view PlanScreen(from: Date? = none) at "/plan" in Shell {
       </hgroup>
     </header>
     <div class="planner">
-      <RequestForm
-        first_date={from else @clock.shows.today}
-        slot={edit @slot}
-        on.change={@is_edited = true}
-        on.find={await find_rooms(value)}
-      />
+      <RequestForm entries={edit @entries} on.find={await find_rooms(value)}/>
       if @proposal is some(proposal) {
         <div class="stack review">
           if @stale_plan is some(stale_plan) {

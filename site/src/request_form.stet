@@ -9,34 +9,49 @@ import ./wording
 
 const suggested_weeks = 12
 
-pub view RequestForm(first_date: Date, edit slot: Slot, on.change, on.find: Request) {
-  live last_date = first_date.plus_days(suggested_weeks * 7 - 1) else first_date
+// What the form holds. A field that's blank or doesn't fit is none.
+pub data Entries { weekday: Weekday, slot: Slot, head_count: Seats?, from: Date?, until: Date? }
 
+pub fn Entries.suggested(first_date: Date) -> Entries {
+  Entries {
+    weekday: first_date.weekday(),
+    slot: Slot { start: 10 * 60, end: 11 * 60 },
+    head_count: 4,
+    from: first_date,
+    until: first_date.plus_days(suggested_weeks * 7 - 1),
+  }
+}
+
+pub fn Entries.request(self) -> Request? {
+  Request { weekday: @weekday, slot: @slot, head_count: try @head_count, from: try @from, until: try @until }
+}
+
+pub view RequestForm(edit entries: Entries, on.find: Request) {
+  // These are read from the form, so that one that doesn't fit gets its message.
   fn find(weekday: Weekday, head_count: Seats, from: Date, until: Date) {
-    await on.find(Request { weekday, slot: @slot, head_count, from, until })
+    await on.find(Request { weekday, slot: @entries.slot, head_count, from, until })
   }
 
-  // The times are in a var that a reload forgets, so the other fields mustn't come back alone.
-  // allow(unchecked-edit): The fields only suggest dates, and replace nothing that's saved.
-  <form class="card" data-never-store="" on.input={on.change()} on.submit={await find(form)}>
-    <WeekdayChoice suggested={first_date.weekday()}/>
-    <div class="pair"><SlotFields slot={edit @slot}/></div>
+  // A reload forgets a suggested time that was picked, so the other fields mustn't come back alone.
+  <form class="card" data-never-store="" on.submit={await find(form)}>
+    <WeekdayChoice chosen={edit @entries.weekday}/>
+    <div class="pair"><SlotFields slot={edit @entries.slot}/></div>
     <div class="pair">
-      <Field label="From" name="from" type="date" value="{first_date}" required/>
-      <Field label="Until" name="until" type="date" value="{@last_date}" required/>
+      <Field label="From" name="from" type="date" value={edit @entries.from} required/>
+      <Field label="Until" name="until" type="date" value={edit @entries.until} required/>
     </div>
-    <Field label="Head count" name="head_count" type="number" min="1" value="4" required/>
+    <Field label="Head count" name="head_count" type="number" min="1" value={edit @entries.head_count} required/>
     <button class="primary">"Find rooms"</button>
   </form>
 }
 
-view WeekdayChoice(suggested: Int) {
+view WeekdayChoice(edit chosen: Weekday) {
   <fieldset>
     <legend>"Every"</legend>
     <div class="weekdays">
       for weekday in 1..=7 {
         <label>
-          <input type="radio" name="weekday" value="{weekday}" checked={weekday == suggested}/>
+          <input type="radio" name="weekday" value="{weekday}" checked={weekday == @chosen} on.change={@chosen = weekday}/>
           {locale.weekday_name(weekday, short: true)}
         </label>
       }
