@@ -132,6 +132,24 @@ test "there's nothing to save if every room is taken" {
   })
 }
 
+test "a private name outlasts a stale plan that has no room left" {
+  play(() => {
+    admin = furnish()
+    tab = ask(admin)
+    tab.type("Name of the meeting", "Layoffs")
+    tab.click("Hide the name from everyone else")
+    _ = (book(admin, "One", tuesdays()), book(admin, "Two", tuesdays()))
+    tab.click("Save and book 5 dates")
+    expect tab.is_focused(css("#stale")) and not tab.is_visible("Name of the meeting")
+    wait(3s)
+    tab.click(css(".other-times button", text: "11:00 AM"))
+    expect tab.is_checked("Hide the name from everyone else")
+    tab.click("Save and book 5 dates")
+    expect tab.title() == "Layoffs"
+    expect joined("bo").open_tab(tab.address()).title() == "Private meeting"
+  })
+}
+
 test "a series is saved once, whatever the network does" {
   play(() => {
     admin = furnish()
