@@ -1,13 +1,14 @@
 // Takes generated steps on the planning screen, and checks what has to hold after each of them.
 import test_tabs { BrowserTab, css }
 import server/scenarios { move_clock, wait }
+import ../share/requests { Request, tuesdays }
 import ./main { play }
-import ./plans { crowd_tuesdays }
+import ./plans { book, crowd_tuesdays }
 import ./rooms { furnish }
 
 with scenarios, test_tabs
 
-type Step = find | pick_time_slowly | add_person | choose_tuesday | pause | sleep
+type Step = find | pick_time_slowly | add_person | choose_tuesday | try_full_day | pause | sleep
 
 const save_button = ".review button.primary"
 
@@ -25,6 +26,10 @@ fn take_step(tab: BrowserTab, step: Step) {
       tab.type("Head count", "{head_count + 1}")
     }
     :choose_tuesday => tab.click("Tue")
+    :try_full_day => {
+      tab.click("Fri")
+      tab.click("Find rooms")
+    }
     :pause => wait(10s)
     :sleep => {
       move_clock(24h)
@@ -41,19 +46,27 @@ fn asked_for(tab: BrowserTab) -> Text {
   "{weekday}s, {times} · {tab.value("Head count")} people"
 }
 
-test "a plan can only be saved while it's for what the form asks" (steps: [Step; 8]) {
+test "whenever a plan can be saved, it has the request and the name that were entered" (
+  steps: [Step; 8],
+) {
   set_time_limit(3m)
   play(() => {
     admin = furnish()
     crowd_tuesdays(admin)
+    fridays = Request { ..tuesdays(until: "2027-06-30"), weekday: 5 }
+    _ = (book(admin, "One", fridays), book(admin, "Two", fridays))
     move_clock(24h)  // The form now suggests Tuesdays.
     tab = admin.open_tab("/plan")
     tab.type("Head count", "6")
     tab.click("Find rooms")
+    tab.type("Name of the meeting", "Layoffs")
+    tab.click("Hide the name from everyone else")
     for step in steps[..] + [Step.pause] {  // so that a slow reply arrives
       take_step(tab, step)
-      if tab.is_enabled(css(save_button)) {
+      if tab.is_visible(css(save_button)) and tab.is_enabled(css(save_button)) {
         expect tab.texts(css(".review hgroup p")) == [asked_for(tab)]
+        expect tab.value("Name of the meeting") == "Layoffs"
+        expect tab.is_checked("Hide the name from everyone else")
       }
     }
   })
