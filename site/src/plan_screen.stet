@@ -66,9 +66,7 @@ view PlanScreen(from: Date? = none) at "/plan" in Shell {
             }
             <VacancyChart vacancies={proposal.vacancies} plan={proposal.plan}/>
           </div>
-          if proposal.plan.placed_count() > 0 {
-            <SaveForm proposal={proposal} is_outdated={@is_edited} on.stale={show_again(value)}/>
-          }
+          <SaveForm proposal={proposal} is_outdated={@is_edited} on.stale={show_again(value)}/>
         </div>
       } else {
         <div class="empty">

@@ -17,7 +17,8 @@ pub view SaveForm(proposal: Proposal, is_outdated: Bool, on.stale: Proposal) {
     }
   }
 
-  <form class="card" on.submit={await save(form)}>
+  // With nothing to save, it's hidden and not removed, so that it keeps what's been entered.
+  <form class="card" hidden={proposal.plan.placed_count() == 0} on.submit={await save(form)}>
     <Field label="Name of the meeting" name="title" required autocomplete="off"/>
     <div class="row">
       <label><input type="checkbox" name="is_private"/>"Hide the name from everyone else"</label>
