@@ -119,3 +119,12 @@ test "a room can't be given another's name, but can have its own respelled" with
     expect admin.send(Server.rooms.update(nook.id, Edit.of(nook.details, own))) == own
   })
 }
+
+test "an extra space doesn't list a room a second time" with scenarios {
+  play(() => {
+    admin = signed_in("admin")
+    admin.send(Server.rooms.add(RoomDetails { name: "Room 1", seats: 4 }))
+    expect admin.send(Server.rooms.add(RoomDetails { name: "Room  1", seats: 4 })) fails e
+      and e.message == "There's already a room called Room 1."
+  })
+}
