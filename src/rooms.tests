@@ -128,3 +128,49 @@ test "an extra space doesn't list a room a second time" with scenarios {
       and e.message == "There's already a room called Room 1."
   })
 }
+
+// Ways to type or paste a space.
+table Gap    | text: Str {
+  space      | " "
+  two_spaces | "  "
+  no_break   | "\u{a0}"
+  tab        | "\t"
+  marked     | " \u{200e} "
+}
+
+table Unseen     | text: Str {
+  nothing        | ""
+  zero_width     | "\u{200b}"
+  soft_hyphen    | "\u{ad}"
+  direction_mark | "\u{200e}"
+}
+
+// Only `gap`, by being there or not, and `is_second` change how the name reads.
+data Spelling { is_upper: Bool, gap: Gap?, unseen: Unseen, is_second: Bool }
+
+fn Spelling.details(self) -> RoomDetails {
+  (word, number) = (if @is_upper { "ROOM" } else { "Room" }, if @is_second { 2 } else { 1 })
+  RoomDetails {
+    name: room_details.RoomName("{word}{@gap?.text else ""}{number}{@unseen.text}"),
+    seats: 4,
+  }
+}
+
+test "a room's name is refused just if it reads as another's does" (spellings: [Spelling; 12])
+    with scenarios {
+  play(() => {
+    admin = furnish()
+    nook = copy admin.send(Server.rooms.list())[0]
+    var readings = Set<(Bool, Bool)>()
+    for it in spellings {
+      adding = Server.rooms.add(it.details())
+      if readings.add((it.gap is none, it.is_second)) {
+        expect admin.send(adding) succeeds
+      } else {
+        renaming = Server.rooms.update(nook.id, Edit.of(nook.details, it.details()))
+        expect admin.send(adding) fails e and e.message.starts_with("There's already a room")
+        expect admin.send(renaming) fails f and f.message.starts_with("There's already a room")
+      }
+    }
+  })
+}
