@@ -33,7 +33,7 @@ People:
 - Between rooms that are otherwise equal, the first by name is chosen.
 - A plan that has no room on any date can't be saved.
 - Left-over dates are saved with their series. When a room comes free for one, or for a date that was given back, the organizer is offered it: the usual room, or else the smallest that fits. Nothing is booked until they accept.
-- No two rooms have the same name, whatever its capitals. A room is retired, and never deleted.
+- No two rooms have the same name, whatever its capitals, the kind or number of spaces between its words, or its invisible characters. If two such names are already stored, neither room can be edited without renaming one. A room is retired, and never deleted.
 - Ending a series gives back every date that hasn't begun, left-over ones too. A meeting that's under way keeps its room, unless it's given back by itself.
 - A plan with gaps suggests up to three other times, in half hours and within two hours, at which one room is free on every date.
 - When a manager gives back someone's dates, the organizer's first screen says so until those dates are over or booked again. No mail is sent.

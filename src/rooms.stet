@@ -67,9 +67,18 @@ fn find(db: State, id: Str) -> Room {
   db.rooms.get(id) else fail calls.not_found("There's no such room.")
 }
 
+// This is stricter than the index of names, which has to accept any look-alikes that are stored.
 fn check_name_is_free(db: State, room_id: Str, name: Str) {
-  (other_id, other) = db.rooms.find(it => it.name, unicode.name_key(name)) else return
-  if other_id != room_id {
-    fail calls.invalid("There's already a room called {other.details.name}.", field: "name")
+  wanted = as_read(name)
+  for (other_id, other) in db.rooms.all().to_list() {
+    if other_id != room_id and as_read(other.details.name) == wanted {
+      fail calls.invalid("There's already a room called {other.details.name}.", field: "name")
+    }
   }
+}
+
+// A page draws any run of spaces as one, and some characters as nothing.
+fn as_read(name: Str) -> Text {
+  visible = unicode.split_where(name, unicode.is_default_ignorable).join("")
+  unicode.name_key(unicode.words(visible).join(" "))
 }
