@@ -147,3 +147,14 @@ test "a date that's given back keeps its time and its head count" {
   changed = Meeting { slot, head_count, status: :given_back("ann") }
   expect not is_allowed("ann", db => db.meetings.put(("anns", day("2027-03-16")), changed))
 }
+
+test "a new date has its series' time and head count" {
+  (slot, head_count) = each((hours(14, 15), Seats(6)), (hours(10, 11), Seats(1)))
+  odd = Meeting { slot, head_count, status: :booked("birch") }
+  expect not is_allowed("bo", db => db.meetings.put(("bos", day("2027-03-23")), odd))
+}
+
+test "a date that's given back says who did that" {
+  expect not is_allowed("bo", manager, db => db.set("anns", "2027-03-16", :given_back("ann")))
+  expect not is_allowed("ann", db => db.set("anns", "2027-03-16", :given_back("bo")))
+}
