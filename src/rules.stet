@@ -75,6 +75,30 @@ pub State is saved_state.Stored {
     )
     proved require kept_dates
 
+    // The other rules go by a date's own row, but those who attend go by its series.
+    follow_series = meetings.all_changes(
+      before.meetings,
+      ((series_id, _), old_meeting, new_meeting) => {
+        if old_meeting is not none { return true }
+        added = new_meeting else return true
+        series.get(series_id) is some(row)
+          and added.slot == row.request.slot
+          and added.head_count == row.request.head_count
+      },
+    )
+
+    kept_copies = tx.keeps_rule("a new date has its series' time and head count", follow_series)
+    proved require kept_copies
+
+    // An organizer is only told about the dates that someone else gave back.
+    are_signed = meetings.all_changes(before.meetings, (_, _, meeting) => {
+      some(:given_back(user_id)) = meeting?.status else return true
+      user_id == tx.user_id
+    })
+
+    kept_givers = tx.keeps_rule("a date that's given back says who did that", are_signed)
+    proved require kept_givers
+
     stay_put = meetings.all_changes(before.meetings, (_, old_meeting, new_meeting) => {
       was = old_meeting else return true
       now = new_meeting else return false

@@ -13,7 +13,12 @@ fn series_of(organizer_id: Str) -> Series {
   Series { organizer_id, request: tuesdays(), usual_room_id: "cedar", is_private: true }
 }
 
+// If there's no such series, this adds one of Bo's, at that time.
 fn State.set(edit self, series_id: Str, date: Str, status: Status, slot: Slot = hours(10, 11)) {
+  if not @series.has(series_id) {
+    @series.insert(series_id, Series { ..series_of("bo"), request: Request { ..tuesdays(), slot } })
+  }
+
   @meetings.put((series_id, day(date)), Meeting { slot, head_count: 6, status })
 }
 
@@ -63,10 +68,10 @@ test "only an office manager can set the time zone" {
 
 test "no room is promised to two meetings at once" {
   clashing = each(hours(10, 11), hours(9, 12), Slot { start: 645, end: 720 })
-  expect not is_allowed("bo", db => db.set("bos", "2027-03-16", :booked("cedar"), clashing))
-  expect is_allowed("bo", db => db.set("bos", "2027-03-16", :booked("birch"), clashing))
-  expect is_allowed("bo", db => db.set("bos", "2027-03-23", :booked("cedar"), clashing))
-  expect is_allowed("bo", db => db.set("bos", "2027-03-16", :booked("cedar"), hours(11, 12)))
+  expect not is_allowed("bo", db => db.set("new", "2027-03-16", :booked("cedar"), clashing))
+  expect is_allowed("bo", db => db.set("new", "2027-03-16", :booked("birch"), clashing))
+  expect is_allowed("bo", db => db.set("new", "2027-03-23", :booked("cedar"), clashing))
+  expect is_allowed("bo", db => db.set("new", "2027-03-16", :booked("cedar"), hours(11, 12)))
 }
 
 test "only its organizer can add or change a series" {
@@ -99,7 +104,7 @@ test "a meeting is given a room that's in use and seats everyone" {
 }
 
 test "nobody books a time that has begun, or changes one that's over" {
-  expect is_allowed("bo", db => db.set("bos", "2027-03-09", :booked("birch"), hours(11, 12)))
+  expect is_allowed("bo", db => db.set("new", "2027-03-09", :booked("birch"), hours(11, 12)))
   expect not is_allowed(
     "bo",
     db => db.set("bos", each("2027-03-02", "2027-03-09"), :booked("birch")),
@@ -123,7 +128,7 @@ test "a room isn't removed, or made too small for a meeting that has it" {
 
 test "a new time zone leaves no meeting to come in a room that's too small" {
   var shrunk = office()
-  shrunk.set("bos", "2027-03-09", :booked("booth"), hours(9, 10))
+  shrunk.set("new", "2027-03-09", :booked("booth"), hours(9, 10))
   expect is_allowed("bo", manager, before: shrunk, db => { db.time_zone = "Asia/Tokyo" })
   expect not is_allowed("bo", manager, before: shrunk, db => { db.time_zone = "Atlantic/Azores" })
   expect is_allowed("bo", manager, db => { db.time_zone = "Atlantic/Azores" })
