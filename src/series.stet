@@ -46,6 +46,21 @@ export query mine(user: User, db: State, now: Now) -> List<ShownSeries> {
 }
 
 export mutation rename(user: User, edit db: State, id: Text, change: Edit<Heading>) -> Heading {
+  // A private name is only made public if its organizer says so.
+  claim if succeeds {
+    (old db).series.row(id) is some(was)
+      and was.organizer_id == user.id
+      and result == change.over(Heading {
+        title: access.title(old db, user, id),
+        is_private: was.is_private,
+      })
+      and db.series.row(id) == Series { ..was, is_private: result.is_private }
+  }
+
+  claim db.series.differs_only_at((old db).series, id)
+    and db.titles.differs_only_at((old db).titles, id)
+  claim identical(db, State { ..old db, series: db.series, titles: db.titles })
+
   saved = access.series(db, user, id, :organize)
   heading = change.over(Heading { title: access.title(db, user, id), is_private: saved.is_private })
   db.series.put(id, Series { ..saved, is_private: heading.is_private })

@@ -176,3 +176,16 @@ test "only its organizer can rename a series, or make its name public" {
     expect admin.send(Server.series.one(id)).heading == titled("Bo's party")
   })
 }
+
+test "a private series stays private when it's renamed" {
+  play(() => {
+    (admin, ann) = (furnish(), joined("ann"))
+    id = book(ann, "Party", tuesdays(), is_private: true)
+    tab = ann.open_tab("/series/{id}")
+    tab.click("Rename")
+    tab.type("Name of the meeting", "Bo's party")
+    tab.click("Save")
+    expect tab.title() == "Bo's party"
+    expect admin.send(Server.series.one(id)).heading.title == "Private meeting"
+  })
+}
