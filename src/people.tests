@@ -1,3 +1,4 @@
+import tasks
 import test_tabs { css, open_tab }
 import server/scenarios { TestClient, anonymous, checkpoint, stored_rows }
 import ../share/requests { tuesdays }
@@ -96,6 +97,26 @@ test "an invitation can't be withdrawn once it's accepted, or from below" with s
     expect ann.send(Server.people.withdraw(id_of(admin, "bo"))) fails e and e.kind is :forbidden
     expect mia.send(Server.people.withdraw(id_of(admin, "cy"))) fails e and e.kind is :forbidden
     expect admin.send(Server.people.list()) == before
+  })
+}
+
+test "an invitation that's accepted just as it's withdrawn ends one way or the other"
+    with scenarios {
+  play(() => {
+    simulate(only: [], () => {
+      (admin, since) = (signed_in("admin"), checkpoint())
+      admin.send(Server.people.invite("ann", "ann@example.com", :member))
+      rivals = [
+        anonymous().new_call(Server.reset.set_password(mailed_code("ann", since), "a-password")),
+        admin.new_call(Server.people.withdraw(id_of(admin, "ann"))),
+      ]
+      worked = tasks.map_index(2, i => rivals[i].send().status() == 200)
+      expect worked[0] != worked[1]
+      expect stored_rows("names").size == if worked[0] { 2 } else { 1 }
+      if worked[0] {
+        expect signed_in("ann").send(Server.account.my_name()) == "ann"
+      }
+    })
   })
 }
 
