@@ -112,6 +112,33 @@ test "a field that doesn't fit says why, and the plan can be saved again once it
   })
 }
 
+test "a change to any part of the request keeps its plan from being saved" {
+  play(() => {
+    tab = ask(furnish())
+    match each("day", "start", "end", "from", "until", "people") {
+      "day" => tab.click("Wed")
+      "start" => tab.type("Starts", "9:00 AM")
+      "end" => tab.type("Ends", "11:30 AM")
+      "from" => tab.type("From", "2027-03-03")
+      "until" => tab.type("Until", "2027-03-29")
+      else => tab.type("Head count", "7")
+    }
+
+    expect tab.is_disabled("Save and book 5 dates")
+  })
+}
+
+test "Back brings back the day and the head count" {
+  play(() => {
+    tab = furnish().open_tab("/plan")
+    tab.click("Thu")
+    tab.type("Head count", "9")
+    tab.click("Schedule")
+    tab.back()
+    expect tab.is_checked("Thu") and tab.value("Head count") == "9"
+  })
+}
+
 test "a request doesn't change by itself overnight" {
   play(() => {
     tab = furnish().open_tab("/plan")

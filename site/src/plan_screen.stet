@@ -2,26 +2,40 @@
 import icons { Icon }
 import time { Date }
 import ../../share/plan { Plan }
-import ../../share/requests { Request }
+import ../../share/requests { Request, Weekday }
+import ../../share/room_details { Seats }
 import ../../share/slots { Slot }
 import ../../src/office
 import ../../src/plans { Proposal }
 import ./layout { Shell }
 import ./other_times { OtherTimes }
 import ./plan_review { PlanReview, StaleNotice }
-import ./request_form { Entries, RequestForm }
+import ./request_form { RequestForm }
 import ./save_form { SaveForm }
 import ./vacancy_chart { VacancyChart }
 
+const suggested_weeks = 12
+
 view PlanScreen(from: Date? = none) at "/plan" in Shell {
   live clock = await Server.office.clock()
-  var entries = Entries.suggested(from else @clock.shows.today)
+
+  // What the form holds. These aren't one record, since Back wouldn't then fill them in again.
+  var weekday: Weekday = (from else @clock.shows.today).weekday()
+  var slot = Slot { start: 10 * 60, end: 11 * 60 }
+  var first_date: Date? = from else @clock.shows.today
+  var last_date: Date? = @first_date?.plus_days(suggested_weeks * 7 - 1)
+  var head_count: Seats? = 4
 
   // This isn't a live query, since a plan mustn't change under the eyes of someone who is about to
   // save it. If it goes stale, they're told when they try.
   var proposal: Proposal? = none
   var stale_plan: Plan? = none
-  live is_edited = @entries.request() != @proposal?.request
+  live is_edited = @proposal?.request is some(it)
+    and (@weekday != it.weekday
+      or @slot != it.slot
+      or @first_date != it.from
+      or @last_date != it.until
+      or @head_count != it.head_count)
 
   fn find_rooms(request: Request) {
     @proposal = await Server.plans.preview(request)
@@ -30,7 +44,7 @@ view PlanScreen(from: Date? = none) at "/plan" in Shell {
   }
 
   fn try_time(request: Request, other_slot: Slot) {
-    @entries.slot = other_slot
+    @slot = other_slot
     await find_rooms(Request { ..request, slot: other_slot })
   }
 
@@ -50,7 +64,14 @@ view PlanScreen(from: Date? = none) at "/plan" in Shell {
       </hgroup>
     </header>
     <div class="planner">
-      <RequestForm entries={edit @entries} on.find={await find_rooms(value)}/>
+      <RequestForm
+        day={edit @weekday}
+        slot={edit @slot}
+        first_date={edit @first_date}
+        last_date={edit @last_date}
+        people={edit @head_count}
+        on.find={await find_rooms(value)}
+      />
       if @proposal is some(proposal) {
         <div class="stack review">
           if @stale_plan is some(stale_plan) {

@@ -7,40 +7,35 @@ import ../../share/slots { Minute, Slot, minutes_per_day, minutes_per_step }
 import ./layout { Field }
 import ./wording
 
-const suggested_weeks = 12
-
-// What the form holds. A field that's blank or doesn't fit is none.
-pub data Entries { weekday: Weekday, slot: Slot, head_count: Seats?, from: Date?, until: Date? }
-
-pub fn Entries.suggested(first_date: Date) -> Entries {
-  Entries {
-    weekday: first_date.weekday(),
-    slot: Slot { start: 10 * 60, end: 11 * 60 },
-    head_count: 4,
-    from: first_date,
-    until: first_date.plus_days(suggested_weeks * 7 - 1),
-  }
-}
-
-pub fn Entries.request(self) -> Request? {
-  Request { weekday: @weekday, slot: @slot, head_count: try @head_count, from: try @from, until: try @until }
-}
-
-pub view RequestForm(edit entries: Entries, on.find: Request) {
+pub view RequestForm(
+  edit day: Weekday,
+  edit slot: Slot,
+  edit first_date: Date?,
+  edit last_date: Date?,
+  edit people: Seats?,
+  on.find: Request,
+) {
   // These are read from the form, so that one that doesn't fit gets its message.
   fn find(weekday: Weekday, head_count: Seats, from: Date, until: Date) {
-    await on.find(Request { weekday, slot: @entries.slot, head_count, from, until })
+    await on.find(Request { weekday, slot: @slot, head_count, from, until })
   }
 
   // A reload forgets a suggested time that was picked, so the other fields mustn't come back alone.
   <form class="card" data-never-store="" on.submit={await find(form)}>
-    <WeekdayChoice chosen={edit @entries.weekday}/>
-    <div class="pair"><SlotFields slot={edit @entries.slot}/></div>
+    <WeekdayChoice chosen={edit @day}/>
+    <div class="pair"><SlotFields slot={edit @slot}/></div>
     <div class="pair">
-      <Field label="From" name="from" type="date" value={edit @entries.from} required/>
-      <Field label="Until" name="until" type="date" value={edit @entries.until} required/>
+      <Field label="From" name="from" type="date" value={edit @first_date} required/>
+      <Field label="Until" name="until" type="date" value={edit @last_date} required/>
     </div>
-    <Field label="Head count" name="head_count" type="number" min="1" value={edit @entries.head_count} required/>
+    <Field
+      label="Head count"
+      name="head_count"
+      type="number"
+      min="1"
+      value={edit @people}
+      required
+    />
     <button class="primary">"Find rooms"</button>
   </form>
 }
@@ -51,7 +46,13 @@ view WeekdayChoice(edit chosen: Weekday) {
     <div class="weekdays">
       for weekday in 1..=7 {
         <label>
-          <input type="radio" name="weekday" value="{weekday}" checked={weekday == @chosen} on.change={@chosen = weekday}/>
+          <input
+            type="radio"
+            name="weekday"
+            value="{weekday}"
+            checked={weekday == @chosen}
+            on.change={@chosen = weekday}
+          />
           {locale.weekday_name(weekday, short: true)}
         </label>
       }
