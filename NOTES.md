@@ -9,6 +9,10 @@ The brief leaves these open. Each says what the app does until the owner decides
 - **What happens to the meetings in a room that's retired?** They keep it. The room only stops being offered.
 - **What if a new time zone would bring back a meeting that was over, and its room has since been made too small?** The zone is refused, until that meeting is over there too or the seats are added back.
 - **What about the hour that's repeated when summer time ends?** A time in it means its first showing. The app's clock stands still through the second, as at 2:59, so nothing that has begun or is over comes back, and nothing can be booked to start in it.
+- **What if the server's own clock is put back?** The app follows it, since a fast clock may be being put right. A meeting that was over is then to come again, even if its room has since been made too small. The alternative is to stand still until the clock catches up, but one that was a year fast would then stop bookings for a year.
+- **Should an invitation outlast whoever sent it?** It does. So an admin who is about to be disabled can invite a second address of their own as an admin, and accept within a week. People lists it as Invited, and another admin can withdraw it. The alternative is to withdraw someone's invitations when they're disabled or demoted.
+- **How much may one employee book?** There's no limit, so one could take every room. Series are kept for good, and their organizer's first screen loads them all, which gets slow at several hundred. The alternative is a quota, and dropping old series.
+- **Should a plan that isn't saved outlast a look at another screen?** It doesn't, and Back only fills the request in again if its times weren't changed and no plan was made. The alternative is to keep the request in the address.
 
 ## Rules that always hold
 Rooms and dates:
@@ -29,13 +33,13 @@ People:
 
 ## Other rules
 - Times are on the office's clock, in steps of 15 minutes, and a meeting ends on the day that it starts. A 10:00 meeting stays at 10:00 when the clocks or the time zone change. One in the hour that the clocks skip keeps its room, and is over as soon as they've gone forward. The zone is UTC until a manager sets it.
-- A run of dates is at most a year long, and ends within two years of today. Its dates that have already begun are left out of the plan.
+- A run of dates ends at most 366 days after it starts, and 731 days after today. Its dates that have already begun are left out of the plan.
 - Between rooms that are otherwise equal, the first by name is chosen.
 - A plan that has no room on any date can't be saved.
 - Left-over dates are saved with their series. When a room comes free for one, or for a date that was given back, the organizer is offered it: the usual room, or else the smallest that fits. Nothing is booked until they accept.
 - No two rooms have the same name, whatever its capitals, the kind or number of spaces between its words, or its invisible characters. If two such names are already stored, neither room can be edited without renaming one. A room is retired, and never deleted.
 - Ending a series gives back every date that hasn't begun, left-over ones too. A meeting that's under way keeps its room, unless it's given back by itself.
-- A plan with gaps suggests up to three other times, in half hours and within two hours, at which one room is free on every date.
+- A plan with gaps suggests up to three other times, in half hours and within two hours, at which one room is free on every date. That includes today, if the later time hasn't begun.
 - When a manager gives back someone's dates, the organizer's first screen says so until those dates are over or booked again. No mail is sent.
 - Disabling an account leaves its series booked, until a manager ends them.
 - An invitation can be withdrawn until it's accepted, which ends its link and frees its address.
