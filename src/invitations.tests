@@ -1,0 +1,105 @@
+// What becomes of an invitation when its sender is disabled or demoted.
+import test_tabs { BrowserTab, css }
+import server/scenarios { TestClient, anonymous, checkpoint, kill, start }
+import ./account { mailed_code, signed_in }
+import ./main { play }
+import ./people { id_of, invited }
+import ./roles { Role }
+import ./reset
+
+with scenarios, test_tabs
+
+// Returns the code in the link that's mailed.
+pub fn send_invitation(sender: TestClient, name: Str, role: Role = :member) -> Text {
+  since = checkpoint()
+  sender.send(Server.people.invite(name, "{name}@example.com", role))
+  mailed_code(name, since)
+}
+
+// Returns false if the link has ended.
+pub fn accept(code: Str) -> Bool {
+  anonymous().send(Server.reset.set_password(code, "a-password")) catch e {
+    expect e.code == "bad-link"
+    return false
+  }
+
+  true
+}
+
+fn admins() -> (TestClient, TestClient) { (invited("ada", :admin).0, invited("ben", :admin).0) }
+
+fn change(tab: BrowserTab, name: Str, choice: Str) {
+  tab.click("Change {name}@example.com")
+  tab.click(choice)
+}
+
+fn listed(tab: BrowserTab) -> Text {
+  tab.texts(css("tbody tr > :nth-child(2)")).join(" ").replace("@example.com", "")
+}
+
+// Whether the page's one notice says that just these invitations went.
+fn is_told(tab: BrowserTab, whose: Str) -> Bool {
+  tab.count(css(".toast")) == 1 and tab.has_text(css(".toast"), "withdrawn: {whose}.")
+}
+
+test "disabling an admin withdraws their invitations for good, but not one that was accepted" {
+  play(() => {
+    (ada, ben) = admins()
+    links = [send_invitation(ben, "cy", :admin), send_invitation(ben, "di")]
+    expect accept(send_invitation(ben, "ed"))
+
+    tab = ada.open_tab("/people")
+    change(tab, "ben", "Disable")
+    expect not links.any(link => accept(link))
+    expect is_told(tab, "cy (cy@example.com) and di (di@example.com)")
+    expect listed(tab) == "ada admin ben ed"
+    expect signed_in("ed").send(Server.account.my_name()) == "ed"
+
+    change(tab, "ben", "Enable")
+    expect not links.any(link => accept(link))
+    expect accept(send_invitation(ada, "di"))
+    expect signed_in("di").send(Server.account.my_name()) == "di"
+  })
+}
+
+test "a demotion withdraws just the invitations that the new role couldn't send" {
+  play(() => {
+    (ada, ben) = admins()
+    links = [send_invitation(ben, "cy", :staff), send_invitation(ben, "di")]
+    kill()
+    start([])
+
+    tab = ada.open_tab("/people")
+    change(tab, "ben", "Make office manager")
+    expect listed(tab) == "ada admin ben di" and is_told(tab, "cy (cy@example.com)")
+    tab.click("Dismiss")
+    change(tab, "ben", "Make employee")
+    expect listed(tab) == "ada admin ben" and is_told(tab, "di (di@example.com)")
+    change(tab, "ben", "Make admin")
+    expect not links.any(link => accept(link))
+  })
+}
+
+test "an invitation rests on whoever changed its role" {
+  play(() => {
+    (ada, ben) = admins()
+    link = send_invitation(ada, "cy")
+    change(ben.open_tab("/people"), "cy", "Make admin")
+    tab = ada.open_tab("/people")
+    change(tab, "ben", "Disable")
+    expect not accept(link)
+    expect listed(tab) == "ada admin ben" and is_told(tab, "cy (cy@example.com)")
+  })
+}
+
+test "an invitation rests on whoever sent it last" {
+  play(() => {
+    ((ada, _), (mia, _)) = (invited("ada", :admin), invited("mia", :staff))
+    _ = send_invitation(mia, "di")
+    link = send_invitation(ada, "di")
+    tab = ada.open_tab("/people")
+    change(tab, "mia", "Disable")
+    expect listed(tab) == "ada admin di mia" and tab.count(css(".toast")) == 0
+    expect accept(link)
+  })
+}
