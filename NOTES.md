@@ -10,7 +10,6 @@ The brief leaves these open. Each says what the app does until the owner decides
 - **What if a new time zone would bring back a meeting that was over, and its room has since been made too small?** The zone is refused, until that meeting is over there too or the seats are added back.
 - **What about the hour that's repeated when summer time ends?** A time in it means its first showing. The app's clock stands still through the second, as at 2:59, so nothing that has begun or is over comes back, and nothing can be booked to start in it.
 - **What if the server's own clock is put back?** The app follows it, since a fast clock may be being put right. A meeting that was over is then to come again, even if its room has since been made too small. The alternative is to stand still until the clock catches up, but one that was a year fast would then stop bookings for a year.
-- **Should an invitation outlast whoever sent it?** It does. So an admin who is about to be disabled can invite a second address of their own as an admin, and accept within a week. People lists it as Invited, and another admin can withdraw it. The alternative is to withdraw someone's invitations when they're disabled or demoted.
 - **How much may one employee book?** There's no limit, so one could take every room. Series are kept for good, and their organizer's first screen loads them all, which gets slow at several hundred. The alternative is a quota, and dropping old series.
 - **Should a plan that isn't saved outlast a look at another screen?** It doesn't, and Back only fills the request in again if its times weren't changed and no plan was made. The alternative is to keep the request in the address.
 
@@ -29,6 +28,7 @@ People:
 - An **employee** sees the rooms and who has each one when, plans series of their own, and changes only those.
 - An **office manager** also lists the rooms, sets the office's time zone, invites and disables employees, and can give back anyone's dates, as when an organizer has left. They can't book in someone else's name.
 - An **admin** is an office manager who also gives out roles.
+- Nobody gets in by an invitation that rests on someone who couldn't send it now. Until it's accepted, it rests on whoever last sent it or changed its role.
 - Only its organizer sees the name of a private series.
 
 ## Other rules
@@ -43,3 +43,5 @@ People:
 - When a manager gives back someone's dates, the organizer's first screen says so until those dates are over or booked again. No mail is sent.
 - Disabling an account leaves its series booked, until a manager ends them.
 - An invitation can be withdrawn until it's accepted, which ends its link and frees its address.
+- Disabling someone, or giving them a role that couldn't send an invitation that rests on them, withdraws it in the same step and for good. Whoever made the change is shown those names and addresses, until they dismiss them. Accepted accounts are untouched.
+- An invitation keeps resting on the same person if it's disabled, enabled or given the role that it has, or if its invitee asks for a new link.

@@ -102,7 +102,7 @@ fn set_up_users(name: Str) -> Customer {
     (invited("clerk-{name}", :staff), invited("left-{name}", :staff))
   admin.send(Server.people.invite("Guest", "guest-{name}@example.com", :member))
   guest_id = id_of(admin, "guest-{name}")
-  admin.send(Server.people.set_role(guest_id, :staff))
+  _ = admin.send(Server.people.set_role(guest_id, :staff))
   admin.send(Server.people.withdraw(guest_id))
   set_time_zone(admin)
   room_name = RoomName("Room {admin.send(Server.rooms.list()).size + 1}")

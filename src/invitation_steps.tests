@@ -3,7 +3,7 @@ import server/scenarios { kill, start }
 import ./account { signed_in }
 import ./invitations { accept, send_invitation }
 import ./main { play }
-import ./people { id_of, invited }
+import ./people { Withdrawn, id_of, invited }
 import ./roles { Role }
 
 with scenarios
@@ -52,23 +52,24 @@ fn Model.set_role(edit self, changer: Str, name: Str, role: Role) {
   changed.role = role
   @accounts[name] = changed
   client = signed_in(changer)
-  client.send(Server.people.set_role(id_of(client, name), role))
-  @drop_unfounded()
+  @drop_unfounded(client.send(Server.people.set_role(id_of(client, name), role)))
 }
 
 fn Model.set_disabled(edit self, name: Str, is_disabled: Bool) {
   was = @accounts.get(name) else return
   @accounts[name] = Account { ..was, is_disabled }
   admin = signed_in("admin")
-  admin.send(Server.people.set_disabled(id_of(admin, name), is_disabled))
-  @drop_unfounded()
+  @drop_unfounded(admin.send(Server.people.set_disabled(id_of(admin, name), is_disabled)))
 }
 
-fn Model.drop_unfounded(edit self) {
-  before = copy self
-  @accounts.retain(
-    (_, it) => it.rests_on.map(sender => before.could_send(sender, it.role)) else true
-  )
+// `reported` is what the server told whoever made the change.
+fn Model.drop_unfounded(edit self, reported: [Withdrawn]) {
+  unfounded = @accounts.keys().filter(name => {
+    @account(name).rests_on is some(sender) and not @could_send(sender, @account(name).role)
+  })
+
+  expect reported.map(it => it.email).sorted() == unfounded.map(it => "{it}@example.com").sorted()
+  @accounts.retain((name, _) => not unfounded.has(name))
 }
 
 fn Model.withdraw(edit self, guest: Str) {

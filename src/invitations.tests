@@ -1,6 +1,7 @@
 // What becomes of an invitation when its sender is disabled or demoted.
+import tasks
 import test_tabs { BrowserTab, css }
-import server/scenarios { TestClient, anonymous, checkpoint, kill, start }
+import server/scenarios { TestClient, anonymous, checkpoint, kill, start, wait }
 import ./account { mailed_code, signed_in }
 import ./main { play }
 import ./people { id_of, invited }
@@ -101,5 +102,56 @@ test "an invitation rests on whoever sent it last" {
     change(tab, "mia", "Disable")
     expect listed(tab) == "ada admin di mia" and tab.count(css(".toast")) == 0
     expect accept(link)
+  })
+}
+
+test "giving an invitation the role that it has doesn't take it over" {
+  play(() => {
+    (ada, ben) = admins()
+    link = send_invitation(ben, "cy", :admin)
+    _ = ada.send(Server.people.set_role(id_of(ada, "cy"), :admin))
+    _ = ada.send(Server.people.set_disabled(id_of(ada, "ben"), true))
+    expect not accept(link)
+  })
+}
+
+test "whose invitations went is told until it's dismissed, even if the first reply is lost" {
+  play(() => {
+    (ada, ben) = admins()
+    _ = send_invitation(ben, "cy")
+    tab = ada.open_tab("/people")
+    tab.set_network(:lost_reply(1))
+    change(tab, "ben", "Disable")
+    wait(1m)
+    expect is_told(tab, "cy (cy@example.com)")
+  })
+}
+
+test "no invitation outlasts a sender who is disabled just as it's accepted, sent or raised" {
+  set_time_limit(2m)
+  play(() => {
+    simulate(only: [], () => {
+      (ada, ben) = admins()
+      (link, _) = (send_invitation(ben, "cy", :admin), send_invitation(ada, "di"))
+      ben_id = id_of(ada, "ben")
+      rivals = [
+        anonymous().new_call(Server.reset.set_password(link, "a-password")),
+        ben.new_call(Server.people.set_role(id_of(ada, "di"), :admin)),
+        ben.new_call(Server.people.invite("ed", "ed@example.com", :admin)),
+        ada.new_call(Server.people.set_disabled(ben_id, true)),
+      ]
+      replies = tasks.map_index(4, i => rivals[i].send())
+      expect replies[3].status() == 200 and replies.all(it => it.status() < 500)
+
+      // Cy is in just if they accepted, and the others went just if Ben's call was saved.
+      worked = replies.map(it => it.status() == 200)
+      went = ["cy", "di", "ed"].map(name => replies[3].contains("{name}@example.com"))
+      expect went == [not worked[0], worked[1], worked[2]]
+      everyone = ada.send(Server.people.list())
+      expect everyone.any(it => it.name == "cy") == worked[0]
+      still_invited = everyone.filter(it => it.is_invited)
+      expect still_invited.size == if worked[1] { 0 } else { 1 }
+      expect still_invited.all(it => it.name == "di" and it.role is :member)
+    })
   })
 }

@@ -62,7 +62,7 @@ test "staff can't give a role, or change their equals or an admin" with scenario
 test "an admin can disable another, even the first, but not themselves" with scenarios {
   play(() => {
     ((ann, ann_id), first) = (invited("ann", :admin), signed_in("admin"))
-    ann.send(Server.people.set_disabled(id_of(ann, "admin"), true))
+    _ = ann.send(Server.people.set_disabled(id_of(ann, "admin"), true))
     expect first.send(Server.people.list()) fails e and e.kind is :signed_out
     expect ann.send(Server.people.set_disabled(ann_id, true)) fails e and e.kind is :forbidden
   })
@@ -124,10 +124,10 @@ test "a disabled account keeps its series, and can sign in once it's enabled" wi
   play(() => {
     (admin, (ann, ann_id)) = (furnish(), invited("ann"))
     sync = book(ann, "Sync", tuesdays())
-    admin.send(Server.people.set_disabled(ann_id, true))
+    _ = admin.send(Server.people.set_disabled(ann_id, true))
     expect anonymous().send(Server.account.sign_in("ann@example.com", "a-password")) fails _
     expect outline(admin, sync) == "Cedar Cedar Cedar Cedar Cedar"
-    admin.send(Server.people.set_disabled(ann_id, false))
+    _ = admin.send(Server.people.set_disabled(ann_id, false))
     expect signed_in("ann").send(Server.series.mine()).map(it => it.id) == [sync]
   })
 }

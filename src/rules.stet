@@ -9,13 +9,39 @@ pub State is saved_state.Stored {
 
   fn rules(before: State, after: State, edit tx: saved_state.Tx) {
     // A new table won't compile until it's listed here.
-    State { names, rooms, time_zone, series, titles, meetings } = after
+    State { names, rooms, time_zone, series, titles, meetings, invitations } = after
     is_manager = tx.role >= Role.staff.rank()
     clock = before.office_time(tx.now)
     new_clock = if time_zone == before.time_zone { clock } else { after.office_time(tx.now) }
 
     only_own_name = names.all_changes(before.names, (member_id, _, _) => member_id == tx.user_id)
     tx.guard_rule("only staff can set someone else's name", only_own_name or is_manager)
+
+    // A proof can't see into the library's accounts, so these three are only guarded.
+    are_recorded = tx.members.new_roles().all(given => {
+      member = tx.members.get(given.id) else return true
+      not member.invited
+        or invitations.get(given.id)
+          == Invitation { sender_id: tx.user_id, role: roles.with_rank(member.role) }
+    })
+
+    tx.guard_rule("an invitation rests on whoever gave it its role", are_recorded)
+
+    keep_senders = invitations.all_changes(before.invitations, (id, _, invitation) => {
+      invitation is not none or tx.members.get(id)?.invited != true
+    })
+
+    tx.guard_rule("an invitation has a sender until it's accepted or withdrawn", keep_senders)
+
+    may_come_in = if before.invitations.get(tx.user_id) is some(invitation) {
+      tx.members.get(invitation.sender_id) is some(sender)
+        and not sender.disabled
+        and roles.with_rank(sender.role).may_invite(invitation.role)
+    } else {
+      true
+    }
+
+    tx.guard_rule("nobody gets in by an invitation that its sender couldn't send now", may_come_in)
 
     may_change_rooms = rooms.all_changes(before.rooms, (_, _, _) => is_manager)
     kept_rooms = tx.keeps_rule("only an office manager can change the rooms", may_change_rooms)

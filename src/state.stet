@@ -14,11 +14,20 @@ import ../share/heading { Title }
 import ../share/requests { Request }
 import ../share/room_details { RoomDetails, Seats }
 import ../share/slots { OfficeTime, Slot }
+import ./roles
 import ./roles { Role }
 
 // A form shows the message that follows each `where`.
 pub type UserName = Text
   where not it.is_blank() and it.char_count() <= 100, "Enter a name of up to 100 characters."
+
+// One that hasn't been accepted. Its sender is whoever last sent it or changed its role.
+pub data Invitation { sender_id: Text, role: Role }
+pub data InvitationIndexes { sender: store.Index<Text> }
+
+pub InvitationIndexes is store.Indexes<Text, Invitation> {
+  fn add_keys(edit self, _id: Text, invitation: Invitation) { @sender.add(invitation.sender_id) }
+}
 
 pub data Room { details: RoomDetails, is_retired: Bool = false }
 pub data RoomIndexes { name: store.Index<Text> }
@@ -101,6 +110,8 @@ pub type State {
   pub series: store.Table<Text, Series, store.InMemory, SeriesIndexes> = store.Table(),  // by id
   pub titles: store.Table<Text, Private<Title>> = store.Table(),  // by series id
   pub meetings: Meetings = store.Table(),
+  // By the invitee's id. One from before senders were recorded has no row.
+  pub invitations: store.Table<Text, Invitation, store.InMemory, InvitationIndexes> = store.Table(),
 }
 
 pub State is store.Tables

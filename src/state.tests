@@ -163,3 +163,59 @@ test "a date that's given back says who did that" {
   expect not is_allowed("bo", manager, db => db.set("anns", "2027-03-16", :given_back("ann")))
   expect not is_allowed("ann", db => db.set("anns", "2027-03-16", :given_back("bo")))
 }
+
+fn admins_tx() -> saved_state.Tx {
+  saved_state.fake_tx("ada", Moment.epoch(), Role.admin.rank())
+}
+
+fn add_invitee(edit tx: saved_state.Tx) -> Text {
+  members.add_account(edit tx, "new@example.com", members.no_password(), database).id
+}
+
+test "an invitation rests on whoever gave it its role" {
+  var after = State {}, tx = admins_tx()
+  id = add_invitee(edit tx)
+  members.set_role(edit tx, id, Role.admin.rank(), members.allowed_by_app(), database)
+  (sender_id, role) = (each("ada", "ben", ""), each(Role.admin, Role.member))
+  if sender_id != "" { after.invitations.put(id, Invitation { sender_id, role }) }
+  saved_state.run_rules(State {}, after, edit tx)
+  expect (tx.broken_rule is none) == (sender_id == "ada" and role is :admin)
+}
+
+test "an invitation has a sender until it's accepted or withdrawn" {
+  var before = State {}, tx = admins_tx()
+  (id, is_withdrawn) = (add_invitee(edit tx), each(true, false))
+  before.invitations.put(id, Invitation { sender_id: "ada", role: :member })
+  if is_withdrawn {
+    members.withdraw_invitation(edit tx, id, members.allowed_by_app(), database)
+  }
+
+  saved_state.run_rules(before, State {}, edit tx)
+  expect (tx.broken_rule is none) == is_withdrawn
+}
+
+test "nobody gets in by an invitation that its sender couldn't send now" {
+  (senders_role, is_disabled, role, may_come_in) = each(
+    (Role.admin, false, Role.admin, true),
+    (Role.staff, false, Role.member, true),
+    (Role.admin, true, Role.member, false),
+    (Role.staff, false, Role.staff, false),
+    (Role.member, false, Role.member, false),
+  )
+
+  var before = State {}, tx = admins_tx()
+  sender_id = add_invitee(edit tx)
+  members.set_role(edit tx, sender_id, senders_role.rank(), members.allowed_by_app(), database)
+  if is_disabled {
+    members.disable(edit tx, sender_id, members.allowed_by_app(), database)
+  }
+
+  before.invitations.put("cy", Invitation { sender_id, role })
+
+  // With no server, the sender can't be given a password, so the other rules need a row for them.
+  var after = State {}
+  after.invitations.put(sender_id, Invitation { sender_id: "cy", role: senders_role })
+  saved_state.act_as(edit tx, "cy")
+  saved_state.run_rules(before, after, edit tx)
+  expect (tx.broken_rule is none) == may_come_in
+}

@@ -3,12 +3,13 @@
 import avatar { Avatar }
 import fields
 import icons { Icon }
+import locale
 import extra/data_table
 import widgets/dialog
 import widgets/menus
 import widgets/toasts
 import ../../src/account
-import ../../src/people { Person }
+import ../../src/people { Person, Withdrawn }
 import ../../src/roles { Role }
 import ./layout { Field, Shell }
 
@@ -77,11 +78,13 @@ view PersonMenu(person: Person, is_admin: Bool) {
   <menus.Menu class="ghost icon small" aria-label="Change {person.email}">
     view label() { <Icon name={icons.ellipsis}/> }
     for role in Role.all.filter(it => is_admin and it != person.role) key role {
-      <menus.MenuItem on.click={await Server.people.set_role(person.id, role)}>
+      <menus.MenuItem on.click={report(await Server.people.set_role(person.id, role))}>
         "Make {role_title(role).lower_ascii()}"
       </menus.MenuItem>
     }
-    <menus.MenuItem on.click={await Server.people.set_disabled(person.id, not person.is_disabled)}>
+    <menus.MenuItem
+      on.click={report(await Server.people.set_disabled(person.id, not person.is_disabled))}
+    >
       if person.is_disabled { "Enable" } else { "Disable" }
     </menus.MenuItem>
     if person.is_invited {
@@ -90,6 +93,17 @@ view PersonMenu(person: Person, is_admin: Bool) {
       </menus.MenuItem>
     }
   </menus.Menu>
+}
+
+// This stays until it's dismissed, since their addresses are no longer listed anywhere.
+fn report(withdrawn: [Withdrawn]) {
+  if withdrawn.is_empty() { return }
+  whose = locale.list(withdrawn.map(it => "{it.name} ({it.email})"))
+  toasts.show(
+    "{withdrawn.size.with_noun("invitation was", "invitations were")} withdrawn: {whose}. Invite any real newcomers again.",
+    kind: :warning,
+    duration: 0s,
+  )
 }
 
 view InviteDialog(is_admin: Bool, on.close) {
