@@ -1,0 +1,116 @@
+// Leaving the planning screen and coming back. The scenes start on Monday, March 1, at 9:00.
+import test_tabs { BrowserTab, css }
+import server/scenarios { TestClient, wait }
+import ../share/requests { tuesdays }
+import ./account { joined, sign_in_by_form }
+import ./main { play }
+import ./plans { book, crowd_tuesdays }
+import ./rooms { furnish }
+import ./series { tiles }
+
+with scenarios, test_tabs
+
+const hide_name = "Hide the name from everyone else"
+
+// Ann has found rooms and named her meeting, but hasn't saved it.
+fn plan_pay_review(address: Str = "/plan") -> (TestClient, BrowserTab) {
+  crowd_tuesdays(furnish())
+  ann = joined("ann")
+  tab = ann.open_tab(address)
+  tab.click("Tue")
+  tab.type("Starts", "10:30 AM")
+  tab.type("From", "2027-03-01")
+  tab.type("Until", "2027-03-31")
+  tab.type("Head count", "6")
+  tab.click("Find rooms")
+  tab.type("Name of the meeting", "Pay review")
+  tab.click(hide_name)
+  (ann, tab)
+}
+
+pub fn request_in(tab: BrowserTab) -> Text {
+  days = ["Mon", "Tue", "Wed", "Thu", "Fri", "Sat", "Sun"].filter(it => tab.is_checked(it))
+  fields = ["From", "Until", "Head count"].map(it => tab.value(it))
+  (days + tab.texts(css("option:checked")) + fields).join(", ")
+}
+
+pub fn notices_in(tab: BrowserTab) -> Text { tab.texts(css("#notices")).join("") }
+
+fn expect_pay_review(tab: BrowserTab) {
+  expect request_in(tab) == "Tue, 10:30 AM, 11:30 AM, 2027-03-01, 2027-03-31, 6"
+  expect tab.is_visible("Your usual room is Cedar")
+  expect tiles(tab) == "Cedar, Atrium, No room, Cedar, Cedar"
+  expect tab.value("Name of the meeting") == "Pay review" and tab.is_checked(hide_name)
+  expect notices_in(tab) == "" and not tab.address().contains("Pay")
+}
+
+const first_values = "Mon, 10:00 AM, 11:00 AM, 2027-03-01, 2027-05-23, 4"
+
+fn expect_fresh_start(tab: BrowserTab, request: Str = first_values) {
+  expect request_in(tab) == request and tab.is_visible("Your plan will appear here")
+  expect notices_in(tab) == ""
+  tab.click("Find rooms")
+  expect tab.value("Name of the meeting") == "" and not tab.is_checked(hide_name)
+}
+
+fn sign_out(tab: BrowserTab) {
+  tab.click("Account menu")
+  tab.click("Sign out")
+}
+
+test "a plan outlasts a look at the Schedule, and saving clears it" {
+  play(() => {
+    (ann, tab) = plan_pay_review()
+    tab.click("Schedule")
+    tab.back()
+    expect_pay_review(tab)
+
+    tab.click("Save and book 4 dates")
+    expect tab.title() == "Pay review" and tiles(tab) == "Cedar, Atrium, No room, Cedar, Cedar"
+    expect ann.send(Server.series.mine())[0].request.slot.start == 10 * 60 + 30
+    expect joined("bo").open_tab(tab.address()).title() == "Private meeting"
+    if each(true, false) { tab.click("Plan") } else { tab.back() }
+    expect_fresh_start(tab)
+  })
+}
+
+test "a plan that went stale while its organizer was away is shown again on saving" {
+  play(() => {
+    (ann, tab) = plan_pay_review()
+    tab.click("Rooms")
+    _ = book(joined("bo"), "Demo", tuesdays("2027-03-23", "2027-03-23"))
+    tab.click("Plan")
+    expect_pay_review(tab)
+
+    tab.click("Save and book 4 dates")
+    expect ann.send(Server.series.mine()).is_empty() and tab.is_focused(css("#stale"))
+    for _ in 0..2 {
+      expect tab.is_visible(css("#stale")) and tab.is_visible("Your usual room is Atrium")
+      expect tiles(tab) == "Atrium, Atrium, No room, Atrium, Cedar"
+      expect tab.value("Name of the meeting") == "Pay review" and tab.is_checked(hide_name)
+      tab.click("Schedule")
+      tab.back()
+    }
+  })
+}
+
+test "a changed request still keeps its plan from being saved, until it's all cleared" {
+  play(() => {
+    (_, tab) = plan_pay_review()
+    tab.type("Head count", "9")
+    tab.click("Meetings")
+    tab.click("Plan")
+    expect tab.value("Head count") == "9" and tab.is_disabled("Save and book 4 dates")
+
+    if each(true, false) {
+      tab.click("Start over")
+    } else {
+      _ = joined("bo")
+      sign_out(tab)
+      sign_in_by_form(tab, "bo", "a-password")
+      tab.click("Plan")
+    }
+
+    expect_fresh_start(tab)
+  })
+}
