@@ -3,6 +3,7 @@ import test_tabs { BrowserTab, css }
 import server/scenarios { move_clock, wait }
 import ../share/requests { Request, tuesdays }
 import ./main { play }
+import ./plan_keeping { notices_in, request_in }
 import ./plans { book, crowd_tuesdays }
 import ./rooms { furnish }
 
@@ -46,21 +47,26 @@ fn asked_for(tab: BrowserTab) -> Text {
   "{weekday}s, {times} · {tab.value("Head count")} people"
 }
 
+fn plan_layoffs() -> BrowserTab {
+  admin = furnish()
+  crowd_tuesdays(admin)
+  fridays = Request { ..tuesdays(until: "2027-06-30"), weekday: 5 }
+  _ = (book(admin, "One", fridays), book(admin, "Two", fridays))
+  move_clock(24h)  // The form now suggests Tuesdays.
+  tab = admin.open_tab("/plan")
+  tab.type("Head count", "6")
+  tab.click("Find rooms")
+  tab.type("Name of the meeting", "Layoffs")
+  tab.click("Hide the name from everyone else")
+  tab
+}
+
 test "whenever a plan can be saved, it has the request and the name that were entered" (
   steps: [Step; 8],
 ) {
   set_time_limit(3m)
   play(() => {
-    admin = furnish()
-    crowd_tuesdays(admin)
-    fridays = Request { ..tuesdays(until: "2027-06-30"), weekday: 5 }
-    _ = (book(admin, "One", fridays), book(admin, "Two", fridays))
-    move_clock(24h)  // The form now suggests Tuesdays.
-    tab = admin.open_tab("/plan")
-    tab.type("Head count", "6")
-    tab.click("Find rooms")
-    tab.type("Name of the meeting", "Layoffs")
-    tab.click("Hide the name from everyone else")
+    tab = plan_layoffs()
     for step in steps[..] + [Step.pause] {  // so that a slow reply arrives
       take_step(tab, step)
       if tab.is_visible(css(save_button)) and tab.is_enabled(css(save_button)) {
@@ -68,6 +74,52 @@ test "whenever a plan can be saved, it has the request and the name that were en
         expect tab.value("Name of the meeting") == "Layoffs"
         expect tab.is_checked("Hide the name from everyone else")
       }
+    }
+  })
+}
+
+table Screen | link: Str {
+  meetings   | "Meetings"
+  schedule   | "Schedule"
+  rooms      | "Rooms"
+}
+
+type WayBack = back | link | button
+
+fn look_away(tab: BrowserTab, screen: Screen, way_back: WayBack) {
+  tab.click(screen.link)
+  match way_back {
+    :back => tab.back()
+    :link => tab.click("Plan")
+    :button => {
+      tab.click("Meetings")
+      tab.click("Plan a series")
+    }
+  }
+}
+
+// The request, the plan, the name and whether it can be saved.
+fn all_that_shows(tab: BrowserTab) -> List<Text> {
+  var shown = [request_in(tab), notices_in(tab)] + tab.texts(css(".review"))
+  if tab.is_visible(css(save_button)) {
+    is_private = tab.is_checked("Hide the name from everyone else")
+    shown.push("{tab.value("Name of the meeting")} {is_private} {tab.is_enabled(css(save_button))}")
+  }
+
+  shown
+}
+
+test "a look at another screen changes nothing, whatever came before it" (
+  steps: [(Step, Screen, WayBack); 5],
+) {
+  set_time_limit(3m)
+  play(() => {
+    tab = plan_layoffs()
+    for (step, screen, way_back) in steps {
+      take_step(tab, step)
+      before = all_that_shows(tab)
+      look_away(tab, screen, way_back)
+      expect all_that_shows(tab) == before
     }
   })
 }
