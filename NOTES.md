@@ -11,14 +11,13 @@ The brief leaves these open. Each says what the app does until the owner decides
 - **What about the hour that's repeated when summer time ends?** A time in it means its first showing. The app's clock stands still through the second, as at 2:59, so nothing that has begun or is over comes back, and nothing can be booked to start in it.
 - **What if the server's own clock is put back?** The app follows it, since a fast clock may be being put right. A meeting that was over is then to come again, even if its room has since been made too small. The alternative is to stand still until the clock catches up, but one that was a year fast would then stop bookings for a year.
 - **How much may one employee book?** There's no limit, so one could take every room. Series are kept for good, and their organizer's first screen loads them all, which gets slow at several hundred. The alternative is a quota, and dropping old series.
-- **Should a plan that isn't saved outlast a look at another screen?** It doesn't, and Back only fills the request in again if its times weren't changed and no plan was made. The alternative is to keep the request in the address.
 
 ## Rules that always hold
 Rooms and dates:
 - No room is ever promised to two meetings at once. One meeting may start just as another ends.
 - A meeting is only given a room that's in use and seats everyone, and a room's seats can't be lowered below what a meeting that's still to come needs. Nor can the time zone be changed to one that would bring back a meeting whose room is now too small.
 - The usual room is the one that's free on the most dates, of those that fit. Each of its gaps gets the smallest free room that fits, and a date is only left over if there's none.
-- What's saved is exactly the plan that the organizer saw. If it has gone stale, nothing is saved, and they're shown the new one.
+- What's saved is exactly the plan on the screen, for the request in the form, however the organizer came back to it. If it has gone stale, nothing is saved, and they're shown the new one.
 - Giving back one date leaves the rest of the series exactly where it was. If that date has got another room since the person was asked, nothing is given back.
 - A booked date never moves to another room or time. It can only be given back. A series keeps its time, head count and usual room, and is never deleted.
 - Nobody books a time that has begun, or gives back one that's over.
@@ -29,13 +28,15 @@ People:
 - An **office manager** also lists the rooms, sets the office's time zone, invites and disables employees, and can give back anyone's dates, as when an organizer has left. They can't book in someone else's name.
 - An **admin** is an office manager who also gives out roles.
 - Nobody gets in by an invitation that rests on someone who couldn't send it now. Until it's accepted, it rests on whoever last sent it or changed its role.
-- Only its organizer sees the name of a private series.
+- Only its organizer sees the name of a private series, or of a plan that isn't saved.
 
 ## Other rules
 - Times are on the office's clock, in steps of 15 minutes, and a meeting ends on the day that it starts. A 10:00 meeting stays at 10:00 when the clocks or the time zone change. One in the hour that the clocks skip keeps its room, and is over as soon as they've gone forward. The zone is UTC until a manager sets it.
 - A run of dates ends at most 366 days after it starts, and 731 days after today. Its dates that have already begun are left out of the plan.
 - Between rooms that are otherwise equal, the first by name is chosen.
 - A plan that has no room on any date can't be saved.
+- Coming back to Plan in the same tab shows the request, the plan, the name and "Hide the name" as they were left, until the page is reloaded. If the request has changed since the plan was made, Save waits for a new one. The name is never in the address, or stored on the device.
+- All of that is cleared by saving, by signing out, by someone else's signing in, and by "Start over", which goes back to today and waits for a save that's on its way. The Schedule's "Plan from here" starts over from its day. A form that has only an earlier day's first values, and no plan, opens with today's.
 - Left-over dates are saved with their series. When a room comes free for one, or for a date that was given back, the organizer is offered it: the usual room, or else the smallest that fits. Nothing is booked until they accept.
 - No two rooms have the same name, whatever its capitals, the kind or number of spaces between its words, or its invisible characters. If two such names are already stored, neither room can be edited without renaming one. A room is retired, and never deleted.
 - Ending a series gives back every date that hasn't begun, left-over ones too. A meeting that's under way keeps its room, unless it's given back by itself.

@@ -1,6 +1,6 @@
 // Leaving the planning screen and coming back. The scenes start on Monday, March 1, at 9:00.
 import test_tabs { BrowserTab, css }
-import server/scenarios { TestClient, wait }
+import server/scenarios { TestClient, move_clock, wait }
 import ../share/requests { tuesdays }
 import ./account { joined, sign_in_by_form }
 import ./main { play }
@@ -13,13 +13,12 @@ with scenarios, test_tabs
 const hide_name = "Hide the name from everyone else"
 
 // Ann has found rooms and named her meeting, but hasn't saved it.
-fn plan_pay_review(address: Str = "/plan") -> (TestClient, BrowserTab) {
+fn plan_pay_review() -> (TestClient, BrowserTab) {
   crowd_tuesdays(furnish())
   ann = joined("ann")
-  tab = ann.open_tab(address)
+  tab = ann.open_tab("/plan")
   tab.click("Tue")
   tab.type("Starts", "10:30 AM")
-  tab.type("From", "2027-03-01")
   tab.type("Until", "2027-03-31")
   tab.type("Head count", "6")
   tab.click("Find rooms")
@@ -111,6 +110,128 @@ test "a changed request still keeps its plan from being saved, until it's all cl
       tab.click("Plan")
     }
 
+    expect_fresh_start(tab)
+  })
+}
+
+test "Plan from here starts over from that day, but coming back to it doesn't" {
+  play(() => {
+    (_, tab) = plan_pay_review()
+    for _ in 0..2 {
+      tab.click("Schedule")
+      tab.click("Thu 4")
+      tab.click("Plan from here")
+      expect_fresh_start(tab, "Thu, 10:00 AM, 11:00 AM, 2027-03-04, 2027-05-26, 4")
+      tab.type("Name of the meeting", "Retro")
+      tab.click("Schedule")
+      tab.back()
+      tab.back()
+      tab.forward()
+      expect tab.value("Name of the meeting") == "Retro" and notices_in(tab) == ""
+    }
+
+    tab.click("Start over")
+    expect_fresh_start(tab)
+  })
+}
+
+test "the next plan starts from the day that it's opened on" {
+  play(() => {
+    (_, tab) = plan_pay_review()
+    tab.click("Save and book 4 dates")
+    move_clock(48h)
+    tab.click("Plan")
+    expect_fresh_start(tab, "Wed, 10:00 AM, 11:00 AM, 2027-03-03, 2027-05-25, 4")
+  })
+}
+
+test "a field that's blank or doesn't fit comes back as it was left, until Start over" {
+  play(() => {
+    (_, tab) = plan_pay_review()
+    (field, text) = each(("Head count", "1001"), ("Head count", "21"), ("Until", ""))
+    tab.type(field, text)
+    tab.click("Find rooms")
+    tab.click("Schedule")
+    tab.back()
+    expect tab.value(field) == text and notices_in(tab) == ""
+    expect tab.is_disabled("Save and book 4 dates")
+    tab.click("Find rooms")
+    expect tab.is_visible(css(".field-error"))
+    tab.click("Start over")
+    expect not tab.is_visible(css(".field-error"))
+    expect_fresh_start(tab)
+  })
+}
+
+test "a plan that's on its way is kept if its organizer looks away, but not if they start over" {
+  play(() => {
+    (_, tab) = plan_pay_review()
+    tab.set_network(:late_request(5s), only: "plans/preview")
+    tab.click(css(".other-times button", text: "11:00 AM"))
+    is_wanted = each(true, false)
+    tab.click(if is_wanted { "Schedule" } else { "Start over" })
+    wait(10s)
+    if not is_wanted { return expect_fresh_start(tab) }
+    tab.back()
+    expect request_in(tab) == "Tue, 11:00 AM, 12:00 PM, 2027-03-01, 2027-03-31, 6"
+    expect tiles(tab) == "Cedar, Cedar, Cedar, Cedar, Cedar" and notices_in(tab) == ""
+    expect tab.is_enabled("Save and book 5 dates")
+  })
+}
+
+test "a slow save can't be started over, and clears the plan even if its organizer has left" {
+  play(() => {
+    (ann, tab) = plan_pay_review()
+    tab.set_network(:lost_reply(2), only: "plans/save")
+    tab.click("Save and book 4 dates")
+    expect tab.is_disabled("Start over")
+    tab.click("Schedule")
+    wait(45s)
+    expect ann.send(Server.series.mine()).size == 1
+    tab.click("Plan")
+    expect_fresh_start(tab)
+  })
+}
+
+fn shows_name(tab: BrowserTab) -> Bool { tab.screen().contains("Pay review") }
+
+test "once a session has ended, only the plan's organizer gets it back" {
+  play(() => {
+    (ann, tab) = plan_pay_review()
+    _ = joined("bo")
+    expect shows_name(tab)
+    if each(true, false) { tab.click("Schedule") }
+    expect ann.post("/_calls/sign_out", "").status() == 204
+    tab.hide()
+    tab.show()
+    wait(5s)
+    expect tab.is_visible("Your session has ended.") and not shows_name(tab)
+
+    name = each("ann", "bo")
+    sign_in_by_form(tab, name, "a-password")
+    tab.click("Plan")
+    if name == "ann" { expect_pay_review(tab) } else { expect_fresh_start(tab) }
+  })
+}
+
+test "the name isn't left on the device for a reload to find" {
+  play(() => {
+    (_, tab) = plan_pay_review()
+    tab.reload()
+    expect not shows_name(tab)
+    expect_fresh_start(tab)
+  })
+}
+
+test "whoever signs in next can't go Back to the plan" {
+  play(() => {
+    (_, tab) = plan_pay_review()
+    _ = joined("bo")
+    tab.click("Schedule")
+    sign_out(tab)
+    sign_in_by_form(tab, "bo", "a-password")
+    tab.back()
+    expect not shows_name(tab)
     expect_fresh_start(tab)
   })
 }

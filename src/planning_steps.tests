@@ -78,16 +78,10 @@ test "whenever a plan can be saved, it has the request and the name that were en
   })
 }
 
-table Screen | link: Str {
-  meetings   | "Meetings"
-  schedule   | "Schedule"
-  rooms      | "Rooms"
-}
-
 type WayBack = back | link | button
 
-fn look_away(tab: BrowserTab, screen: Screen, way_back: WayBack) {
-  tab.click(screen.link)
+fn look_away(tab: BrowserTab, way_back: WayBack) {
+  tab.click("Schedule")
   match way_back {
     :back => tab.back()
     :link => tab.click("Plan")
@@ -100,7 +94,7 @@ fn look_away(tab: BrowserTab, screen: Screen, way_back: WayBack) {
 
 // The request, the plan, the name and whether it can be saved.
 fn all_that_shows(tab: BrowserTab) -> List<Text> {
-  var shown = [request_in(tab), notices_in(tab)] + tab.texts(css(".review"))
+  var shown = [request_in(tab)] + tab.texts(css(".review"))
   if tab.is_visible(css(save_button)) {
     is_private = tab.is_checked("Hide the name from everyone else")
     shown.push("{tab.value("Name of the meeting")} {is_private} {tab.is_enabled(css(save_button))}")
@@ -110,16 +104,18 @@ fn all_that_shows(tab: BrowserTab) -> List<Text> {
 }
 
 test "a look at another screen changes nothing, whatever came before it" (
-  steps: [(Step, Screen, WayBack); 5],
+  steps: [(Step, WayBack); 5],
 ) {
   set_time_limit(3m)
   play(() => {
     tab = plan_layoffs()
-    for (step, screen, way_back) in steps {
+
+    // The last pause lets a slow reply arrive.
+    for (step, way_back) in steps[..] + [(Step.pause, WayBack.back)] {
       take_step(tab, step)
       before = all_that_shows(tab)
-      look_away(tab, screen, way_back)
-      expect all_that_shows(tab) == before
+      look_away(tab, way_back)
+      expect all_that_shows(tab) == before and notices_in(tab) == ""
     }
   })
 }

@@ -5,35 +5,29 @@ import ../../share/requests { Request, Weekday }
 import ../../share/room_details { Seats }
 import ../../share/slots { Minute, Slot, minutes_per_day, minutes_per_step }
 import ./layout { Field }
+import ./plan_draft { Entries }
 import ./wording
 
-pub view RequestForm(
-  edit day: Weekday,
-  edit slot: Slot,
-  edit first_date: Date?,
-  edit last_date: Date?,
-  edit people: Seats?,
-  on.find: Request,
-) {
+pub view RequestForm(edit entries: Entries, on.find: Request) {
   // These are read from the form, so that one that doesn't fit gets its message.
   fn find(weekday: Weekday, head_count: Seats, from: Date, until: Date) {
-    await on.find(Request { weekday, slot: @slot, head_count, from, until })
+    await on.find(Request { weekday, slot: @entries.slot, head_count, from, until })
   }
 
   // A reload forgets a suggested time that was picked, so the other fields mustn't come back alone.
   <form class="card" data-never-store="" on.submit={await find(form)}>
-    <WeekdayChoice chosen={edit @day}/>
-    <div class="pair"><SlotFields slot={edit @slot}/></div>
+    <WeekdayChoice chosen={edit @entries.weekday}/>
+    <div class="pair"><SlotFields slot={edit @entries.slot}/></div>
     <div class="pair">
-      <Field label="From" name="from" type="date" value={edit @first_date} required/>
-      <Field label="Until" name="until" type="date" value={edit @last_date} required/>
+      <Field label="From" name="from" type="date" value={edit @entries.from} required/>
+      <Field label="Until" name="until" type="date" value={edit @entries.until} required/>
     </div>
     <Field
       label="Head count"
       name="head_count"
       type="number"
       min="1"
-      value={edit @people}
+      value={edit @entries.head_count}
       required
     />
     <button class="primary">"Find rooms"</button>

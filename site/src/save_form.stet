@@ -6,22 +6,44 @@ import ../../src/plans { Proposal }
 import ./layout { Field }
 
 // `is_outdated` means that the request has been edited since the plan was made.
-pub view SaveForm(proposal: Proposal, is_outdated: Bool, on.stale: Proposal) {
+pub view SaveForm(
+  proposal: Proposal,
+  edit title: Text,
+  edit is_private: Bool,
+  is_outdated: Bool,
+  on.saved,
+  on.stale: Proposal,
+) {
   fn save(heading: Heading) {
     match await Server.plans.save(proposal.request, proposal.plan, heading) {
       :saved(id) => {
         toasts.show("Your series is saved.", kind: :success)
         router.push("/series/{id}")
+        await on.saved()
       }
       :stale(fresh) => await on.stale(fresh)
     }
   }
 
-  // With nothing to save, it's hidden and not removed, so that it keeps what's been entered.
-  <form class="card" hidden={proposal.plan.placed_count() == 0} on.submit={await save(form)}>
-    <Field label="Name of the meeting" name="title" required autocomplete="off"/>
+  // The name may be private, so it's kept off the device.
+  <form
+    class="card"
+    data-never-store=""
+    hidden={proposal.plan.placed_count() == 0}
+    on.submit={await save(form)}
+  >
+    <Field
+      label="Name of the meeting"
+      name="title"
+      value={edit @title}
+      required
+      autocomplete="off"
+    />
     <div class="row">
-      <label><input type="checkbox" name="is_private"/>"Hide the name from everyone else"</label>
+      <label>
+        <input type="checkbox" name="is_private" checked={edit @is_private}/>
+        "Hide the name from everyone else"
+      </label>
       <button class="primary end" disabled={is_outdated}>
         "Save and book {proposal.plan.placed_count().with_noun("date", "dates")}"
       </button>
