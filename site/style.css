@@ -18,6 +18,9 @@
 .given-back { --fill: transparent; --edge: var(--input); --ink: var(--muted-foreground); --line: dotted }
 .over { --fill: var(--muted); --edge: transparent; --ink: var(--muted-foreground) }
 
+/* The one about withdrawn invitations may list many people. */
+.toast[data-kind=warning] { max-height: 30vh; overflow-y: auto; overflow-wrap: anywhere; align-items: start }
+
 .own-name { max-width: 12rem; overflow: hidden; text-overflow: ellipsis; white-space: nowrap }
 
 .sign-in { width: 100%; max-width: 24rem; margin-inline: auto }

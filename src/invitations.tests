@@ -155,3 +155,21 @@ test "no invitation outlasts a sender who is disabled just as it's accepted, sen
     })
   })
 }
+
+test "a long list of withdrawn invitations leaves room on a phone, and is hidden with the session" {
+  play(() => {
+    (ada, ben) = admins()
+    for number in 0..40 { _ = send_invitation(ben, "newcomer{number}") }
+    tab = ada.open_tab("/people")
+    change(tab, "ben", "Disable")
+    tab.resize(390, 800)
+    wait(1s)
+    notice = tab.bounding_box(css(".toast"))
+    expect notice.height <= 250.0 and notice.y + notice.height <= 800.0
+    expect tab.screen().contains("newcomer39@example.com")
+
+    expect ada.post("/_calls/sign_out", "").status() == 204
+    tab.click("Rooms")
+    expect tab.is_visible("Your session has ended.") and not tab.screen().contains("newcomer")
+  })
+}

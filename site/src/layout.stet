@@ -17,8 +17,10 @@ pub view Layout(children: view()) {
   // An invisible screen keeps its typing and its scroll position.
   <div class.signed-out={Server.session_ended}>children()</div>
   <dialog.ConfirmDialog/>
-  <toasts.ToastList/>
   <tooltips.Tooltips/>
+
+  // A toast may name people, and would show above the sign-in form.
+  if not Server.session_ended { <toasts.ToastList/> }
 
   // The last title wins, and the screen's may be private.
   if Server.session_ended { <title>"Sign in again"</title> }
