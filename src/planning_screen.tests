@@ -12,7 +12,11 @@ import ./series { tiles }
 with scenarios, test_tabs
 
 // Asks for Tuesdays from 10 to 11, for six people.
-pub fn ask(organizer: TestClient, from: Str = "2027-03-01", until: Str = "2027-03-31") -> BrowserTab {
+pub fn ask(
+  organizer: TestClient,
+  from: Str = "2027-03-01",
+  until: Str = "2027-03-31",
+) -> BrowserTab {
   tab = organizer.open_tab("/plan")
   tab.click("Tue")
   tab.type("From", from)

@@ -81,3 +81,23 @@ test "the words give just the dates on which each room is taken" (is_taken: [[Bo
     expect tab.texts(css(".vacancies li")).map(it => dates_in(it)) == expected
   })
 }
+
+test "a year of taken dates stays tidy on a phone" {
+  play(() => {
+    admin = furnish()
+    _ = book(admin, "Sync", tuesdays("2027-03-02", "2028-02-29"))
+    _ = book(admin, "Board", tuesdays("2027-12-28", "2028-01-11", 15))
+    tab = ask(admin, until: "2028-02-29")
+    tab.resize(360, 800)
+    tab.tap("Why these rooms?")
+    expect tab.texts(css(".taken-dates summary")) == ["Cedar: Taken on 53 dates"]
+    expect tab.is_visible("Taken on December 28, 2027; January 4 and 11, 2028.")
+    expect tab.bounding_boxes(css(".vacancies li")).all(it => it.height < 100.0)
+
+    tab.tap(css(".taken-dates summary"))
+    months = tab.texts(css(".taken-dates p"))
+    expect months.size == 12 and months[0] == "March 2, 9, 16, 23, and 30, 2027"
+    expect months[11] == "February 1, 8, 15, 22, and 29, 2028"
+    expect not tab.overflows_horizontally(css("html"))
+  })
+}

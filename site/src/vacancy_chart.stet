@@ -19,10 +19,31 @@ pub view VacancyChart(vacancies: List<Vacancy>, plan: Plan) {
             }
           </span>
           <small class="count">"Free on {vacancy.free_dates.size} of {plan.placements.size}"</small>
+          <TakenDates vacancy={vacancy} plan={plan}/>
         </li>
       }
     </ul>
   </details>
+}
+
+const max_dates_unfolded = 6
+
+// The same as the stripes, in words.
+view TakenDates(vacancy: Vacancy, plan: Plan) {
+  dates = plan.placements.map(it => it.date)
+  taken = dates.filter(date => not vacancy.free_dates.has(date))
+  months = wording.days_by_month(taken, with_year: dates.first()?.year != dates.last()?.year)
+
+  if taken.size > max_dates_unfolded {
+    <details class="taken-dates">
+      <summary>
+        <span class="sr-only">"{vacancy.room.name}: "</span>"Taken on {taken.size} dates"
+      </summary>
+      for month in months { <p>{month}</p> }
+    </details>
+  } else if not taken.is_empty() {
+    <p class="taken-dates">"Taken on {months.join("; ")}."</p>
+  }
 }
 
 view Mark(vacancy: Vacancy, placement: Placement, plan: Plan) {

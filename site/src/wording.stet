@@ -15,6 +15,14 @@ pub fn short_date(date: Date) -> Text {
   "{locale.date(date, :short_weekday)}, {locale.date(date, :month_and_day)}"
 }
 
+// A text for each month, as in "March 9 and 16" or "March 9 and 16, 2027". The dates are in order.
+pub fn days_by_month(dates: [Date], with_year: Bool) -> List<Text> {
+  dates.chunks_by(date => (date.year, date.month)).map(days => {
+    named = "{locale.date(days[0], :month)} {locale.list(days.map(it => "{it.day}"))}"
+    if with_year { "{named}, {days[0].year}" } else { named }
+  })
+}
+
 // As in "10:00 AM – 11:30 AM".
 pub fn time_range(slot: Slot) -> Text { "{clock_time(slot.start)} – {clock_time(slot.end)}" }
 
