@@ -1,21 +1,12 @@
 # Notes
 
 ## Open questions
-The brief leaves these open. Each says what the app does until the owner decides otherwise.
-
-- **Who is an employee?** Whoever an office manager has invited. Nobody can join by themselves, since a stranger could otherwise take every room.
-- **When has a plan gone stale?** Whenever the same request would now get a different plan, even if the old one could still be kept, as when a left-over date could now have a room.
-- **What if two rooms are free equally often?** The smaller one becomes the usual room. So a large room that's always free still wins over a snug one that's taken once.
-- **What happens to the meetings in a room that's retired?** They keep it. The room only stops being offered.
-- **What if a new time zone would bring back a meeting that was over, and its room has since been made too small?** The zone is refused, until that meeting is over there too or the seats are added back.
-- **What about the hour that's repeated when summer time ends?** A time in it means its first showing. The app's clock stands still through the second, as at 2:59, so nothing that has begun or is over comes back, and nothing can be booked to start in it.
-- **What if the server's own clock is put back?** The app follows it, since a fast clock may be being put right. A meeting that was over is then to come again, even if its room has since been made too small. The alternative is to stand still until the clock catches up, but one that was a year fast would then stop bookings for a year.
-- **How much may one employee book?** There's no limit, so one could take every room. Series are kept for good, and their organizer's first screen loads them all, which gets slow at several hundred. The alternative is a quota, and dropping old series.
+None.
 
 ## Rules that always hold
 Rooms and dates:
 - No room is ever promised to two meetings at once. One meeting may start just as another ends.
-- A meeting is only given a room that's in use and seats everyone, and a room's seats can't be lowered below what a meeting that's still to come needs. Nor can the time zone be changed to one that would bring back a meeting whose room is now too small.
+- A meeting is only given a room that's in use and seats everyone, and a room's seats can't be lowered below what a meeting that's still to come needs. Nor can the time zone be changed to one that would bring back a meeting whose room is now too small, until that meeting is over there too or the seats are added back.
 - The usual room is the one that's free on the most dates, of those that fit. Each of its gaps gets the smallest free room that fits, and a date is only left over if there's none.
 - What's saved is exactly the plan on the screen, for the request in the form, however the organizer came back to it. If it has gone stale, nothing is saved, and they're shown the new one.
 - Giving back one date leaves the rest of the series exactly where it was. If that date has got another room since the person was asked, nothing is given back.
@@ -23,6 +14,7 @@ Rooms and dates:
 - Nobody books a time that has begun, or gives back one that's over.
 
 People:
+- People join only by an office manager's invitation.
 - A visitor who isn't signed in sees no rooms, meetings or names.
 - An **employee** sees the rooms and who has each one when, plans series of their own, and changes only those.
 - An **office manager** also lists the rooms, sets the office's time zone, invites and disables employees, and can give back anyone's dates, as when an organizer has left. They can't book in someone else's name.
@@ -32,14 +24,19 @@ People:
 
 ## Other rules
 - Times are on the office's clock, in steps of 15 minutes, and a meeting ends on the day that it starts. A 10:00 meeting stays at 10:00 when the clocks or the time zone change. One in the hour that the clocks skip keeps its room, and is over as soon as they've gone forward. The zone is UTC until a manager sets it.
+- A time in the hour that's repeated when summer time ends means its first showing. The app's clock stands still through the second, as at 2:59, so nothing that has begun or is over comes back, and nothing can be booked to start in it.
+- The server's own clock is followed, even if it's put back. A meeting that was over is then to come again, even if its room has since been made too small.
 - A run of dates ends at most 366 days after it starts, and 731 days after today. Its dates that have already begun are left out of the plan.
-- Between rooms that are otherwise equal, the first by name is chosen.
+- There's no quota on what one person books, and series are kept for good.
+- Of two rooms that are free equally often, the smaller becomes the usual one. A large room that's always free still wins over a snug one that's taken once. Between rooms that are otherwise equal, the first by name is chosen.
+- Any difference makes a plan stale: it's stale whenever the same request would now get a different plan, even if the old one could still be kept, as when a left-over date could now have a room.
 - A plan that has no room on any date can't be saved.
 - "Why these rooms?" gives each room's taken dates in words, with their years if the plan crosses a new year. More than six are folded away, and open to a line for each month.
 - Coming back to Plan in the same tab shows the request, the plan, the name and "Hide the name" as they were left, until the page is reloaded. If the request has changed since the plan was made, Save waits for a new one. The name is never in the address, or stored on the device.
 - All of that is cleared by saving, by signing out, by someone else's signing in, and by "Start over", which goes back to today and waits for a save that's on its way. The Schedule's "Plan from here" starts over from its day. A form that has only an earlier day's first values, and no plan, opens with today's.
 - Left-over dates are saved with their series. When a room comes free for one, or for a date that was given back, the organizer is offered it: the usual room, or else the smallest that fits. Nothing is booked until they accept.
-- No two rooms have the same name, whatever its capitals, the kind or number of spaces between its words, or its invisible characters. If two such names are already stored, neither room can be edited without renaming one. A room is retired, and never deleted.
+- No two rooms have the same name, whatever its capitals, the kind or number of spaces between its words, or its invisible characters. If two such names are already stored, neither room can be edited without renaming one.
+- A room is retired, and never deleted. Its meetings keep it, and it only stops being offered.
 - Ending a series gives back every date that hasn't begun, left-over ones too. A meeting that's under way keeps its room, unless it's given back by itself.
 - A plan with gaps suggests up to three other times, in half hours and within two hours, at which one room is free on every date. That includes today, if the later time hasn't begun.
 - When a manager gives back someone's dates, the organizer's first screen says so until those dates are over or booked again. No mail is sent.
