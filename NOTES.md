@@ -33,7 +33,7 @@ People:
 - A plan that has no room on any date can't be saved.
 - "Why these rooms?" gives each room's taken dates in words, with their years if the plan crosses a new year. More than six are folded away, and open to a line for each month.
 - Coming back to Plan in the same tab shows the request, the plan, the name and "Hide the name" as they were left, until the page is reloaded. If the request has changed since the plan was made, Save waits for a new one. The name is never in the address, or stored on the device.
-- All of that is cleared by saving, by signing out, by someone else's signing in, and by "Start over", which goes back to today and waits for a save that's on its way. The Schedule's "Plan from here" starts over from its day. A form that has only an earlier day's first values, and no plan, opens with today's.
+- All of that is cleared by saving, by signing out, by someone else's signing in, and by "Start over", which goes back to today and can't be pressed while a save is on its way. The Schedule's "Plan from here" starts over from its day. A form that has only an earlier day's first values, and no plan, opens with today's.
 - Left-over dates are saved with their series. When a room comes free for one, or for a date that was given back, the organizer is offered it: the usual room, or else the smallest that fits. Nothing is booked until they accept.
 - No two rooms have the same name, whatever its capitals, the kind or number of spaces between its words, or its invisible characters. If two such names are already stored, neither room can be edited without renaming one.
 - A room is retired, and never deleted. Its meetings keep it, and it only stops being offered.

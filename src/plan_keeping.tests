@@ -200,7 +200,13 @@ test "once a session has ended, only the plan's organizer gets it back" {
     (ann, tab) = plan_pay_review()
     _ = joined("bo")
     expect shows_name(tab)
-    if each(true, false) { tab.click("Schedule") }
+    doing = each("waiting", "looking away", "saving")
+    if doing == "looking away" { tab.click("Schedule") }
+    if doing == "saving" {
+      tab.set_network(:late_request(1s), only: "plans/save")
+      tab.click("Save and book 4 dates")
+    }
+
     expect ann.post("/_calls/sign_out", "").status() == 204
     tab.hide()
     tab.show()
