@@ -173,3 +173,22 @@ test "a long list of withdrawn invitations leaves room on a phone, and is hidden
     expect tab.is_visible("Your session has ended.") and not tab.screen().contains("newcomer")
   })
 }
+
+test "an invitation keeps its sender if it's disabled and enabled, or its invitee gets a new link" {
+  play(() => {
+    (ada, ben) = admins()
+    var link = send_invitation(ben, "cy", :admin)
+    if each(true, false) {
+      _ = ada.send(Server.people.set_disabled(id_of(ada, "cy"), true))
+      _ = ada.send(Server.people.set_disabled(id_of(ada, "cy"), false))
+    } else {
+      wait(11m)
+      since = checkpoint()
+      anonymous().send(Server.reset.send_link("cy@example.com"))
+      link = mailed_code("cy", since)
+    }
+
+    withdrawn = ada.send(Server.people.set_disabled(id_of(ada, "ben"), true))
+    expect withdrawn.map(it => it.name) == ["cy"] and not accept(link)
+  })
+}
