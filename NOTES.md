@@ -7,17 +7,19 @@ None.
 Rooms and dates:
 - No room is ever promised to two meetings at once. One meeting may start just as another ends.
 - A meeting is only given a room that's in use and seats everyone, and a room's seats can't be lowered below what a meeting that's still to come needs. Nor can the time zone be changed to one that would bring back a meeting whose room is now too small, until that meeting is over there too or the seats are added back.
-- The usual room is the one that's free on the most dates, of those that fit. Each of its gaps gets the smallest free room that fits, and a date is only left over if there's none.
+- The usual room is the one that's free on the most dates, of those that fit. Each of its gaps gets the smallest free room that fits, and a date is only left over if there's none. Only "Keep its rooms", in a change, comes before this.
 - What's saved is exactly the plan on the screen, for the request in the form, however the organizer came back to it. If it has gone stale, nothing is saved, and they're shown the new one.
 - Giving back one date leaves the rest of the series exactly where it was. If that date has got another room since the person was asked, nothing is given back.
-- A booked date never moves to another room or time. It can only be given back. A series keeps its time, head count and usual room, and is never deleted.
+- Unless its organizer saves a change, a booked date never moves to another room or time, and can only be given back, and a series and its dates keep their time, head count and usual room. A series is never deleted.
+- A change is saved whole, exactly as it was reviewed, or not at all. The series holds its old rooms until then.
+- A change never touches another series or a date before its From, which is tomorrow or later, and never books a date that's given back.
 - Nobody books a time that has begun, or gives back one that's over.
 
 People:
 - People join only by an office manager's invitation.
 - A visitor who isn't signed in sees no rooms, meetings or names.
 - An **employee** sees the rooms and who has each one when, plans series of their own, and changes only those.
-- An **office manager** also lists the rooms, sets the office's time zone, invites and disables employees, and can give back anyone's dates, as when an organizer has left. They can't book in someone else's name.
+- An **office manager** also lists the rooms, sets the office's time zone, invites and disables employees, and can give back anyone's dates, as when an organizer has left. They can't book in someone else's name, or change someone else's series.
 - An **admin** is an office manager who also gives out roles.
 - Nobody gets in by an invitation that rests on someone who couldn't send it now. Until it's accepted, it rests on whoever last sent it or changed its role.
 - Only its organizer sees the name of a private series, or of a plan that isn't saved.
@@ -26,7 +28,7 @@ People:
 - Times are on the office's clock, in steps of 15 minutes, and a meeting ends on the day that it starts. A 10:00 meeting stays at 10:00 when the clocks or the time zone change. One in the hour that the clocks skip keeps its room, and is over as soon as they've gone forward. The zone is UTC until a manager sets it.
 - A time in the hour that's repeated when summer time ends means its first showing. The app's clock stands still through the second, as at 2:59, so nothing that has begun or is over comes back, and nothing can be booked to start in it.
 - The server's own clock is followed, even if it's put back. A meeting that was over is then to come again, even if its room has since been made too small.
-- A run of dates ends at most 366 days after it starts, and 731 days after today. Its dates that have already begun are left out of the plan.
+- A run of dates ends at most 366 days after it starts, and 731 days after today. A change's run starts at its own From, so a series can be renewed year after year. Its dates that have already begun are left out of the plan.
 - There's no quota on what one person books, and series are kept for good.
 - Of two rooms that are free equally often, the smaller becomes the usual one. A large room that's always free still wins over a snug one that's taken once. Between rooms that are otherwise equal, the first by name is chosen.
 - Any difference makes a plan stale: it's stale whenever the same request would now get a different plan, even if the old one could still be kept, as when a left-over date could now have a room.
@@ -35,6 +37,15 @@ People:
 - Coming back to Plan in the same tab shows the request, the plan, the name and "Hide the name" as they were left, until the page is reloaded. If the request has changed since the plan was made, Save waits for a new one. The name is never in the address, or stored on the device.
 - All of that is cleared by saving, by signing out, by someone else's signing in, and by "Start over", which goes back to today and can't be pressed while a save is on its way. The Schedule's "Plan from here" starts over from its day. A form that has only an earlier day's first values, and no plan, opens with today's.
 - Left-over dates are saved with their series. When a room comes free for one, or for a date that was given back, the organizer is offered it: the usual room, or else the smallest that fits. Nothing is booked until they accept.
+- "Change" opens with the series' latest request, from tomorrow at the earliest. The new run replaces every date from its From on. One that isn't in the run is dropped: it leaves the series, and is new if a later change brings it back, even if it had been given back.
+- A change is planned as if the rooms of the dates that it replaces were free, in suggested times and "Why these rooms?" too.
+- A given-back date in the new run stays given back, by the same person, and takes the new time and head count for later offers. It doesn't count toward the usual room, suggested times or "Why these rooms?". A run that has only such dates can't be saved.
+- While "Keep its rooms" is ticked, a date keeps its room if its own start and end don't change, and the usual room stays if the weekday, start and end are those of the latest request. Otherwise the usual room wins over any that's free equally often, even a smaller one. None of this applies to a room that's retired or too small.
+- A change's review shows each date from its From on as unchanged, changed (and from what), new, given back or dropped. A date is changed if its room, time or head count is. Beside Save, it names any date that has a room now and would be left over.
+- A change is stale if its plan would now differ, or any date that it replaces does. As with a plan, it isn't stale just because a room that it doesn't use has been taken or freed.
+- Each series has its own unsaved change, apart from the unsaved plan. Like that, it outlasts other screens until the page is reloaded, and "Change" goes back to it. Saving or "Discard" clears it, and Discard can't be pressed while a save is on its way. One that's untouched opens afresh.
+- A series' heading gives its latest request and usual room, and that room is offered first for any of its dates. On its page, a date with another weekday, time or head count shows its own, and dates show their years if the series spans several. Everything else goes by each date's own time and head count.
+- On a phone, messages stay clear of the navigation at the bottom.
 - No two rooms have the same name, whatever its capitals, the kind or number of spaces between its words, or its invisible characters. If two such names are already stored, neither room can be edited without renaming one.
 - A room is retired, and never deleted. Its meetings keep it, and it only stops being offered.
 - Ending a series gives back every date that hasn't begun, left-over ones too. A meeting that's under way keeps its room, unless it's given back by itself.
