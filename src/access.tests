@@ -4,9 +4,10 @@ import server/request_search
 import server/scenarios { TestClient, anonymous }
 import server/two_worlds
 import ../share/heading { Heading, Title }
-import ../share/requests { tuesdays }
+import ../share/requests { Change, tuesdays }
 import ../share/room_details { RoomDetails, RoomName }
 import ./account { joined, signed_in }
+import ./changes
 import ./main { play }
 import ./office
 import ./people { id_of, invited }
@@ -25,6 +26,7 @@ test "each route keeps users apart" with scenarios {
     :shared("/_calls/reset/*"),
     :shared("/_calls/rooms/list"),
     :shared("/_calls/plans/preview"),
+    :shared_reply("/_calls/changes/preview"),
     :shared("/_calls/series/one"),
     :shared("/_calls/schedule/day"),
   ])
@@ -111,6 +113,8 @@ fn set_up_users(name: Str) -> Customer {
   shown = user.send(Server.series.one(series_id))
   user.send(Server.dates.give_back(series_id, shown.dates[0].date, shown.usual.id))
   user.send(Server.dates.book(series_id, shown.dates[0].date, shown.usual.id))
+  change = Change { request: tuesdays("2027-03-09", "2027-04-06"), keeps_rooms: true }
+  _ = user.send(Server.changes.preview(series_id, change))
   Customer {
     people: [user],
     staff: [copy admin, copy clerk],  // They may see every user's data.

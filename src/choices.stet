@@ -1,5 +1,6 @@
 // Which room a series or a date has to get, said of the stored rows alone. Nothing here runs. It's
-// what the claims in plans.stet and dates.stet hold the planner to, so it shares no code with it.
+// what the claims in plans.stet, changes.stet and dates.stet hold the planner to, so it shares no
+// code with it. `replaced_id` is a series that's being changed, whose own rooms count as free.
 import time { Date }
 import ../share/slots { Slot }
 import ./state { MeetingKey, State }
@@ -11,12 +12,13 @@ pub spec fn is_right_usual(
   dates: [Date],
   slot: Slot,
   head_count: Int,
+  replaced_id: Text?,
 ) -> Bool {
-  most = free_count(db, usual_id, dates, slot)
+  most = free_count(db, usual_id, dates, slot, replaced_id)
   fits(db, usual_id, head_count) and every other_id: Text {
     if fits(db, other_id, head_count) {
-      free_count(db, other_id, dates, slot) < most
-        or (free_count(db, other_id, dates, slot) == most
+      free_count(db, other_id, dates, slot, replaced_id) < most
+        or (free_count(db, other_id, dates, slot, replaced_id) == most
           and seats(db, usual_id) <= seats(db, other_id))
     }
   }
@@ -31,22 +33,23 @@ pub spec fn is_right_room(
   date: Date,
   slot: Slot,
   head_count: Int,
+  replaced_id: Text?,
 ) -> Bool {
   match chosen {
-    none => every id: Text { not can_host(db, id, date, slot, head_count) }
-    some(room_id) => can_host(db, room_id, date, slot, head_count)
-      and if can_host(db, usual_id, date, slot, head_count) {
+    none => every id: Text { not can_host(db, id, date, slot, head_count, replaced_id) }
+    some(room_id) => can_host(db, room_id, date, slot, head_count, replaced_id)
+      and if can_host(db, usual_id, date, slot, head_count, replaced_id) {
         room_id == usual_id
       } else {
         every id: Text {
-          if can_host(db, id, date, slot, head_count) { seats(db, room_id) <= seats(db, id) }
+          if can_host(db, id, date, slot, head_count, replaced_id) { seats(db, room_id) <= seats(db, id) }
         }
       }
   }
 }
 
-pub spec fn can_host(db: State, room_id: Str, date: Date, slot: Slot, head_count: Int) -> Bool {
-  fits(db, room_id, head_count) and not is_taken(db, room_id, date, slot)
+pub spec fn can_host(db: State, room_id: Str, date: Date, slot: Slot, head_count: Int, replaced_id: Text?) -> Bool {
+  fits(db, room_id, head_count) and not is_taken(db, room_id, date, slot, replaced_id)
 }
 
 // Whether the room is in use, and seats everyone.
@@ -56,13 +59,14 @@ pub spec fn fits(db: State, room_id: Str, head_count: Int) -> Bool {
 
 spec fn seats(db: State, room_id: Str) -> Int { db.rooms.row(room_id)?.details.seats else 0 }
 
-pub spec fn free_count(db: State, room_id: Str, dates: [Date], slot: Slot) -> Int {
-  dates.count(date => not is_taken(db, room_id, date, slot))
+pub spec fn free_count(db: State, room_id: Str, dates: [Date], slot: Slot, replaced_id: Text?) -> Int {
+  dates.count(date => not is_taken(db, room_id, date, slot, replaced_id))
 }
 
-pub spec fn is_taken(db: State, room_id: Str, date: Date, slot: Slot) -> Bool {
+pub spec fn is_taken(db: State, room_id: Str, date: Date, slot: Slot, replaced_id: Text?) -> Bool {
   any key: MeetingKey {
     key.1 == date
+      and replaced_id != key.0
       and db.meetings.row(key) is some(meeting)
       and meeting.status is :booked(booked_id)
       and booked_id == room_id

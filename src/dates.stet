@@ -140,7 +140,7 @@ pub fn offer(
   claim if result is some(room) {
     meeting.status is not :booked(_)
       and not clock.has_reached(date, meeting.slot.start)
-      and choices.can_host(db, room.id, date, meeting.slot, meeting.head_count)
+      and choices.can_host(db, room.id, date, meeting.slot, meeting.head_count, none)
   }
 
   claim if meeting.status is not :booked(_) and not clock.has_reached(date, meeting.slot.start) {
@@ -151,6 +151,7 @@ pub fn offer(
       date,
       meeting.slot,
       meeting.head_count,
+      none,
     )
   }
 

@@ -38,7 +38,7 @@ spec fn suits(vacancy: Vacancy, head_count: Int, date: Date) -> Bool {
   head_count <= vacancy.room.seats and vacancy.free_dates.has(date)
 }
 
-fn usual_room(vacancies: [Vacancy], head_count: Int) -> Vacancy? {
+pub fn usual_room(vacancies: [Vacancy], head_count: Int) -> Vacancy? {
   claim (result is none) == (every vacancy in vacancies { vacancy.room.seats < head_count })
   claim if result is some(usual) { vacancies.has(usual) and head_count <= usual.room.seats }
 
@@ -53,6 +53,14 @@ fn usual_room(vacancies: [Vacancy], head_count: Int) -> Vacancy? {
   vacancies
     .filter(vacancy => vacancy.room.seats >= head_count)
     .min_by(vacancy => (-vacancy.free_dates.size, vacancy.room.seats))
+}
+
+// The usual room of a series that's changed and keeps its rooms. `was_id` is the one that it has.
+pub fn usual_room_again(vacancies: [Vacancy], head_count: Int, was_id: Str, is_same_time: Bool) -> Vacancy? {
+  best = try usual_room(vacancies, head_count)
+  was = vacancies.first_where(it => it.room.id == was_id and it.room.seats >= head_count)
+    else return best
+  if is_same_time or was.free_dates.size == best.free_dates.size { was } else { best }
 }
 
 // Returns the usual room if it will do on this date, and otherwise the smallest that will.

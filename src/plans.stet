@@ -68,7 +68,7 @@ spec fn has_one_room(db: State, clock: OfficeTime, request: Request) -> Bool {
   any id: Text {
     every date: Date {
       if is_wanted(date, request, clock) {
-        choices.can_host(db, id, date, request.slot, request.head_count)
+        choices.can_host(db, id, date, request.slot, request.head_count, none)
       }
     }
   }
@@ -189,9 +189,9 @@ spec fn is_right_plan(db: State, clock: OfficeTime, request: Request, plan: Plan
   (slot, head_count) = (request.slot, request.head_count)
   dates = plan.placements.map(it => it.date)
   lists_wanted_dates(dates, request, clock)
-    and choices.is_right_usual(db, plan.usual.id, dates, slot, head_count)
+    and choices.is_right_usual(db, plan.usual.id, dates, slot, head_count, none)
     and every it in plan.placements {
-      choices.is_right_room(db, it.room?.id, plan.usual.id, it.date, slot, head_count)
+      choices.is_right_room(db, it.room?.id, plan.usual.id, it.date, slot, head_count, none)
     }
 }
 
@@ -231,7 +231,7 @@ fn propose(db: State, clock: OfficeTime, request: Request) -> Proposal {
     every placement in result.plan.placements {
       not clock.has_reached(placement.date, request.slot.start)
         and if placement.room is some(room) {
-          choices.can_host(db, room.id, placement.date, request.slot, request.head_count)
+          choices.can_host(db, room.id, placement.date, request.slot, request.head_count, none)
         }
     }
   }
@@ -240,7 +240,7 @@ fn propose(db: State, clock: OfficeTime, request: Request) -> Proposal {
   claim if succeeds {
     every placement in result.plan.placements {
       every id: Text {
-        if choices.can_host(db, id, placement.date, request.slot, request.head_count) {
+        if choices.can_host(db, id, placement.date, request.slot, request.head_count, none) {
           placement.room is not none
         }
       }
@@ -253,14 +253,16 @@ fn propose(db: State, clock: OfficeTime, request: Request) -> Proposal {
   Proposal {
     request,
     plan,
-    vacancies: found
-      .filter(it => it.room.seats >= request.head_count)
-      .sorted_by(it => it.room.seats),
+    vacancies: large_enough(found, request.head_count),
     begun_count: request.dates().size - dates.size,
   }
 }
 
-fn nothing_fits(found: [Vacancy]) -> calls.CallError {
+pub fn large_enough(found: [Vacancy], head_count: Int) -> List<Vacancy> {
+  found.filter(it => it.room.seats >= head_count).sorted_by(it => it.room.seats)
+}
+
+pub fn nothing_fits(found: [Vacancy]) -> calls.CallError {
   largest = found.max_by(vacancy => vacancy.room.seats)?.room else return calls.invalid(
     "There are no rooms to book yet. Ask your office manager to list them."
   )
@@ -268,7 +270,7 @@ fn nothing_fits(found: [Vacancy]) -> calls.CallError {
 }
 
 // Refuses a run that's too long or too far off, or has no date that can still be booked.
-fn dates_to_come(request: Request, clock: OfficeTime) -> List<Date> {
+pub fn dates_to_come(request: Request, clock: OfficeTime) -> List<Date> {
   claim succeeds == is_bookable_run(request, clock)
   claim if succeeds { lists_wanted_dates(result, request, clock) }
 

@@ -92,15 +92,19 @@ fn show_date(
 ) -> SeriesDate {
   SeriesDate {
     date,
-    standing: match meeting.status {
-      :booked(room_id) => :booked(room_label(db, room_id))
-      :left_over => :left_over
-      :given_back(user_id) if user_id == saved.organizer_id => :given_back(none)
-      :given_back(user_id) => :given_back(account.name_of(db, user_id))
-    },
+    standing: standing_of(db, saved, meeting),
     offer: dates.offer(db, clock, saved, date, meeting),
     has_begun: clock.has_reached(date, meeting.slot.start),
     is_over: clock.has_reached(date, meeting.slot.end),
+  }
+}
+
+pub fn standing_of(db: State, saved: Series, meeting: Meeting) -> Standing {
+  match meeting.status {
+    :booked(room_id) => :booked(room_label(db, room_id))
+    :left_over => :left_over
+    :given_back(user_id) if user_id == saved.organizer_id => :given_back(none)
+    :given_back(user_id) => :given_back(account.name_of(db, user_id))
   }
 }
 

@@ -10,17 +10,18 @@ pub fn label(id: Str, room: Room) -> RoomLabel {
   RoomLabel { id, name: room.details.name, seats: room.details.seats }
 }
 
-// Lists the rooms that are in use, by name, each with those of the dates on which it's free.
-pub fn find(db: State, slot: Slot, dates: [Date]) -> List<Vacancy> {
+// Lists the rooms that are in use, by name, each with those of the dates on which it's free. The
+// rooms of the series `replaced_id` count as free.
+pub fn find(db: State, slot: Slot, dates: [Date], replaced_id: Text? = none) -> List<Vacancy> {
   claim every vacancy in result {
     db.rooms.row(vacancy.room.id) is some(room)
       and not room.is_retired
       and vacancy.room.name == room.details.name
       and vacancy.room.seats == room.details.seats
-      and vacancy.free_dates.size == free_count(db, vacancy.room.id, dates, slot)
+      and vacancy.free_dates.size == free_count(db, vacancy.room.id, dates, slot, replaced_id)
       and every date: Date {
         vacancy.free_dates.has(date)
-          == (dates.has(date) and not is_taken(db, vacancy.room.id, date, slot))
+          == (dates.has(date) and not is_taken(db, vacancy.room.id, date, slot, replaced_id))
       }
   }
 
@@ -34,24 +35,24 @@ pub fn find(db: State, slot: Slot, dates: [Date]) -> List<Vacancy> {
   var found = List<Vacancy>()
   for (id, room) in db.rooms.all().to_list() {
     if room.is_retired { continue }
-    found.push(Vacancy { room: label(id, room), free_dates: free_dates(db, id, slot, dates) })
+    found.push(Vacancy { room: label(id, room), free_dates: free_dates(db, id, slot, dates, replaced_id) })
   }
 
   found.sorted_by(vacancy => unicode.name_key(vacancy.room.name))
 }
 
-fn free_dates(db: State, room_id: Str, slot: Slot, dates: [Date]) -> List<Date> {
-  claim result.size == free_count(db, room_id, dates, slot)
+fn free_dates(db: State, room_id: Str, slot: Slot, dates: [Date], replaced_id: Text?) -> List<Date> {
+  claim result.size == free_count(db, room_id, dates, slot, replaced_id)
   claim every date: Date {
-    result.has(date) == (dates.has(date) and not is_taken(db, room_id, date, slot))
+    result.has(date) == (dates.has(date) and not is_taken(db, room_id, date, slot, replaced_id))
   }
 
-  dates.filter(date => is_free(db, room_id, date, slot))
+  dates.filter(date => is_free(db, room_id, date, slot, replaced_id))
 }
 
-fn is_free(db: State, room_id: Str, date: Date, slot: Slot) -> Bool {
-  claim result == (not is_taken(db, room_id, date, slot))
+fn is_free(db: State, room_id: Str, date: Date, slot: Slot, replaced_id: Text?) -> Bool {
+  claim result == (not is_taken(db, room_id, date, slot, replaced_id))
 
   booked = db.meetings.all_with_key(it => it.room_day, (room_id, date)).to_list()
-  booked.all(((_, meeting)) => not meeting.slot.overlaps(slot))
+  booked.all(((key, meeting)) => replaced_id == key.0 or not meeting.slot.overlaps(slot))
 }

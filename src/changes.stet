@@ -1,0 +1,111 @@
+// Changing a saved series from some date on. It holds its old rooms until the change is saved.
+import calls
+import time { Date }
+import server/backend { Now, User }
+import ../share/plan { Placement, Plan, RoomLabel, Vacancy }
+import ../share/requests { Change, Request }
+import ../share/room_details { Seats }
+import ../share/slots { OfficeTime, Slot }
+import ./access
+import ./planner
+import ./plans
+import ./series { Standing }
+import ./state { Series, State }
+import ./vacancies
+
+// A date that the series has now, on or after the change's From.
+pub data ReplacedDate {
+  key date: Date,
+  slot: Slot,
+  head_count: Seats,
+  standing: Standing,
+  is_dropped: Bool,
+}
+
+// This is all that an organizer agrees to, so a change is stale if any of it differs. The plan
+// leaves out the dates that stay given back.
+pub data Review { plan: Plan, replaced: List<ReplacedDate> }
+
+// A review, and what explains it.
+pub data ChangeProposal { change: Change, review: Review, vacancies: List<Vacancy> }
+
+export query preview(user: User, db: State, now: Now, id: Text, change: Change) -> ChangeProposal {
+  saved = access.series(db, user, id, :organize)
+  propose(db, db.office_time(now), id, saved, change)
+}
+
+fn propose(
+  db: State,
+  clock: OfficeTime,
+  id: Text,
+  saved: Series,
+  change: Change,
+) -> ChangeProposal {
+  request = change.request
+  check_from(request, clock)
+  dates = plans.dates_to_come(request, clock).filter(date => not is_given_back(db, id, date))
+  found = vacancies.find(db, request.slot, dates, replaced_id: id)
+  usual = usual_room(found, saved, change) else fail plans.nothing_fits(found)
+  placements =
+    dates.map(date => Placement { date, room: room_on(db, found, id, change, usual.id, date) })
+  ChangeProposal {
+    change,
+    review: Review {
+      plan: Plan { usual, placements },
+      replaced: replaced_dates(db, id, saved, request),
+    },
+    vacancies: plans.large_enough(found, request.head_count),
+  }
+}
+
+fn check_from(request: Request, clock: OfficeTime) {
+  if request.from <= clock.today {
+    fail calls.invalid("A change can't start before tomorrow.", field: "from")
+  }
+}
+
+fn is_given_back(db: State, id: Text, date: Date) -> Bool {
+  db.meetings.get((id, date))?.status is some(:given_back(_))
+}
+
+fn usual_room(found: [Vacancy], saved: Series, change: Change) -> RoomLabel? {
+  (was, request) = (saved.request, change.request)
+  if not change.keeps_rooms { return planner.usual_room(found, request.head_count)?.room }
+  is_same_time = was.weekday == request.weekday and was.slot == request.slot
+  planner.usual_room_again(found, request.head_count, saved.usual_room_id, is_same_time)?.room
+}
+
+fn room_on(
+  db: State,
+  found: [Vacancy],
+  id: Text,
+  change: Change,
+  usual_id: Str,
+  date: Date,
+) -> RoomLabel? {
+  request = change.request
+  if change.keeps_rooms
+      and db.meetings.get((id, date)) is some(was)
+      and was.slot == request.slot
+      and was.status is :booked(own_id)
+      and planner.room_on(found, request.head_count, own_id, date) is some(room)
+      and room.id == own_id {
+    return room
+  }
+
+  planner.room_on(found, request.head_count, usual_id, date)
+}
+
+fn replaced_dates(db: State, id: Text, saved: Series, request: Request) -> List<ReplacedDate> {
+  db.meetings.all()
+    .under(id)
+    .to_list()
+    .filter(((key, _)) => key.1 >= request.from)
+    .map(((key, meeting)) => ReplacedDate {
+      date: key.1,
+      slot: meeting.slot,
+      head_count: meeting.head_count,
+      standing: series.standing_of(db, saved, meeting),
+      is_dropped: not request.falls_on(key.1),
+    })
+}
