@@ -114,7 +114,8 @@ fn set_up_users(name: Str) -> Customer {
   user.send(Server.dates.give_back(series_id, shown.dates[0].date, shown.usual.id))
   user.send(Server.dates.book(series_id, shown.dates[0].date, shown.usual.id))
   change = Change { request: tuesdays("2027-03-09", "2027-04-06"), keeps_rooms: true }
-  _ = user.send(Server.changes.preview(series_id, change))
+  seen = user.send(Server.changes.preview(series_id, change)).review
+  expect user.send(Server.changes.save(series_id, change, seen)) is :saved
   Customer {
     people: [user],
     staff: [copy admin, copy clerk],  // They may see every user's data.

@@ -1,7 +1,7 @@
 // Changing a saved series from some date on. It holds its old rooms until the change is saved.
 import calls
 import time { Date }
-import server/backend { Now, User }
+import server/backend { Now, Tx, User }
 import ../share/plan { Placement, Plan, RoomLabel, Vacancy }
 import ../share/requests { Change, Request }
 import ../share/room_details { Seats }
@@ -10,7 +10,7 @@ import ./access
 import ./planner
 import ./plans
 import ./series { Standing }
-import ./state { Series, State }
+import ./state { Meeting, Meetings, Series, State }
 import ./vacancies
 
 // A date that the series has now, on or after the change's From.
@@ -29,9 +29,45 @@ pub data Review { plan: Plan, replaced: List<ReplacedDate> }
 // A review, and what explains it.
 pub data ChangeProposal { change: Change, review: Review, vacancies: List<Vacancy> }
 
+pub type ChangeOutcome = saved | stale(ChangeProposal)
+
 export query preview(user: User, db: State, now: Now, id: Text, change: Change) -> ChangeProposal {
   saved = access.series(db, user, id, :organize)
   propose(db, db.office_time(now), id, saved, change)
+}
+
+// `seen` comes from the browser, so it's only compared with a review that's made here and now.
+export mutation save(
+  user: User,
+  edit db: State,
+  edit tx: Tx,
+  id: Text,
+  change: Change,
+  seen: Review,
+) -> ChangeOutcome {
+  saved = access.series(db, user, id, :organize)
+  proposal = propose(db, db.office_time(tx.now), id, saved, change)
+  if proposal.review != seen { return :stale(proposal) }
+  plan = proposal.review.plan
+  plans.check_has_a_room(plan)
+
+  db.begin_change(id)
+  db.series.put(id, Series { ..saved, request: change.request, usual_room_id: plan.usual.id })
+  clear_dates(edit db.meetings, id, change.request)
+  plans.add_meetings(edit db.meetings, id, change.request, plan.placements)
+  :saved
+}
+
+// Removes the series' dates from the request's From on, apart from those that stay given back.
+fn clear_dates(edit meetings: Meetings, id: Text, request: Request) {
+  for (key, meeting) in meetings.all().under(id).to_list() {
+    if key.1 < request.from { continue }
+    if meeting.status is :given_back(_) and request.falls_on(key.1) {
+      meetings.put(key, Meeting { ..meeting, slot: request.slot, head_count: request.head_count })
+    } else {
+      meetings.remove(key)
+    }
+  }
 }
 
 fn propose(

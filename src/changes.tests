@@ -1,13 +1,17 @@
 // These scenes call the server directly, as anyone could. They start on Monday, March 1, at 9:00.
-import server/scenarios { TestClient, anonymous }
+import calls { Edit }
+import tasks
+import server/scenarios { TestClient, anonymous, kill, move_clock, start }
 import ../share/requests { tuesdays }
+import ../share/room_details { RoomDetails }
 import ../share/slots { day, hours }
 import ./account { joined }
 import ./dates { giving_back, outline }
 import ./main { play }
 import ./people { invited }
-import ./plans { book, crowd_tuesdays, rooms_in }
+import ./plans { book, crowd_tuesdays, plan_for, rooms_in, titled }
 import ./rooms { furnish }
+import ./schedule
 
 with scenarios
 
@@ -36,6 +40,10 @@ pub fn asking(
 
 pub fn Office.review(self, change: Change) -> Review {
   @ann.send(Server.changes.preview(@id, change)).review
+}
+
+pub fn Office.save(self, change: Change) {
+  expect @ann.send(Server.changes.save(@id, change, @review(change))) is :saved
 }
 
 // Gives the usual room, and then that of each date that isn't given back.
@@ -142,10 +150,191 @@ test "only its organizer can change a series" {
   play(() => {
     scene = office()
     previewing = Server.changes.preview(scene.id, asking())
+    saving = Server.changes.save(scene.id, asking(), scene.review(asking()))
     for other in [joined("bo"), invited("mia", :staff).0, scene.admin] {
       expect other.send(previewing) fails e and e.kind is :forbidden
+      expect other.send(saving) fails e and e.kind is :forbidden
     }
 
     expect anonymous().send(previewing) fails e and e.kind is :signed_out
+    expect anonymous().send(saving) fails e and e.kind is :signed_out
+  })
+}
+
+fn Office.days(self) -> List<Int> {
+  @ann.send(Server.series.one(@id)).dates.map(it => Int(it.date.day))
+}
+
+// Where and when the Schedule has Ann's series on that date.
+fn Office.booking_on(self, date: Str) -> (Text, Slot)? {
+  for line in @admin.send(Server.schedule.day(day(date))).rooms {
+    if line.bookings.first_where(it => it.series_id == @id) is some(booking) {
+      return (line.room.name, booking.slot)
+    }
+  }
+
+  none
+}
+
+test "a change replaces the dates from its From on, and frees their old time" {
+  play(() => {
+    (scene, later) = (office(), asking(slot: hours(11, 12), from: "2027-03-16"))
+    scene.save(later)
+    kill()
+    start([])
+    expect scene.ann.send(Server.series.mine()).map(it => (it.id, it.request))
+      == [(scene.id, later.request)]
+    expect outline(scene.ann, scene.id) == "Cedar Atrium Cedar Cedar Cedar"
+    expect scene.booking_on("2027-03-09") == ("Atrium", half_past_ten)
+    expect scene.booking_on("2027-03-16") == ("Cedar", hours(11, 12))
+    expect rooms_in(plan_for(joined("bo"), tuesdays("2027-03-23", "2027-03-23"))) == "Cedar"
+  })
+}
+
+test "a date that isn't in the new run leaves the series, and frees its room" {
+  play(() => {
+    scene = office()
+    scene.ann.send(giving_back(scene.ann, scene.id, day("2027-03-30")))
+    scene.save(asking(weekday: 4, from: "2027-03-10", until: "2027-03-25"))
+    expect scene.days() == [2, 9, 11, 18, 25]
+    expect outline(scene.ann, scene.id) == "Cedar Atrium Cedar Cedar Cedar"
+    plan = plan_for(scene.admin, tuesdays("2027-03-23", "2027-03-30"))
+    expect rooms_in(plan) == "Cedar Cedar"
+    expect scene.ann.send(Server.dates.book(scene.id, day("2027-03-30"), plan.usual.id)) fails e
+      and e.kind is :not_found
+  })
+}
+
+test "a given-back date stays given back by the same person, and is offered the new time" {
+  play(() => {
+    (scene, (mia, _), date) = (office(), invited("mia", :staff), day("2027-03-23"))
+    mia.send(giving_back(mia, scene.id, date))
+    (head_count, room) = each((Seats(6), "Cedar"), (Seats(9), "Atrium"))
+    scene.save(asking(slot: hours(14, 15), head_count: head_count))
+    expect outline(scene.ann, scene.id) == "{room} {room} {room} x {room}"
+    shown = copy scene.ann.send(Server.series.one(scene.id)).dates[3]
+    expect shown.standing == :given_back("mia") and shown.offer?.name == room
+    scene.ann.send(Server.dates.book(scene.id, date, shown.offer?.id else ""))
+    expect scene.booking_on("2027-03-23") == (room, hours(14, 15))
+  })
+}
+
+test "an earlier date's offer, and the check on a room's seats, go by its own time and head count" {
+  play(() => {
+    scene = office()
+    scene.save(asking(slot: hours(14, 15), head_count: 2, from: "2027-03-23"))
+    expect scene.ann.send(Server.series.one(scene.id)).dates[2].offer is none
+    [_, cedar, _] = scene.admin.send(Server.rooms.list()) else panic("there are three")
+    shrinking =
+      Server.rooms.update(cedar.id, Edit.of(cedar.details, RoomDetails { name: "Cedar", seats: 2 }))
+    expect scene.admin.send(shrinking) fails e
+      and e.message.starts_with("A meeting of 6 has this room on 2027-03-02.")
+    move_clock(16 * 24h)
+    expect scene.admin.send(shrinking).seats == 2
+  })
+}
+
+test "a change keeps the series' name and its privacy" {
+  play(() => {
+    (admin, ann) = (furnish(), joined("ann"))
+    scene = Office { admin, ann, id: book(ann, "Layoffs", tuesdays(), is_private: true) }
+    scene.save(asking())
+    expect ann.send(Server.series.one(scene.id)).heading.title == "Layoffs"
+    expect admin.send(Server.series.one(scene.id)).heading.title == "Private meeting"
+  })
+}
+
+test "a change is stale if what it replaces differs, even when its plan doesn't" {
+  play(() => {
+    (scene, thursdays) = (office(), asking(weekday: 4, from: "2027-03-10"))
+    seen = scene.review(thursdays)
+    match each("given back", "renewed", "smaller") {
+      "given back" => scene.admin.send(giving_back(scene.admin, scene.id, day("2027-03-23")))
+      "renewed" => scene.save(asking(until: "2027-04-06"))
+      else => scene.save(asking(head_count: 5))
+    }
+
+    before = scene.ann.send(Server.series.one(scene.id))
+    expect scene.ann.send(Server.changes.save(scene.id, thursdays, seen)) is :stale(fresh)
+      and fresh.review.plan == seen.plan
+      and fresh.review == scene.review(thursdays)
+    expect scene.ann.send(Server.series.one(scene.id)) == before
+  })
+}
+
+test "giving back a date before its From doesn't make a change stale" {
+  play(() => {
+    (scene, later) = (office(), asking(slot: hours(11, 12), from: "2027-03-16"))
+    seen = scene.review(later)
+    scene.ann.send(giving_back(scene.ann, scene.id, day("2027-03-09")))
+    expect scene.ann.send(Server.changes.save(scene.id, later, seen)) is :saved
+    expect outline(scene.ann, scene.id) == "Cedar x Cedar Cedar Cedar"
+  })
+}
+
+test "a change that has no room on any date isn't saved" {
+  play(() => {
+    scene = office()
+    change = each(asking(from: "2027-03-16", until: "2027-03-16"), asking(from: "2027-03-30"))
+    scene.ann.send(giving_back(scene.ann, scene.id, day("2027-03-30")))
+    expect scene.ann.send(Server.changes.save(scene.id, change, scene.review(change))) fails e
+      and e.message == "No room is free on any of those dates."
+    expect outline(scene.ann, scene.id) == "Cedar Atrium - Cedar x"
+  })
+}
+
+test "a change from tomorrow is refused if it's saved after midnight" {
+  play(() => {
+    (scene, change) = (office(), asking(slot: hours(14, 15)))
+    (seen, before) = (scene.review(change), scene.ann.send(Server.series.one(scene.id)))
+    move_clock(15h)
+    expect scene.ann.send(Server.changes.save(scene.id, change, seen)) fails e
+      and e.message == "A change can't start before tomorrow."
+    expect scene.ann.send(Server.series.one(scene.id)) == before
+  })
+}
+
+test "of two changes and a plan that want the same room at once, exactly one gets it" {
+  play(() => {
+    simulate(only: [], () => {
+      (scene, bo, change) = (office(), joined("bo"), asking(slot: hours(14, 15), head_count: 9))
+      rival = Office {
+        ..scene,
+        id: book(scene.ann, "Retro", Request { ..tuesdays(), slot: hours(8, 9) }),
+      }
+
+      (seen, rival_seen, plan) =
+        (scene.review(change), rival.review(change), plan_for(bo, change.request))
+      are_saved = tasks.map_index(3, i => match i {
+        0 => scene.ann.send(Server.changes.save(scene.id, change, seen)) is :saved
+        1 => scene.ann.send(Server.changes.save(rival.id, change, rival_seen)) is :saved
+        else => bo.send(Server.plans.save(change.request, plan, titled("Demo"))) is :saved(_)
+      })
+
+      expect are_saved.count(it => it) == 1
+      moved = "Atrium Atrium Atrium Atrium Atrium"
+      expect outline(bo, scene.id)
+        == if are_saved[0] { moved } else { "Cedar Atrium - Cedar Cedar" }
+      expect outline(bo, rival.id)
+        == if are_saved[1] { moved } else { "Cedar Cedar Cedar Cedar Cedar" }
+    })
+  })
+}
+
+test "a date that's given back just as a change is saved stays given back" {
+  play(() => {
+    simulate(only: [], () => {
+      (scene, change) = (office(), asking(slot: hours(14, 15)))
+      saving = Server.changes.save(scene.id, change, scene.review(change))
+      giving = giving_back(scene.admin, scene.id, day("2027-03-23"))
+      are_done = tasks.map_index(2, i => {
+        if i == 0 { return scene.ann.send(saving) is :saved }
+        scene.admin.send(giving)
+        true
+      })
+
+      expect outline(scene.ann, scene.id)
+        == if are_done[0] { "Cedar Cedar Cedar x Cedar" } else { "Cedar Atrium - x Cedar" }
+    })
   })
 }

@@ -13,6 +13,7 @@ import server/http
 import server/private_rows
 import server/saved_state
 import ./access
+import ./changes
 import ./people
 import ./privacy
 import ./routes
@@ -20,6 +21,9 @@ import ./state { database }
 
 // Only access.title can read the saved title of a series.
 claim never uses private_rows.read_as except [access.title]
+
+// The rules only let a booked date move, or a series take another request, when a change is saved.
+claim never uses state.State.begin_change except [changes.save]
 
 fn main() {
   system.private_file_modes()  // so that this machine's other users can't read what it saves

@@ -139,7 +139,7 @@ export mutation save(
   proposal = propose(db, db.office_time(tx.now), request)
   if proposal.plan != seen { return :stale(proposal) }
   plan = proposal.plan
-  if plan.placed_count() == 0 { fail calls.invalid("No room is free on any of those dates.") }
+  check_has_a_room(plan)
 
   id = tx.new_id()
   db.series.insert(id, Series {
@@ -154,7 +154,11 @@ export mutation save(
   :saved(id)
 }
 
-fn add_meetings(
+pub fn check_has_a_room(plan: Plan) {
+  if plan.placed_count() == 0 { fail calls.invalid("No room is free on any of those dates.") }
+}
+
+pub fn add_meetings(
   edit meetings: Meetings,
   series_id: Text,
   request: Request,

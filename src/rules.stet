@@ -9,10 +9,17 @@ pub State is saved_state.Stored {
 
   fn rules(before: State, after: State, edit tx: saved_state.Tx) {
     // A new table won't compile until it's listed here.
-    State { names, rooms, time_zone, series, titles, meetings, invitations } = after
+    State { names, rooms, time_zone, series, titles, meetings, invitations, last_change } = after
     is_manager = tx.role >= Role.staff.rank()
     clock = before.office_time(tx.now)
     new_clock = if time_zone == before.time_zone { clock } else { after.office_time(tx.now) }
+
+    // This is none for every action but saving a change.
+    changed_id = if last_change.number > before.last_change.number {
+      some(last_change.series_id)
+    } else {
+      none
+    }
 
     only_own_name = names.all_changes(before.names, (member_id, _, _) => member_id == tx.user_id)
     tx.guard_rule("only staff can set someone else's name", only_own_name or is_manager)
@@ -73,14 +80,15 @@ pub State is saved_state.Stored {
     kept_series = tx.keeps_rule("only its organizer can add or change a series", only_own_series)
     proved require kept_series
 
-    // The page takes a series' time and usual room from its row, so an edit would seem to move it.
-    series_last = series.all_changes(before.series, (_, old_series, new_series) => {
+    // A series' heading comes from its row, so an edit would seem to move it.
+    series_last = series.all_changes(before.series, (id, old_series, new_series) => {
       was = old_series else return true
       now = new_series else return false
-      now.request == was.request and now.usual_room_id == was.usual_room_id
+      changed_id == id or (now.request == was.request and now.usual_room_id == was.usual_room_id)
     })
 
-    kept_requests = tx.keeps_rule("a series keeps its request and its usual room", series_last)
+    kept_requests =
+      tx.keeps_rule("only a change gives a series another request or usual room", series_last)
     proved require kept_requests
 
     only_own_titles = titles.all_changes(before.titles, (id, _, title) => {
@@ -105,7 +113,7 @@ pub State is saved_state.Stored {
     follow_series = meetings.all_changes(
       before.meetings,
       ((series_id, _), old_meeting, new_meeting) => {
-        if old_meeting is not none { return true }
+        if old_meeting is not none and changed_id is none { return true }
         added = new_meeting else return true
         series.get(series_id) is some(row)
           and added.slot == row.request.slot
@@ -113,19 +121,21 @@ pub State is saved_state.Stored {
       },
     )
 
-    kept_copies = tx.keeps_rule("a new date has its series' time and head count", follow_series)
+    kept_copies =
+      tx.keeps_rule("a new or changed date has its series' time and head count", follow_series)
     proved require kept_copies
 
     // An organizer is only told about the dates that someone else gave back.
-    are_signed = meetings.all_changes(before.meetings, (_, _, meeting) => {
+    are_signed = meetings.all_changes(before.meetings, (_, old_meeting, meeting) => {
       some(:given_back(user_id)) = meeting?.status else return true
-      user_id == tx.user_id
+      user_id == tx.user_id or (changed_id is not none and old_meeting?.status == meeting?.status)
     })
 
     kept_givers = tx.keeps_rule("a date that's given back says who did that", are_signed)
     proved require kept_givers
 
-    stay_put = meetings.all_changes(before.meetings, (_, old_meeting, new_meeting) => {
+    stay_put = meetings.all_changes(before.meetings, ((series_id, _), old_meeting, new_meeting) => {
+      if changed_id == series_id { return true }
       was = old_meeting else return true
       now = new_meeting else return false
       now.slot == was.slot
@@ -133,8 +143,41 @@ pub State is saved_state.Stored {
         and (was.status is not :booked(_) or now.status is :given_back(_))
     })
 
-    kept_places = tx.keeps_rule("a booked date can only be given back", stay_put)
+    kept_places = tx.keeps_rule("outside a change, a booked date can only be given back", stay_put)
     proved require kept_places
+
+    stays_within = if changed_id is some(id) {
+      series.get(id) is some(row)
+        and clock.today < row.request.from
+        and series.all_changes(before.series, (other_id, _, _) => other_id == id)
+        and meetings.all_changes(
+          before.meetings,
+          (key, _, _) => key.0 == id and key.1 >= row.request.from,
+        )
+    } else {
+      true
+    }
+
+    kept_others = tx.keeps_rule(
+      "a change only touches its own series, from its From on, and that's after today",
+      stays_within,
+    )
+    proved require kept_others
+
+    stay_given_back = changed_id is none
+      or meetings.all_changes(before.meetings, ((series_id, date), old_meeting, new_meeting) => {
+        if old_meeting?.status is not some(:given_back(_)) { return true }
+        new_meeting?.status == old_meeting?.status
+          or (new_meeting is none
+            and series.get(series_id) is some(row)
+            and not row.request.falls_on(date))
+      })
+
+    kept_gaps = tx.keeps_rule(
+      "a change leaves a given-back date that way, or drops it from the run",
+      stay_given_back,
+    )
+    proved require kept_gaps
 
     rooms_suit = meetings.all_changes(before.meetings, (_, _, new_meeting) => {
       meeting = new_meeting else return true

@@ -38,6 +38,7 @@ pub RoomIndexes is store.Indexes<Text, Room> {
   }
 }
 
+// `request` and `usual_room_id` are the latest. Dates before the request's From may differ.
 pub data Series { organizer_id: Text, request: Request, usual_room_id: Text, is_private: Bool }
 pub data SeriesIndexes { organizer: store.Index<Text> }
 
@@ -48,7 +49,7 @@ pub SeriesIndexes is store.Indexes<Text, Series> {
 pub type Status = booked(room_id: Text) | left_over | given_back(user_id: Text)
 
 // One date of a series. Each is a row of its own, so that giving one back can't disturb the rest.
-// It repeats its series' time and head count, so that a rule can judge it by itself.
+// It has its own time and head count, since its series may be changed from a later date on.
 pub data Meeting { slot: Slot, head_count: Seats, status: Status }
 
 pub fn Meeting.room_id(self) -> Text? {
@@ -102,6 +103,13 @@ pub spec fn is_too_large(
     and not clock.has_reached(key.1, meeting.slot.end)
 }
 
+// A higher number tells the rules that this series is being changed. The fields are private, so
+// only `State.begin_change` can raise it, and main.stet claims that only saving a change calls
+// that.
+pub type LastChange { number: Int = 0, series_id: Text = "" }
+
+pub LastChange is store.Row
+
 pub type State {
   // By user id. Show these to others, and not email addresses.
   pub names: store.Table<Text, UserName> = store.Table(),
@@ -112,9 +120,14 @@ pub type State {
   pub meetings: Meetings = store.Table(),
   // By the invitee's id. One from before senders were recorded has no row.
   pub invitations: store.Table<Text, Invitation, store.InMemory, InvitationIndexes> = store.Table(),
+  pub last_change: LastChange = LastChange {},
 }
 
 pub State is store.Tables
+
+pub fn State.begin_change(edit self, series_id: Text) {
+  @last_change = LastChange { number: @last_change.number + 1, series_id }
+}
 
 // When the clocks go back, this stands still until they've caught up. So whatever has begun or is
 // over stays that way.

@@ -164,6 +164,80 @@ test "a date that's given back says who did that" {
   expect not is_allowed("ann", db => db.set("anns", "2027-03-16", :given_back("bo")))
 }
 
+// Begins a change to Ann's series, to 14:00 from that date on.
+fn State.change_anns(edit self, from: Str = "2027-03-10") {
+  request = Request { ..tuesdays(from), slot: hours(14, 15) }
+  @begin_change("anns")
+  @series.put("anns", Series { ..series_of("ann"), request, usual_room_id: "birch" })
+}
+
+// The same as `is_allowed`, for an edit that's part of that change.
+fn is_allowed_in_change(before: State = office(), make_edit: fn(edit State)) -> Bool {
+  is_allowed("ann", before: before, db => {
+    db.change_anns()
+    make_edit(edit db)
+  })
+}
+
+test "a change can move or drop a date, to its series' new time" {
+  expect is_allowed_in_change(
+    db => db.set("anns", "2027-03-16", each(:booked("birch"), :left_over), hours(14, 15))
+  )
+  expect is_allowed_in_change(db => db.meetings.remove(("anns", day("2027-03-16"))))
+  expect not is_allowed_in_change(db => db.set("anns", "2027-03-16", :booked("birch")))
+  expect not is_allowed_in_change(
+    db => db.set("anns", "2027-03-16", :booked("attic"), hours(14, 15))
+  )
+  expect not is_allowed_in_change(db => db.series.remove("anns"))
+  expect not is_allowed("bo", manager, db => db.change_anns())
+}
+
+test "a change that has been saved loosens nothing for the next action" {
+  var changed = office()
+  changed.change_anns()
+  is_reset = each(true, false)
+  expect not is_allowed("ann", before: changed, db => {
+    if is_reset { db.last_change = State {}.last_change }
+    db.set("anns", "2027-03-16", :booked("birch"), hours(14, 15))
+  })
+
+  expect not is_allowed("ann", before: changed, db => db.series.put("anns", series_of("ann")))
+}
+
+test "a change only touches its own series, from its From on, and that's after today" {
+  var before = office()
+  before.series.insert("other", series_of("ann"))
+  before.set("other", "2027-03-23", :booked("cedar"))
+  expect not is_allowed_in_change(before, db => db.set("other", "2027-03-23", :given_back("ann")))
+  expect not is_allowed_in_change(before, db => db.series.put("other", Series {
+    ..series_of("ann"),
+    is_private: false,
+  }))
+
+  expect not is_allowed("ann", db => db.change_anns(from: "2027-03-09"))
+  from = each("2027-03-16", "2027-03-17")
+  expect (from == "2027-03-16") == is_allowed("ann", db => {
+    db.change_anns(from)
+    db.meetings.remove(("anns", day("2027-03-16")))
+  })
+}
+
+test "a change leaves a given-back date that way, or drops it from the run" {
+  var before = office()
+  for date in ["2027-03-16", "2027-04-06"] { before.set("anns", date, :given_back("mia")) }
+  expect is_allowed_in_change(
+    before,
+    db => db.set("anns", "2027-03-16", :given_back("mia"), hours(14, 15)),
+  )
+  expect is_allowed_in_change(before, db => db.meetings.remove(("anns", day("2027-04-06"))))
+  expect not is_allowed_in_change(before, db => db.meetings.remove(("anns", day("2027-03-16"))))
+  status = each(Status.booked("birch"), Status.left_over, Status.given_back("ann"))
+  expect not is_allowed_in_change(before, db => db.set("anns", "2027-03-16", status, hours(14, 15)))
+  expect not is_allowed_in_change(
+    db => db.set("anns", "2027-03-16", :given_back("mia"), hours(14, 15))
+  )
+}
+
 fn admins_tx() -> saved_state.Tx {
   saved_state.fake_tx("ada", Moment.epoch(), Role.admin.rank())
 }
