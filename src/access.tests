@@ -113,7 +113,10 @@ fn set_up_users(name: Str) -> Customer {
   shown = user.send(Server.series.one(series_id))
   user.send(Server.dates.give_back(series_id, shown.dates[0].date, shown.usual.id))
   user.send(Server.dates.book(series_id, shown.dates[0].date, shown.usual.id))
-  change = Change { request: tuesdays("2027-03-09", "2027-04-06"), keeps_rooms: true }
+
+  // This leaves the dates as they are, so that it isn't stale when it's replayed.
+  change = Change { request: tuesdays("2027-03-09"), keeps_rooms: true }
+  _ = user.send(Server.changes.other_times(series_id, change.request))
   seen = user.send(Server.changes.preview(series_id, change)).review
   expect user.send(Server.changes.save(series_id, change, seen)) is :saved
   Customer {

@@ -36,6 +36,19 @@ export query preview(user: User, db: State, now: Now, id: Text, change: Change) 
   propose(db, db.office_time(now), id, saved, change)
 }
 
+export query other_times(
+  user: User,
+  db: State,
+  now: Now,
+  id: Text,
+  request: Request,
+) -> List<Slot> {
+  _ = access.series(db, user, id, :organize)
+  clock = db.office_time(now)
+  check_from(request, clock)
+  plans.nearby_times(db, clock, request, id)
+}
+
 // `seen` comes from the browser, so it's only compared with a review that's made here and now.
 export mutation save(
   user: User,
@@ -79,7 +92,7 @@ fn propose(
 ) -> ChangeProposal {
   request = change.request
   check_from(request, clock)
-  dates = plans.dates_to_come(request, clock).filter(date => not is_given_back(db, id, date))
+  dates = plans.dates_to_place(db, clock, request, id)
   found = vacancies.find(db, request.slot, dates, replaced_id: id)
   usual = usual_room(found, saved, change) else fail plans.nothing_fits(found)
   placements =
@@ -98,10 +111,6 @@ fn check_from(request: Request, clock: OfficeTime) {
   if request.from <= clock.today {
     fail calls.invalid("A change can't start before tomorrow.", field: "from")
   }
-}
-
-fn is_given_back(db: State, id: Text, date: Date) -> Bool {
-  db.meetings.get((id, date))?.status is some(:given_back(_))
 }
 
 fn usual_room(found: [Vacancy], saved: Series, change: Change) -> RoomLabel? {

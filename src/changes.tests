@@ -120,6 +120,23 @@ test "a date that's given back gets no room, and doesn't count toward the usual 
   })
 }
 
+test "suggested times count the series' own rooms as free, and leave out its given-back dates" {
+  play(() => {
+    scene = office()
+    suggesting = Server.changes.other_times(scene.id, asking().request)
+    expect scene.ann.send(suggesting).map(it => Int(it.start)) == [660, 690, 720]
+    expect scene.ann.send(Server.plans.other_times(asking().request)).map(it => Int(it.start))
+      == [540, 690, 720]
+
+    // The Atrium is taken from 10 to 11 on the 30th.
+    scene.ann.send(giving_back(scene.ann, scene.id, day("2027-03-30")))
+    from_the_23rd = asking(head_count: 9, from: "2027-03-23").request
+    expect scene.ann.send(Server.changes.other_times(scene.id, from_the_23rd))
+        .map(it => Int(it.start))
+      == [600, 660, 690]
+  })
+}
+
 test "a review lists what it replaces, and which of those dates it drops" {
   play(() => {
     replaced = office().review(asking(from: "2027-03-09", until: "2027-03-23")).replaced
@@ -154,6 +171,8 @@ test "only its organizer can change a series" {
     for other in [joined("bo"), invited("mia", :staff).0, scene.admin] {
       expect other.send(previewing) fails e and e.kind is :forbidden
       expect other.send(saving) fails e and e.kind is :forbidden
+      expect other.send(Server.changes.other_times(scene.id, asking().request)) fails e
+        and e.kind is :forbidden
     }
 
     expect anonymous().send(previewing) fails e and e.kind is :signed_out

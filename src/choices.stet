@@ -73,3 +73,7 @@ pub spec fn is_taken(db: State, room_id: Str, date: Date, slot: Slot, replaced_i
       and meeting.slot.overlaps(slot)
   }
 }
+
+pub spec fn is_given_back(db: State, replaced_id: Text?, date: Date) -> Bool {
+  replaced_id is some(id) and db.meetings.row((id, date))?.status is some(:given_back(_))
+}

@@ -33,21 +33,36 @@ export query preview(_: User, db: State, now: Now, request: Request) -> Proposal
 const shifts_in_minutes = [30, -30, 60, -60, 90, -90, 120, -120]
 const max_other_times = 3
 
-// The nearest times at which one room could have every date of the request.
 export query other_times(_: User, db: State, now: Now, request: Request) -> List<Slot> {
   claim if succeeds {
     every it in result {
-      has_one_room(db, db.office_time(now), Request { ..request, slot: it })
+      has_one_room(db, db.office_time(now), Request { ..request, slot: it }, none)
     }
   }
 
-  clock = db.office_time(now)
+  nearby_times(db, db.office_time(now), request, none)
+}
+
+// The nearest times at which one room could have every date of the request. `replaced_id` is the
+// series that it would change, if any.
+pub fn nearby_times(
+  db: State,
+  clock: OfficeTime,
+  request: Request,
+  replaced_id: Text?,
+) -> List<Slot> {
+  claim if succeeds {
+    every it in result {
+      has_one_room(db, clock, Request { ..request, slot: it }, replaced_id)
+    }
+  }
+
   dates = dates_to_come(request, clock)
   var slots = List<Slot>()
   for shift in shifts_in_minutes {
     slot = request.slot.shifted(shift) else continue
     if dates.any(date => clock.has_reached(date, slot.start)) { continue }
-    if is_one_room_free(db, clock, Request { ..request, slot }) { slots.push(slot) }
+    if is_one_room_free(db, clock, Request { ..request, slot }, replaced_id) { slots.push(slot) }
     if slots.size == max_other_times { break }
   }
 
@@ -55,20 +70,25 @@ export query other_times(_: User, db: State, now: Now, request: Request) -> List
 }
 
 // This works out the dates afresh, since at a later time it may not be too late for today.
-fn is_one_room_free(db: State, clock: OfficeTime, request: Request) -> Bool {
-  claim if succeeds and result { has_one_room(db, clock, request) }
+fn is_one_room_free(db: State, clock: OfficeTime, request: Request, replaced_id: Text?) -> Bool {
+  claim if succeeds and result { has_one_room(db, clock, request, replaced_id) }
 
-  dates = dates_to_come(request, clock)
-  found = vacancies.find(db, request.slot, dates)
+  dates = dates_to_place(db, clock, request, replaced_id)
+  found = vacancies.find(db, request.slot, dates, replaced_id)
   found.any(it => it.room.seats >= request.head_count and it.free_dates == dates)
 }
 
 // Whether some room could have every date that a plan for this request would list.
-spec fn has_one_room(db: State, clock: OfficeTime, request: Request) -> Bool {
+pub spec fn has_one_room(
+  db: State,
+  clock: OfficeTime,
+  request: Request,
+  replaced_id: Text?,
+) -> Bool {
   any id: Text {
     every date: Date {
-      if is_wanted(date, request, clock) {
-        choices.can_host(db, id, date, request.slot, request.head_count, none)
+      if is_wanted(date, request, clock) and not choices.is_given_back(db, replaced_id, date) {
+        choices.can_host(db, id, date, request.slot, request.head_count, replaced_id)
       }
     }
   }
@@ -273,8 +293,20 @@ pub fn nothing_fits(found: [Vacancy]) -> calls.CallError {
   calls.invalid("The largest room, {largest.name}, seats {largest.seats}.", field: "head_count")
 }
 
+// Leaves out the dates that the series `replaced_id` has given back.
+pub fn dates_to_place(
+  db: State,
+  clock: OfficeTime,
+  request: Request,
+  replaced_id: Text?,
+) -> List<Date> {
+  dates = dates_to_come(request, clock)
+  id = replaced_id else return dates
+  dates.filter(date => db.meetings.get((id, date))?.status is not some(:given_back(_)))
+}
+
 // Refuses a run that's too long or too far off, or has no date that can still be booked.
-pub fn dates_to_come(request: Request, clock: OfficeTime) -> List<Date> {
+fn dates_to_come(request: Request, clock: OfficeTime) -> List<Date> {
   claim succeeds == is_bookable_run(request, clock)
   claim if succeeds { lists_wanted_dates(result, request, clock) }
 
