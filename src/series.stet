@@ -6,7 +6,8 @@ import server/private_rows { Private }
 import ../share/heading { Heading }
 import ../share/plan { RoomLabel }
 import ../share/requests { Request }
-import ../share/slots { OfficeTime }
+import ../share/room_details { Seats }
+import ../share/slots { OfficeTime, Slot }
 import ./access
 import ./account
 import ./dates
@@ -19,6 +20,8 @@ pub type Standing = booked(RoomLabel) | left_over | given_back(manager: Text?)
 // `offer` is a free room for a date that has none.
 pub data SeriesDate {
   key date: Date,
+  slot: Slot,
+  head_count: Seats,
   standing: Standing,
   offer: RoomLabel?,
   has_begun: Bool,
@@ -92,6 +95,8 @@ fn show_date(
 ) -> SeriesDate {
   SeriesDate {
     date,
+    slot: meeting.slot,
+    head_count: meeting.head_count,
     standing: standing_of(db, saved, meeting),
     offer: dates.offer(db, clock, saved, date, meeting),
     has_begun: clock.has_reached(date, meeting.slot.start),

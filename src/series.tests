@@ -2,8 +2,9 @@
 import test_tabs { BrowserTab, css }
 import server/scenarios { becomes_true, wait }
 import ../share/requests { tuesdays }
-import ../share/slots { day }
+import ../share/slots { day, hours }
 import ./account { joined, signed_in }
+import ./changes { asking, office }
 import ./dates { giving_back, outline }
 import ./main { play }
 import ./plans { book, crowd_tuesdays, titled }
@@ -187,5 +188,41 @@ test "a private series stays private when it's renamed" {
     tab.click("Save")
     expect tab.title() == "Bo's party"
     expect admin.send(Server.series.one(id)).heading.title == "Private meeting"
+  })
+}
+
+test "after a change, each date shows its own weekday, time and head count" {
+  play(() => {
+    scene = office()
+    scene.save(asking(slot: hours(11, 12), from: "2027-03-09"))
+    scene.save(asking(slot: hours(11, 12), head_count: 9, from: "2027-03-16"))
+    scene.save(asking(weekday: 4, slot: hours(11, 12), head_count: 9, from: "2027-03-24"))
+    tab = scene.ann.open_tab("/series/{scene.id}")
+    expect tab.is_visible("Thursdays, 11:00 AM – 12:00 PM · 9 people · Organized by ann")
+    expect tab.texts(css("dd")) == ["Atrium", "Mar 2, 2027", "Mar 25, 2027"]
+    expect tab.texts(css(".own"))
+      == ["Tuesday · 10:30 AM – 11:30 AM · 6 people", "Tuesday · 6 people", "Tuesday", "Tuesday"]
+
+    tab.click("Meetings")
+    expect tab.texts(css(".next .place")) == [
+      "Tue 10:30 AM · Cedar",
+      "Tue 11:00 AM · Cedar",
+      "Tue 11:00 AM · Atrium",
+      "Tue 11:00 AM · Atrium",
+      "Thu 11:00 AM · Atrium",
+    ]
+  })
+}
+
+test "dates show their years if the series spans several" {
+  play(() => {
+    scene = office()
+    scene.save(asking(weekday: 4, from: "2028-03-01", until: "2028-03-02"))
+    tab = scene.ann.open_tab("/series/{scene.id}")
+    expect tab.texts(css(".leaf"))[4..] == ["Mar 30 2027", "Mar 2 2028"]
+    tab.click("Give back Thu, Mar 2, 2028")
+    expect tab.is_visible("Give back Cedar on Thu, Mar 2, 2028?")
+    tab.click("Give it back")
+    expect tab.is_visible("Book Cedar on Thu, Mar 2, 2028")
   })
 }

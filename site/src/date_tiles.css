@@ -47,6 +47,7 @@
   text-align: center;
 }
 
+.leaf.with-year { height: 3.5rem }
 .leaf small { color: inherit; font-size: .7rem; font-weight: 550; line-height: 1.1 }
 .tally { display: flex; flex-wrap: wrap; gap: .25rem 1.25rem }
 .tally li { margin: 0 }

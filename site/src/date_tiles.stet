@@ -18,17 +18,18 @@ pub fn kind_for(room: RoomLabel?, usual: RoomLabel) -> DateKind {
 pub view DateTiles(children: view()) { <ol class="tiles" aria-label="Dates">children()</ol> }
 
 // The tabindex gives the focus somewhere to go when a button inside is removed.
-pub view DateTile(date: Date, kind: DateKind, is_over: Bool = false, children: view()) {
+pub view DateTile(date: Date, kind: DateKind, is_over: Bool = false, with_year: Bool = false, children: view()) {
   <li class="tile {kind.class_name}" class.over={is_over} tabindex="-1">
-    <Leaf date={date}/>
+    <Leaf date={date} with_year={with_year}/>
     <div class="details">children()</div>
   </li>
 }
 
 // A page of a tear-off calendar. It takes its color from a kind's class on an element around it.
-pub view Leaf(date: Date) {
-  <time class="leaf" datetime="{date}">
+pub view Leaf(date: Date, with_year: Bool = false) {
+  <time class="leaf" class.with-year={with_year} datetime="{date}">
     <small>{locale.date(date, :short_month)}</small>" {date.day}"
+    if with_year { <small>" {date.year}"</small> }
   </time>
 }
 

@@ -125,7 +125,7 @@ fn next_meetings(mine: [ShownSeries]) -> List<NextMeeting> {
         series_id: shown.id,
         title: shown.heading.title,
         date: day.date,
-        start: shown.request.slot.start,
+        start: day.slot.start,
         kind: kind_of(shown, day),
         place: wording.place(day.standing),
       })

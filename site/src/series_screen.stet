@@ -21,6 +21,7 @@ pub fn kind_of(shown: ShownSeries, day: SeriesDate) -> DateKind {
 
 view SeriesScreen(id: Text) at "/series/{id}" in Shell {
   live shown = await Server.series.one(id)
+  live with_year = wording.span_years(@shown.dates.map(it => it.date))
 
   <title>{@shown.heading.title}</title>
   <main class="flow">
@@ -48,23 +49,27 @@ view SeriesScreen(id: Text) at "/series/{id}" in Shell {
     </dl>
     <Tally kinds={@shown.dates.map(day => kind_of(@shown, day))} usual={@shown.usual}/>
     <DateTiles>
-      for day in @shown.dates { <SavedDate shown={@shown} day={day}/> }
+      for day in @shown.dates { <SavedDate shown={@shown} day={day} with_year={@with_year}/> }
     </DateTiles>
   </main>
 }
 
-view SavedDate(shown: ShownSeries, day: SeriesDate) {
-  <DateTile date={day.date} kind={kind_of(shown, day)} is_over={day.is_over}>
+view SavedDate(shown: ShownSeries, day: SeriesDate, with_year: Bool) {
+  live when = wording.short_date(day.date, with_year: with_year)
+  live own = wording.differences(shown.request, day.date, day.slot, day.head_count)
+
+  <DateTile date={day.date} kind={kind_of(shown, day)} is_over={day.is_over} with_year={with_year}>
     <p>
       <strong>{wording.place(day.standing)}</strong>
       if day.standing is :given_back(some(manager)) { <span>" by {manager}"</span> }
+      if not @own.is_empty() { <small class="own">{@own.join(" · ")}</small> }
       <small>{remark(day)}</small>
     </p>
     if shown.may_give_back and not day.is_over and day.standing is :booked(room) {
-      <GiveBackButton series_id={shown.id} day={day} room={room}/>
+      <GiveBackButton series_id={shown.id} day={day} when={@when} room={room}/>
     }
     if shown.may_organize and day.offer is some(room) {
-      <BookButton series_id={shown.id} day={day} room={room}/>
+      <BookButton series_id={shown.id} day={day} when={@when} room={room}/>
     }
   </DateTile>
 }
@@ -80,10 +85,10 @@ fn remark(day: SeriesDate) -> Text {
   }
 }
 
-view BookButton(series_id: Text, day: SeriesDate, room: RoomLabel) {
+view BookButton(series_id: Text, day: SeriesDate, when: Text, room: RoomLabel) {
   <button
     class="small"
-    aria-label="Book {room.name} on {wording.short_date(day.date)}"
+    aria-label="Book {room.name} on {when}"
     data-tip="{room.name} seats {room.seats}"
     on.click={await Server.dates.book(series_id, day.date, room.id)}
   >
@@ -91,14 +96,12 @@ view BookButton(series_id: Text, day: SeriesDate, room: RoomLabel) {
   </button>
 }
 
-view GiveBackButton(series_id: Text, day: SeriesDate, room: RoomLabel) {
-  live when = wording.short_date(day.date)
-
+view GiveBackButton(series_id: Text, day: SeriesDate, when: Text, room: RoomLabel) {
   <button
     class="small ghost"
-    aria-label="Give back {@when}"
+    aria-label="Give back {when}"
     on.click={
-      (question, done) = ("Give back {room.name} on {@when}?", "You've given back {@when}.")
+      (question, done) = ("Give back {room.name} on {when}?", "You've given back {when}.")
       room_id = copy room.id  // `room` may change while they're being asked.
       detail = "Someone else can then book it. The other dates stay where they are."
       if await dialog.confirm(

@@ -32,7 +32,7 @@ const max_dates_unfolded = 6
 view TakenDates(vacancy: Vacancy, plan: Plan) {
   dates = plan.placements.map(it => it.date)
   taken = dates.filter(date => not vacancy.free_dates.has(date))
-  months = wording.days_by_month(taken, with_year: dates.first()?.year != dates.last()?.year)
+  months = wording.days_by_month(taken, with_year: wording.span_years(dates))
 
   if taken.size > max_dates_unfolded {
     <details class="taken-dates">
