@@ -52,9 +52,9 @@ fn Office.rooms_for(self, change: Change) -> Text {
   "{plan.usual.name}: {rooms_in(plan)}"
 }
 
-pub fn Office.retire(self, name: Str) {
-  room = @admin.send(Server.rooms.list()).first_where(it => it.details.name == name)
-  @admin.send(Server.rooms.set_retired(room?.id else panic("it isn't listed"), true))
+pub fn retire(admin: TestClient, name: Str) {
+  room = admin.send(Server.rooms.list()).first_where(it => it.details.name == name)
+  admin.send(Server.rooms.set_retired(room?.id else panic("it isn't listed"), true))
 }
 
 test "a longer run keeps its rooms, unless it's planned afresh" {
@@ -88,7 +88,7 @@ test "a room isn't kept if it's now too small, or retired" {
     expect scene.rooms_for(asking(head_count: 4)) == "Cedar: Cedar Atrium Nook Cedar Cedar"
     expect scene.rooms_for(asking(head_count: 4, keeps_rooms: false))
       == "Nook: Nook Nook Nook Nook Nook"
-    scene.retire("Cedar")
+    retire(scene.admin, "Cedar")
     expect scene.rooms_for(asking(head_count: 4)) == "Nook: Nook Atrium Nook Nook Nook"
     expect outline(scene.ann, scene.id) == "Cedar Atrium - Cedar Cedar"
   })
