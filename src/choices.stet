@@ -42,13 +42,22 @@ pub spec fn is_right_room(
         room_id == usual_id
       } else {
         every id: Text {
-          if can_host(db, id, date, slot, head_count, replaced_id) { seats(db, room_id) <= seats(db, id) }
+          if can_host(db, id, date, slot, head_count, replaced_id) {
+            seats(db, room_id) <= seats(db, id)
+          }
         }
       }
   }
 }
 
-pub spec fn can_host(db: State, room_id: Str, date: Date, slot: Slot, head_count: Int, replaced_id: Text?) -> Bool {
+pub spec fn can_host(
+  db: State,
+  room_id: Str,
+  date: Date,
+  slot: Slot,
+  head_count: Int,
+  replaced_id: Text?,
+) -> Bool {
   fits(db, room_id, head_count) and not is_taken(db, room_id, date, slot, replaced_id)
 }
 
@@ -59,7 +68,13 @@ pub spec fn fits(db: State, room_id: Str, head_count: Int) -> Bool {
 
 spec fn seats(db: State, room_id: Str) -> Int { db.rooms.row(room_id)?.details.seats else 0 }
 
-pub spec fn free_count(db: State, room_id: Str, dates: [Date], slot: Slot, replaced_id: Text?) -> Int {
+pub spec fn free_count(
+  db: State,
+  room_id: Str,
+  dates: [Date],
+  slot: Slot,
+  replaced_id: Text?,
+) -> Int {
   dates.count(date => not is_taken(db, room_id, date, slot, replaced_id))
 }
 

@@ -56,7 +56,12 @@ pub fn usual_room(vacancies: [Vacancy], head_count: Int) -> Vacancy? {
 }
 
 // The usual room of a series that's changed and keeps its rooms. `was_id` is the one that it has.
-pub fn usual_room_again(vacancies: [Vacancy], head_count: Int, was_id: Str, is_same_time: Bool) -> Vacancy? {
+pub fn usual_room_again(
+  vacancies: [Vacancy],
+  head_count: Int,
+  was_id: Str,
+  is_same_time: Bool,
+) -> Vacancy? {
   best = try usual_room(vacancies, head_count)
   was = vacancies.first_where(it => it.room.id == was_id and it.room.seats >= head_count)
     else return best

@@ -35,13 +35,22 @@ pub fn find(db: State, slot: Slot, dates: [Date], replaced_id: Text? = none) -> 
   var found = List<Vacancy>()
   for (id, room) in db.rooms.all().to_list() {
     if room.is_retired { continue }
-    found.push(Vacancy { room: label(id, room), free_dates: free_dates(db, id, slot, dates, replaced_id) })
+    found.push(Vacancy {
+      room: label(id, room),
+      free_dates: free_dates(db, id, slot, dates, replaced_id),
+    })
   }
 
   found.sorted_by(vacancy => unicode.name_key(vacancy.room.name))
 }
 
-fn free_dates(db: State, room_id: Str, slot: Slot, dates: [Date], replaced_id: Text?) -> List<Date> {
+fn free_dates(
+  db: State,
+  room_id: Str,
+  slot: Slot,
+  dates: [Date],
+  replaced_id: Text?,
+) -> List<Date> {
   claim result.size == free_count(db, room_id, dates, slot, replaced_id)
   claim every date: Date {
     result.has(date) == (dates.has(date) and not is_taken(db, room_id, date, slot, replaced_id))

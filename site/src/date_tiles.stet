@@ -18,7 +18,13 @@ pub fn kind_for(room: RoomLabel?, usual: RoomLabel) -> DateKind {
 pub view DateTiles(children: view()) { <ol class="tiles" aria-label="Dates">children()</ol> }
 
 // The tabindex gives the focus somewhere to go when a button inside is removed.
-pub view DateTile(date: Date, kind: DateKind, is_over: Bool = false, with_year: Bool = false, children: view()) {
+pub view DateTile(
+  date: Date,
+  kind: DateKind,
+  is_over: Bool = false,
+  with_year: Bool = false,
+  children: view(),
+) {
   <li class="tile {kind.class_name}" class.over={is_over} tabindex="-1">
     <Leaf date={date} with_year={with_year}/>
     <div class="details">children()</div>

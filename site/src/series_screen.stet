@@ -49,7 +49,9 @@ view SeriesScreen(id: Text) at "/series/{id}" in Shell {
     </dl>
     <Tally kinds={@shown.dates.map(day => kind_of(@shown, day))} usual={@shown.usual}/>
     <DateTiles>
-      for day in @shown.dates { <SavedDate shown={@shown} day={day} with_year={@with_year}/> }
+      for day in @shown.dates {
+        <SavedDate shown={@shown} day={day} with_year={@with_year}/>
+      }
     </DateTiles>
   </main>
 }
