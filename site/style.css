@@ -16,7 +16,18 @@
 .elsewhere { --fill: var(--elsewhere); --edge: var(--elsewhere); --ink: var(--on-elsewhere) }
 .left-over { --fill: transparent; --edge: var(--left-over); --ink: var(--left-over); --line: dashed }
 .given-back { --fill: transparent; --edge: var(--input); --ink: var(--muted-foreground); --line: dotted }
-.over { --fill: var(--muted); --edge: transparent; --ink: var(--muted-foreground) }
+.over, .dropped { --fill: var(--muted); --edge: transparent; --ink: var(--muted-foreground) }
+
+/* A request's form beside its review, for a new series or a change. */
+.planner { display: grid; grid-template-columns: minmax(0, 1fr); gap: 2rem; align-items: start }
+.planner .review { gap: 1.25rem }
+.planner .outdated { opacity: .5 }
+.planner > .empty { align-self: stretch; align-content: center; border: 1px dashed var(--border); border-radius: calc(var(--radius) + 4px) }
+.planner > .empty p { max-width: 26rem }
+
+@media (min-width: 56rem) {
+  .planner { grid-template-columns: 22.5rem minmax(0, 1fr) }
+}
 
 /* The one about withdrawn invitations may list many people. */
 .toast[data-kind=warning] { max-height: 30vh; overflow-y: auto; overflow-wrap: anywhere; align-items: start }

@@ -116,6 +116,7 @@ fn set_up_users(name: Str) -> Customer {
 
   // This leaves the dates as they are, so that it isn't stale when it's replayed.
   change = Change { request: tuesdays("2027-03-09"), keeps_rooms: true }
+  _ = user.send(Server.changes.opening(series_id))
   _ = user.send(Server.changes.other_times(series_id, change.request))
   seen = user.send(Server.changes.preview(series_id, change)).review
   expect user.send(Server.changes.save(series_id, change, seen)) is :saved

@@ -2,6 +2,7 @@
 import calls
 import time { Date }
 import server/backend { Now, Tx, User }
+import ../share/heading { Title }
 import ../share/plan { Placement, Plan, RoomLabel, Vacancy }
 import ../share/requests { Change, Request }
 import ../share/room_details { Seats }
@@ -31,6 +32,16 @@ pub data ChangeProposal { change: Change, review: Review, vacancies: List<Vacanc
 
 pub type ChangeOutcome = saved | stale(ChangeProposal)
 
+// What the form opens with.
+pub data Opening { title: Title, request: Request }
+
+export query opening(user: User, db: State, now: Now, id: Text) -> Opening {
+  latest = access.series(db, user, id, :organize).request
+  tomorrow = db.office_time(now).today.plus_days(1) else panic("the calendar has ended")
+  from = if latest.from < tomorrow { tomorrow } else { latest.from }
+  Opening { title: access.title(db, user, id), request: Request { ..latest, from } }
+}
+
 export query preview(user: User, db: State, now: Now, id: Text, change: Change) -> ChangeProposal {
   saved = access.series(db, user, id, :organize)
   propose(db, db.office_time(now), id, saved, change)
@@ -45,7 +56,9 @@ export query other_times(
 ) -> List<Slot> {
   _ = access.series(db, user, id, :organize)
   clock = db.office_time(now)
-  check_from(request, clock)
+
+  // A review that's left open overnight still asks for this, and a refusal would be shown unasked.
+  if request.from <= clock.today { return [] }
   plans.nearby_times(db, clock, request, id)
 }
 
@@ -91,7 +104,10 @@ fn propose(
   change: Change,
 ) -> ChangeProposal {
   request = change.request
-  check_from(request, clock)
+  if request.from <= clock.today {
+    fail calls.invalid("A change can't start before tomorrow.", field: "from")
+  }
+
   dates = plans.dates_to_place(db, clock, request, id)
   found = vacancies.find(db, request.slot, dates, replaced_id: id)
   usual = usual_room(found, saved, change) else fail plans.nothing_fits(found)
@@ -104,12 +120,6 @@ fn propose(
       replaced: replaced_dates(db, id, saved, request),
     },
     vacancies: plans.large_enough(found, request.head_count),
-  }
-}
-
-fn check_from(request: Request, clock: OfficeTime) {
-  if request.from <= clock.today {
-    fail calls.invalid("A change can't start before tomorrow.", field: "from")
   }
 }
 

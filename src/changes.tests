@@ -169,6 +169,7 @@ test "only its organizer can change a series" {
     previewing = Server.changes.preview(scene.id, asking())
     saving = Server.changes.save(scene.id, asking(), scene.review(asking()))
     for other in [joined("bo"), invited("mia", :staff).0, scene.admin] {
+      expect other.send(Server.changes.opening(scene.id)) fails e and e.kind is :forbidden
       expect other.send(previewing) fails e and e.kind is :forbidden
       expect other.send(saving) fails e and e.kind is :forbidden
       expect other.send(Server.changes.other_times(scene.id, asking().request)) fails e

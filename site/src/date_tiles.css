@@ -14,7 +14,8 @@
 
 .tile.elsewhere { background: color-mix(in srgb, var(--edge) 12%, var(--card)); border-color: var(--edge) }
 .tile.left-over { background: color-mix(in srgb, var(--edge) 6%, var(--card)) }
-.tile.over { border-color: var(--border); background: none; color: var(--muted-foreground) }
+.tile.dropped .leaf { text-decoration: line-through }
+.tile.over, .tile.dropped { border-color: var(--border); background: none; color: var(--muted-foreground) }
 
 .details {
   display: flex;

@@ -8,6 +8,7 @@ pub table DateKind | class_name: Literal {
   elsewhere        | "elsewhere"
   left_over        | "left-over"
   given_back       | "given-back"
+  dropped          | "dropped"
 }
 
 pub fn kind_for(room: RoomLabel?, usual: RoomLabel) -> DateKind {
@@ -50,6 +51,7 @@ pub view Tally(kinds: List<DateKind>, usual: RoomLabel) {
           :elsewhere => " in another room"
           :left_over => " left over"
           :given_back => " given back"
+          :dropped => " dropped"
         }
       </li>
     }

@@ -1,7 +1,7 @@
 // All that an organizer has entered on the planning screen, or been shown there, and hasn't saved.
 import time { Date }
 import ../../share/plan { Plan }
-import ../../share/requests { Weekday }
+import ../../share/requests { Request, Weekday }
 import ../../share/slots { Slot }
 import ../../src/plans { Proposal }
 
@@ -17,6 +17,16 @@ pub fn Entries.suggested(first_date: Date) -> Entries {
     from: first_date,
     until: first_date.plus_days(suggested_weeks * 7 - 1),
     head_count: 4,
+  }
+}
+
+pub fn Entries.of(request: Request) -> Entries {
+  Entries {
+    weekday: request.weekday,
+    slot: request.slot,
+    from: request.from,
+    until: request.until,
+    head_count: Int(request.head_count),
   }
 }
 
@@ -36,13 +46,7 @@ pub data PlanDraft {
 // Whether the form no longer asks for what the plan was made for.
 pub fn PlanDraft.is_edited(self) -> Bool {
   planned = @proposal?.request else return false
-  @entries != Entries {
-    weekday: planned.weekday,
-    slot: planned.slot,
-    from: planned.from,
-    until: planned.until,
-    head_count: Int(planned.head_count),
-  }
+  @entries != Entries.of(planned)
 }
 
 // Whether it has nothing but the first values of an earlier day.

@@ -85,7 +85,7 @@ view Planner(edit draft: PlanDraft, on.saved) {
     if @draft.proposal is some(proposal) {
       <div class="stack review">
         if @draft.stale_plan is some(stale_plan) {
-          <StaleNotice plan={proposal.plan} stale_plan={stale_plan}/>
+          <StaleNotice different_count={plan_review.moved_count(proposal.plan, stale_plan)}/>
         }
         <div class="stack review" class.outdated={@is_edited}>
           <PlanReview proposal={proposal} stale_plan={@draft.stale_plan}/>

@@ -8,7 +8,8 @@ import ./layout { Field }
 import ./plan_draft { Entries }
 import ./wording
 
-pub view RequestForm(edit entries: Entries, on.find: Request) {
+// `children` are any more fields.
+pub view RequestForm(edit entries: Entries, children: view(), on.find: Request) {
   // These are read from the form, so that one that doesn't fit gets its message.
   fn find(weekday: Weekday, head_count: Seats, from: Date, until: Date) {
     await on.find(Request { weekday, slot: @entries.slot, head_count, from, until })
@@ -30,6 +31,7 @@ pub view RequestForm(edit entries: Entries, on.find: Request) {
       value={edit @entries.head_count}
       required
     />
+    children()
     <button class="primary">"Find rooms"</button>
   </form>
 }

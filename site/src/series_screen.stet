@@ -35,6 +35,7 @@ view SeriesScreen(id: Text) at "/series/{id}" in Shell {
           if @shown.heading.is_private {
             <span class="badge"><Icon name={icons.lock}/>"Private"</span>
           }
+          <a class="button" href="/series/{id}/change"><Icon name={icons.calendar_cog}/>"Change"</a>
           <RenameButton shown={@shown}/>
         }
         if @shown.may_give_back { <EndButton shown={@shown}/> }

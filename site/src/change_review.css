@@ -1,0 +1,1 @@
+.fates { --tile-width: 13rem }

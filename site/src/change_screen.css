@@ -1,0 +1,2 @@
+h1 { overflow-wrap: anywhere }
+#losing { margin: 0 }
