@@ -19,9 +19,15 @@ import ./wording
 var kept = Map<Text, ChangeDraft>()
 var opened_count = 0
 
-fn close(id: Text) {
+fn start_over(id: Text, latest: Request) {
+  @opened_count += 1
+  @kept[id] = ChangeDraft.opened_with(latest, @opened_count)
+}
+
+// This leaves a fresh draft, since the form stays in use until the series' screen has loaded.
+fn close(id: Text, latest: Request) {
   router.push("/series/{id}")
-  _ = @kept.swap_remove(id)
+  start_over(id, latest)
 }
 
 view ChangeScreen(id: Text) at "/series/{id}/change" in Shell {
@@ -32,10 +38,7 @@ view ChangeScreen(id: Text) at "/series/{id}/change" in Shell {
 
   // The day or the series may have changed since an untouched draft was opened.
   task open_draft {
-    if @kept.get(id).map(it => it.is_untouched()) else true {
-      @opened_count += 1
-      @kept[id] = ChangeDraft.opened_with(@opening.request, @opened_count)
-    }
+    if @kept.get(id).map(it => it.is_untouched()) else true { start_over(id, @opening.request) }
   }
 
   <title>"Change {@opening.title}"</title>
@@ -46,7 +49,7 @@ view ChangeScreen(id: Text) at "/series/{id}/change" in Shell {
         <p>"Your series stays as it is until you save the change."</p>
       </hgroup>
       // It's too late to call off a save that's on its way.
-      <button disabled={not Server.changes.save.pending.is_empty()} on.click={close(id)}>
+      <button disabled={not Server.changes.save.pending.is_empty()} on.click={close(id, @opening.request)}>
         "Discard"
       </button>
     </header>
@@ -78,7 +81,7 @@ view Changer(id: Text, edit draft: ChangeDraft) {
     match await Server.changes.save(id, seen.change, seen.review) {
       :saved => {
         toasts.show("Your change is saved.", kind: :success)
-        close(id)
+        close(id, seen.change.request)
       }
       :stale(fresh) => {
         @draft.stale_review = seen.review

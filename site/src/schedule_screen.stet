@@ -26,12 +26,15 @@ view ScheduleScreen(edit date: Date? = none) at "/schedule" in Shell {
       </hgroup>
       <div class="row">
         <a class="button" href="/schedule">"Today"</a>
-        <input
-          type="date"
-          aria-label="Go to date"
-          value={some(@date else @day.date)}
-          on.change={if value is not none { @date = value }}
-        />
+        // A form that saves nothing counts as a search, so Back doesn't warn of a lost entry.
+        <form on.submit={}>
+          <input
+            type="date"
+            aria-label="Go to date"
+            value={some(@date else @day.date)}
+            on.change={if value is not none { @date = value }}
+          />
+        </form>
         if @day.date >= @day.clock.today {
           <a class="button primary" href="/plan?from={@day.date}">"Plan from here"</a>
         }
