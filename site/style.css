@@ -32,6 +32,13 @@
 /* The one about withdrawn invitations may list many people. */
 .toast[data-kind=warning] { max-height: 30vh; overflow-y: auto; overflow-wrap: anywhere; align-items: start }
 
+/* At this width the look moves the navigation to the bottom, where it's 3.5rem high. */
+@media (max-width: 48rem) {
+  :root { --above-navigation: calc(4.25rem + env(safe-area-inset-bottom)) }
+  .toasts { --toasts-inset: auto 1rem var(--above-navigation) auto }
+  #notices { bottom: var(--above-navigation) }
+}
+
 .own-name { max-width: 12rem; overflow: hidden; text-overflow: ellipsis; white-space: nowrap }
 
 .sign-in { width: 100%; max-width: 24rem; margin-inline: auto }

@@ -253,3 +253,21 @@ test "tabs that are left open overnight catch up, and go on following changes" {
     expect becomes_true(5s, () => tab.texts(css(".tally li")) == ["13 given back"])
   })
 }
+
+test "on a phone, messages stay clear of the navigation" {
+  play(() => {
+    tab = ask(furnish())
+    tab.resize(each(360, 768), 800)
+    tab.type("Name of the meeting", "Sync")
+    tab.click("Save and book 5 dates")
+    wait(1s)
+    navigation = tab.bounding_box(css("nav"))
+    expect navigation.y > 700.0 and not tab.bounding_box(css(".toast")).overlaps(navigation)
+
+    tab.set_network(:offline)
+    tab.click("Give back Tue, Mar 2")
+    tab.click("Give it back")
+    wait(6s)
+    expect not tab.bounding_box(css("#notices")).overlaps(navigation)
+  })
+}
