@@ -1,8 +1,9 @@
 #!/usr/bin/env python3
 """Fills a large office through the built server, with several callers racing for the same rooms.
 
-Every series is as long as one can be. The server is then killed and started again, and has to have
-exactly the plans that it said it had saved, with no room promised twice.
+Every series is as long as one can be, and is then changed and renewed for as long again. The server
+is then killed and started again, and has to have exactly the plans and changes that it said it had
+saved, with no room promised twice.
 """
 import concurrent.futures
 import json
@@ -62,19 +63,50 @@ def book(number):
     }
     heading = {"title": f"Series {number}", "is_private": False}
     plan = call("plans/preview", request=request)["plan"]
-    while any(placement.get("room") for placement in plan["placements"]):
+    while has_a_room(plan):
         outcome = call("plans/save", request=request, seen=plan, heading=heading)
         if "saved" in outcome:
-            return outcome["saved"], plan
+            return outcome["saved"], request, dates_in(plan, request)
         plan = outcome["stale"]["plan"]
     return None
+
+
+def has_a_room(plan):
+    return any(placement.get("room") for placement in plan["placements"])
+
+
+def dates_in(plan, request):
+    return [(it["date"], request["slot"], it.get("room")) for it in plan["placements"]]
+
+
+def renew(number, saved):
+    series_id, request, dates = saved
+    first = date.fromisoformat(request["from"]) + timedelta(days=100)
+    request = request | {
+        "weekday": request["weekday"] + (number % 5 == 0),
+        "slot": {edge: minute + number % 3 * 30 for edge, minute in request["slot"].items()},
+        "from": str(first),
+        "until": str(first + timedelta(days=366)),
+    }
+    change = {"request": request, "keeps_rooms": number % 4 > 0}
+    review = call("changes/preview", id=series_id, change=change)["review"]
+    while has_a_room(review["plan"]):
+        outcome = call("changes/save", id=series_id, change=change, seen=review)
+        if outcome == "saved":
+            earlier = [it for it in dates if it[0] < request["from"]]
+            return series_id, earlier + dates_in(review["plan"], request)
+        review = outcome["stale"]["review"]
+    return series_id, dates
 
 
 def fill():
     for number in range(ROOMS):
         call("rooms/add", details={"name": f"Room {number}", "seats": 2 + number % 20, "note": ""})
     with concurrent.futures.ThreadPoolExecutor(CALLERS) as callers:
-        return dict(saved for saved in callers.map(book, range(SERIES)) if saved)
+        booked = [saved for saved in callers.map(book, range(SERIES)) if saved]
+        renewed = dict(callers.map(renew, range(len(booked)), booked))
+    assert sum(renewed[series_id] != dates for series_id, _, dates in booked) > SERIES // 2
+    return renewed
 
 
 def check(plans):
@@ -82,11 +114,14 @@ def check(plans):
     listed = call("series/mine")
     assert len(listed) == len(plans) > SERIES // 2
     for series in listed:
-        slot = series["request"]["slot"]
-        rooms = [(day["date"], booked_room(day["standing"])) for day in series["dates"]]
-        assert rooms == [(it["date"], it.get("room")) for it in plans[series["id"]]["placements"]]
-        quarters = range(slot["start"], slot["end"], 15)
-        needed = {(day, room["id"], minute) for day, room in rooms if room for minute in quarters}
+        dates = [(day["date"], day["slot"], booked_room(day["standing"])) for day in series["dates"]]
+        assert dates == plans[series["id"]]
+        needed = {
+            (day, room["id"], minute)
+            for day, slot, room in dates
+            if room
+            for minute in range(slot["start"], slot["end"], 15)
+        }
         assert taken.isdisjoint(needed), f"{series['heading']['title']} shares a room"
         taken |= needed
 
