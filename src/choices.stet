@@ -24,6 +24,34 @@ pub spec fn is_right_usual(
   }
 }
 
+// Whether no room that fits is free on more of the dates than this one, which fits too.
+pub spec fn is_free_most(
+  db: State,
+  room_id: Str,
+  dates: [Date],
+  slot: Slot,
+  head_count: Int,
+  replaced_id: Text?,
+) -> Bool {
+  fits(db, room_id, head_count) and every other_id: Text {
+    if fits(db, other_id, head_count) {
+      free_count(db, other_id, dates, slot, replaced_id)
+        <= free_count(db, room_id, dates, slot, replaced_id)
+    }
+  }
+}
+
+// The room that a series has on this date, if that's at this very time.
+pub spec fn own_room(db: State, series_id: Text, date: Date, slot: Slot) -> Text? {
+  if db.meetings.row((series_id, date)) is some(meeting)
+      and meeting.slot == slot
+      and meeting.status is :booked(room_id) {
+    some(room_id)
+  } else {
+    none
+  }
+}
+
 // A date gets the usual room if it can, or else the smallest that it can, and has none only if
 // there's none to be had.
 pub spec fn is_right_room(

@@ -227,13 +227,30 @@ spec fn lists_wanted_dates(dates: [Date], request: Request, clock: OfficeTime) -
     }
 }
 
-spec fn is_wanted(date: Date, request: Request, clock: OfficeTime) -> Bool {
+// The same, without those that the series `replaced_id` has given back.
+pub spec fn lists_dates_to_place(
+  db: State,
+  dates: [Date],
+  request: Request,
+  clock: OfficeTime,
+  replaced_id: Text?,
+) -> Bool {
+  (every date: Date {
+    dates.has(date)
+      == (is_wanted(date, request, clock) and not choices.is_given_back(db, replaced_id, date))
+  })
+    and every i in 0..dates.size {
+      every j in 0..i { dates[j] < dates[i] }
+    }
+}
+
+pub spec fn is_wanted(date: Date, request: Request, clock: OfficeTime) -> Bool {
   request.from <= date <= request.until
     and date.weekday() == request.weekday
     and not clock.has_reached(date, request.slot.start)
 }
 
-spec fn can_be_planned(db: State, clock: OfficeTime, request: Request) -> Bool {
+pub spec fn can_be_planned(db: State, clock: OfficeTime, request: Request) -> Bool {
   is_bookable_run(request, clock) and any id: Text { choices.fits(db, id, request.head_count) }
 }
 
@@ -300,6 +317,11 @@ pub fn dates_to_place(
   request: Request,
   replaced_id: Text?,
 ) -> List<Date> {
+  claim succeeds == is_bookable_run(request, clock)
+  claim if succeeds {
+    lists_dates_to_place(db, result, request, clock, replaced_id)
+  }
+
   dates = dates_to_come(request, clock)
   id = replaced_id else return dates
   dates.filter(date => db.meetings.get((id, date))?.status is not some(:given_back(_)))

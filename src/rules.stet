@@ -254,7 +254,7 @@ spec fn do_clash(meetings: Meetings, one_key: MeetingKey, other_key: MeetingKey)
     and not (one.slot.end <= other.slot.start or other.slot.end <= one.slot.start)
 }
 
-spec fn State.is_valid(self) -> Bool {
+pub spec fn State.is_valid(self) -> Bool {
   every one: MeetingKey {
     every other: MeetingKey { not do_clash(@meetings, one, other) }
   }

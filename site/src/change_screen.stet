@@ -49,7 +49,10 @@ view ChangeScreen(id: Text) at "/series/{id}/change" in Shell {
         <p>"Your series stays as it is until you save the change."</p>
       </hgroup>
       // It's too late to call off a save that's on its way.
-      <button disabled={not Server.changes.save.pending.is_empty()} on.click={close(id, @opening.request)}>
+      <button
+        disabled={not Server.changes.save.pending.is_empty()}
+        on.click={close(id, @opening.request)}
+      >
         "Discard"
       </button>
     </header>
