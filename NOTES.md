@@ -38,12 +38,13 @@ People:
 - All of that is cleared by saving, by signing out, by someone else's signing in, and by "Start over", which goes back to today and can't be pressed while a save is on its way. The Schedule's "Plan from here" starts over from its day. A form that has only an earlier day's first values, and no plan, opens with today's.
 - Left-over dates are saved with their series. When a room comes free for one, or for a date that was given back, the organizer is offered it: the usual room, or else the smallest that fits. Nothing is booked until they accept.
 - "Change" opens with the series' latest request, from tomorrow at the earliest. The new run replaces every date from its From on. One that isn't in the run is dropped: it leaves the series, and is new if a later change brings it back, even if it had been given back.
-- A change is planned as if the rooms of the dates that it replaces were free, in suggested times and "Why these rooms?" too.
+- A change is planned as if the rooms of the dates that it replaces were free, in suggested times and "Why these rooms?" too. If a suggested time is the series' own, "Keep its rooms" still applies at it, so it may have gaps until that's unticked.
 - A given-back date in the new run stays given back, by the same person, and takes the new time and head count for later offers. It doesn't count toward the usual room, suggested times or "Why these rooms?". A run that has only such dates can't be saved.
 - While "Keep its rooms" is ticked, a date keeps its room if its own start and end don't change, and the usual room stays if the weekday, start and end are those of the latest request. Otherwise the usual room wins over any that's free equally often, even a smaller one. None of this applies to a room that's retired or too small.
 - A change's review shows each date from its From on as unchanged, changed (and from what), new, given back or dropped. A date is changed if its room, time or head count is. Beside Save, it names any date that has a room now and would be left over.
-- A change is stale if its plan would now differ, or any date that it replaces does. As with a plan, it isn't stale just because a room that it doesn't use has been taken or freed.
+- A change is stale if its plan would now differ, or any date that it replaces does. As with a plan, a booking that would only alter "Why these rooms?" or the suggested times doesn't make it stale.
 - Each series has its own unsaved change, apart from the unsaved plan. Like that, it outlasts other screens until the page is reloaded, and "Change" goes back to it. Saving or "Discard" clears it, and Discard can't be pressed while a save is on its way. One that's untouched opens afresh.
+- Giving back a date, or accepting its offer, names only the room. If a change has just given that date another time in the same room, it goes ahead at the new time.
 - A series' heading gives its latest request and usual room, and that room is offered first for any of its dates. On its page, a date with another weekday, time or head count shows its own, and dates show their years if the series spans several. Everything else goes by each date's own time and head count.
 - On a phone, messages stay clear of the navigation at the bottom.
 - No two rooms have the same name, whatever its capitals, the kind or number of spaces between its words, or its invisible characters. If two such names are already stored, neither room can be edited without renaming one.
