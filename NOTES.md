@@ -1,7 +1,7 @@
 # Notes
 
 ## Open questions
-None.
+- Should "Find a meeting" ever go by the hidden name of a private series? Its ticket says that a series matches by its name, and doesn't mention private ones. Even a match, a count or a place in the order would give that name away, so for everyone but its organizer, managers too, it's matched, ordered and shown as "Private meeting". They can still find it by its organizer's name.
 
 ## Rules that always hold
 Rooms and dates:
@@ -14,6 +14,8 @@ Rooms and dates:
 - A change is saved whole, exactly as it was reviewed, or not at all. The series holds its old rooms until then.
 - A change never touches another series or a date before its From, which is tomorrow or later, and never books a date that's given back.
 - Nobody books a time that has begun, or gives back one that's over.
+- A search result gives the same date, time and room as its series' page.
+- Searching changes nothing that's saved, and doesn't disturb an unsaved plan or change.
 
 People:
 - People join only by an office manager's invitation.
@@ -22,7 +24,7 @@ People:
 - An **office manager** also lists the rooms, sets the office's time zone, invites and disables employees, and can give back anyone's dates, as when an organizer has left. They can't book in someone else's name, or change someone else's series.
 - An **admin** is an office manager who also gives out roles.
 - Nobody gets in by an invitation that rests on someone who couldn't send it now. Until it's accepted, it rests on whoever last sent it or changed its role.
-- Only its organizer sees the name of a private series, or of a plan that isn't saved.
+- Only its organizer sees the name of a private series, or of a plan that isn't saved. Nobody else can work it out by searching.
 
 ## Other rules
 - Times are on the office's clock, in steps of 15 minutes, and a meeting ends on the day that it starts. A 10:00 meeting stays at 10:00 when the clocks or the time zone change. One in the hour that the clocks skip keeps its room, and is over as soon as they've gone forward. The zone is UTC until a manager sets it.
@@ -46,6 +48,10 @@ People:
 - Each series has its own unsaved change, apart from the unsaved plan. Like that, it outlasts other screens until the page is reloaded, and "Change" goes back to it. Saving or "Discard" clears it, and Discard can't be pressed while a save is on its way. One that's untouched opens afresh.
 - Giving back a date, or accepting its offer, names only the room. If a change has just given that date another time in the same room, it goes ahead at the new time.
 - A series' heading gives its latest request and usual room, and that room is offered first for any of its dates. On its page, a date with another weekday, time or head count shows its own, and dates show their years if the series spans several. Everything else goes by each date's own time and head count.
+- "Find a meeting", on the Schedule, takes up to 100 characters and searches the whole office. A series matches if each word, or part of one, is in its name or its organizer's. Capitals and the order of the words don't matter. Any kind of space separates words, and every other character stands for itself, so "cafe" doesn't find "Café".
+- A result gives its series' next date, which is the first that's neither over nor given back, with that date's own time and its room or "No room". A series with no such date isn't listed, and one whose organizer is disabled is.
+- Results are in order of name, whatever the capitals, and then of next date and start. The first 20 are shown, with how many match in all if there are more. They take the place of the day until the box is empty or has only spaces, and keep up with other people's changes.
+- Back or a reload returns to the same search, and the "Schedule" link opens with none. What's typed may be a private name, so it's never in the address. It's kept for that tab and account alone, and erased by signing out.
 - On a phone, messages stay clear of the navigation at the bottom.
 - No two rooms have the same name, whatever its capitals, the kind or number of spaces between its words, or its invisible characters. If two such names are already stored, neither room can be edited without renaming one.
 - A room is retired, and never deleted. Its meetings keep it, and it only stops being offered.
