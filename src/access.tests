@@ -13,6 +13,7 @@ import ./office
 import ./people { id_of, invited }
 import ./plans { book, plan_for }
 import ./rooms { furnish }
+import ./search
 import ./series
 import ./dates
 import ./schedule
@@ -29,6 +30,7 @@ test "each route keeps users apart" with scenarios {
     :shared_reply("/_calls/changes/preview"),
     :shared("/_calls/series/one"),
     :shared("/_calls/schedule/day"),
+    :shared("/_calls/search/find"),
   ])
 }
 
@@ -72,6 +74,10 @@ test "nobody else, not even an admin, can tell what a private series is called" 
     // The test can't make up a date or a request that meets the secret series.
     _ = bo.send(Server.schedule.day(plan.placements[0].date))
     _ = (plan_for(admin, tuesdays()), book(bo, "Sync", tuesdays()))
+
+    // Nor can it guess a word of the name. "Layoffs" sorts before "Offsite", and "Party" after it.
+    _ = book(ann, "Offsite", tuesdays(head_count: 2))
+    _ = (bo.send(Server.search.find("layoffs")), admin.send(Server.search.find("ann")))
     set_time_zone(admin)
   })
 }

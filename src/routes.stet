@@ -11,6 +11,7 @@ import ./plans
 import ./reset
 import ./rooms
 import ./schedule
+import ./search
 import ./series
 import ./state { database }
 
@@ -32,6 +33,7 @@ pub fn add(edit router: backend.Router) {
   reset.add_routes(edit router)
   rooms.add_routes(edit router)
   schedule.add_routes(edit router)
+  search.add_routes(edit router)
   series.add_routes(edit router)
   backend.add_sign_out(edit router, database)
   router.background(() => account_mail.send_codes(database))
