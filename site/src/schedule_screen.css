@@ -1,4 +1,4 @@
-input { width: auto }
+input[type=date] { width: auto }
 .week { display: flex; gap: .25rem; align-items: center }
 
 .day {

@@ -1,53 +1,91 @@
-// One day's bookings, for every room.
+// One day's bookings for every room, or else the meetings that someone is looking for.
 import icons { Icon }
 import locale
+import storage
 import time { Date }
+import unicode
+import ../../share/search_text { SearchText, max_search_length }
 import ../../src/schedule { Day }
 import ./layout { Shell }
+import ./search_results { SearchResults }
 import ./timeline { Timeline }
 import ./wording
 
-view ScheduleScreen(edit date: Date? = none) at "/schedule" in Shell {
+// What has been typed in this tab's search box. It may be a private name, so the address has only
+// its position in this list, which nobody else's account can read and signing out erases.
+live searches = storage.slot("searches", List<Text>(), area: :session, shows_notice: false)
+
+view ScheduleScreen(edit date: Date? = none, edit search: Size? = none) at "/schedule" in Shell {
   live day = await Server.schedule.day(@date)
-  live booking_count = @day.rooms.sum(room => room.bookings.size)
+  live typed: Text = if @search is some(at) { @searches.value.get(at) else "" } else { "" }
+
+  fn search_for(text: Text) {
+    count = @searches.value.size
+    at = min(@search else count, count)
+    @searches.change(all => if at < all.size { all[at] = copy text } else { all.push(copy text) })
+    @search = at
+  }
 
   <title>"Schedule"</title>
   <main class="flow">
-    <header>
-      <hgroup>
-        <h1>{locale.date(@day.date, :full)}</h1>
-        <p>
-          if @booking_count == 0 {
-            "Nothing is booked."
-          } else {
-            "{@booking_count.with_noun("meeting", "meetings")}"
-          }
-        </p>
-      </hgroup>
-      <div class="row">
-        <a class="button" href="/schedule">"Today"</a>
-        // A form that saves nothing counts as a search, so Back doesn't warn of a lost entry.
-        <form on.submit={}>
-          <input
-            type="date"
-            aria-label="Go to date"
-            value={some(@date else @day.date)}
-            on.change={if value is not none { @date = value }}
-          />
-        </form>
-        if @day.date >= @day.clock.today {
-          <a class="button primary" href="/plan?from={@day.date}">"Plan from here"</a>
-        }
-      </div>
-    </header>
-    <Week chosen={@day.date} today={@day.clock.today}/>
-    if @day.rooms.is_empty() {
-      <p class="empty">"There are no rooms to show."</p>
+    <form role="search" data-never-store="" on.submit={}>
+      <input
+        type="search"
+        aria-label="Find a meeting"
+        placeholder="Find a meeting"
+        maxlength={max_search_length}
+        autocomplete="off"
+        value={@typed}
+        on.input={search_for(value)}
+      />
+    </form>
+    if unicode.trim(@typed).is_empty() {
+      <DaySchedule day={@day} date={edit @date}/>
+    } else if SearchText.of(@typed) is some(words) {
+      <SearchResults typed={words}/>
     } else {
-      <Timeline day={@day}/>
-      if @booking_count > 0 { <Agenda day={@day}/> }
+      <p role="alert">"Enter up to {max_search_length} characters."</p>
     }
   </main>
+}
+
+view DaySchedule(day: Day, edit date: Date?) {
+  live booking_count = day.rooms.sum(room => room.bookings.size)
+
+  <header>
+    <hgroup>
+      <h1>{locale.date(day.date, :full)}</h1>
+      <p>
+        if @booking_count == 0 {
+          "Nothing is booked."
+        } else {
+          "{@booking_count.with_noun("meeting", "meetings")}"
+        }
+      </p>
+    </hgroup>
+    <div class="row">
+      <a class="button" href="/schedule">"Today"</a>
+      // A form that saves nothing counts as a search, so Back doesn't warn of a lost entry.
+      <form on.submit={}>
+        <input
+          type="date"
+          aria-label="Go to date"
+          value={some(@date else day.date)}
+          on.change={if value is not none { @date = value }}
+        />
+      </form>
+      if day.date >= day.clock.today {
+        <a class="button primary" href="/plan?from={day.date}">"Plan from here"</a>
+      }
+    </div>
+  </header>
+  <Week chosen={day.date} today={day.clock.today}/>
+  if day.rooms.is_empty() {
+    <p class="empty">"There are no rooms to show."</p>
+  } else {
+    <Timeline day={day}/>
+    if @booking_count > 0 { <Agenda day={day}/> }
+  }
 }
 
 view Week(chosen: Date, today: Date) {
