@@ -1,5 +1,6 @@
 // One day's bookings for every room, or else the meetings that someone is looking for.
 import icons { Icon }
+import json { Json }
 import locale
 import storage
 import time { Date }
@@ -11,18 +12,21 @@ import ./search_results { SearchResults }
 import ./timeline { Timeline }
 import ./wording
 
+data Searches { typed: List<Text> = [] }
+Searches is Json
+
 // What has been typed in this tab's search box. It may be a private name, so the address has only
-// its position in this list, which nobody else's account can read and signing out erases.
-live searches = storage.slot("searches", List<Text>(), area: :session, shows_notice: false)
+// its position here, which nobody else's account can read and signing out erases.
+live searches = storage.slot("searches", Searches {}, area: :session, shows_notice: false)
 
 view ScheduleScreen(edit date: Date? = none, edit search: Size? = none) at "/schedule" in Shell {
   live day = await Server.schedule.day(@date)
-  live typed: Text = if @search is some(at) { @searches.value.get(at) else "" } else { "" }
+  live typed: Text = if @search is some(at) { @searches.value.typed.get(at) else "" } else { "" }
 
   fn search_for(text: Text) {
-    count = @searches.value.size
+    count = @searches.value.typed.size
     at = min(@search else count, count)
-    @searches.change(all => if at < all.size { all[at] = copy text } else { all.push(copy text) })
+    @searches.change(it => if at < it.typed.size { it.typed[at] = copy text } else { it.typed.push(copy text) })
     @search = at
   }
 
