@@ -3,13 +3,14 @@
 
 Every series is as long as one can be, and is then changed and renewed for as long again. The server
 is then killed and started again, and has to have exactly the plans and changes that it said it had
-saved, with no room promised twice.
+saved, with no room promised twice. Searching them has to give each one's first date.
 """
 import concurrent.futures
 import json
 import os
 import subprocess
 import time
+import urllib.error
 import urllib.request
 import uuid
 from datetime import date, timedelta
@@ -124,6 +125,26 @@ def check(plans):
         }
         assert taken.isdisjoint(needed), f"{series['heading']['title']} shares a room"
         taken |= needed
+    check_search(plans, {series["id"]: series["heading"]["title"] for series in listed})
+
+
+def check_search(plans, names):
+    longest = " ".join(["E"] * 50) + "S"
+    for typed in [longest, "admin 59", "nobody"]:
+        words = typed.lower().split()
+        matching = [it for it in plans if all(word in f"{names[it]} admin".lower() for word in words)]
+        expected = [(it, plans[it][0]) for it in sorted(matching, key=names.get)[:20]]
+        found = call("search/find", typed=typed)
+        listed = [
+            (it["series_id"], (it["date"], it["slot"], booked_room(it["standing"]))) for it in found["listed"]
+        ]
+        assert (listed, found["total"]) == (expected, len(matching))
+    try:
+        call("search/find", typed=longest + "s")
+    except urllib.error.HTTPError as refusal:
+        assert refusal.code == 400, refusal.code
+    else:
+        raise SystemExit("a search of 101 characters wasn't refused")
 
 
 def booked_room(standing):
