@@ -1,8 +1,11 @@
-// Proves that the name of a private series makes no difference to any series' page, for anyone but
-// its organizer. It asks for a page, changes that name, and asks again. Nothing calls it.
+// Proves that the name of a private series makes no difference to any series' page, or to how any
+// series matches a search, for anyone but its organizer. It asks, changes that name, and asks
+// again. Nothing calls it.
 import server/backend { Now, User }
 import server/private_rows { Private }
 import ../share/heading { Title }
+import ../share/slots { OfficeTime }
+import ./search
 import ./series
 import ./state { State }
 
@@ -35,5 +38,21 @@ pub fn series_keeps_secret(
   before = answer(() => series.one(user, db, now, id))
   rename_in_secret(edit db, user, renaming)
   after = answer(() => series.one(user, db, now, id))
+  proof_only(identical(before, after))
+}
+
+pub fn match_keeps_secret(
+  edit db: State,
+  user: User,
+  clock: OfficeTime,
+  words: [Text],
+  id: Text,
+  renaming: Renaming,
+) -> ProofOnly<Bool> fails nothing {
+  claim result
+
+  before = answer(() => search.try_match(db, user, clock, words, id))
+  rename_in_secret(edit db, user, renaming)
+  after = answer(() => search.try_match(db, user, clock, words, id))
   proof_only(identical(before, after))
 }

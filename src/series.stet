@@ -40,6 +40,19 @@ pub data ShownSeries {
 }
 
 export query one(user: User, db: State, now: Now, id: Text) -> ShownSeries {
+  claim if db.series.row(id) is some(saved) {
+    succeeds and every date: Date {
+      if db.meetings.row((id, date)) is some(meeting) {
+        any day in result.dates {
+          day.date == date
+            and day.slot == meeting.slot
+            and day.standing == standing_of(db, saved, meeting)
+            and day.is_over == db.office_time(now).has_reached(date, meeting.slot.end)
+        }
+      }
+    }
+  }
+
   show(db, user, db.office_time(now), id)
 }
 
@@ -93,6 +106,11 @@ fn show_date(
   date: Date,
   meeting: Meeting,
 ) -> SeriesDate {
+  claim result.date == date
+    and result.slot == meeting.slot
+    and result.standing == standing_of(db, saved, meeting)
+    and result.is_over == clock.has_reached(date, meeting.slot.end)
+
   SeriesDate {
     date,
     slot: meeting.slot,
