@@ -26,7 +26,12 @@ view ScheduleScreen(edit date: Date? = none, edit search: Size? = none) at "/sch
   fn search_for(text: Text) {
     count = @searches.value.typed.size
     at = min(@search else count, count)
-    @searches.change(it => if at < it.typed.size { it.typed[at] = copy text } else { it.typed.push(copy text) })
+    @searches.change(it => if at < it.typed.size {
+      it.typed[at] = copy text
+    } else {
+      it.typed.push(copy text)
+    })
+
     @search = at
   }
 

@@ -38,7 +38,9 @@ view Result(result: Match) {
       <small>{result.organizer}</small>
     </div>
     <p>
-      <span>"{wording.short_date(result.date, with_year: true)} · {wording.time_range(result.slot)}"</span>
+      <span>
+        "{wording.short_date(result.date, with_year: true)} · {wording.time_range(result.slot)}"
+      </span>
       <strong class.danger={result.standing is :left_over}>{wording.place(result.standing)}</strong>
     </p>
   </li>
