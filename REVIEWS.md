@@ -33,3 +33,42 @@ I saw each of these. The first five are as NOTES.md says.
 - Chromium: fast typing, Korean composition, typing before the script loads, Back, reloads, phone widths, and other languages and time zones.
 - Scenes: double presses, lost and late replies, going offline, renaming in two tabs, and whether a private name outlasts a sign-out or an ended session.
 - Not tried: data saved by an earlier release, a real mail relay, and the changes to and from summer time.
+
+## 2027-01-08, at c7097e6
+
+A second review of the same code, of what the first left out. Four bugs, all on the page, and each seen in Chromium on the built server. I found no double booking, lost data or panic. The two bugs above are still open.
+
+### Bugs
+**1. A private series' name stays in the tab's history, for the next person who signs in there.** It takes a shared browser.
+- Input: Ann saves "Layoffs list" with "Hide the name from everyone else" ticked, opens its page, goes to Rooms and signs out. Bo signs in on that tab.
+- Right answer: he can't read that name. NOTES.md says "Only its organizer sees the name of a private series", and a plan's name and a search are kept from the next person on the tab for that reason.
+- What it did: the tab's history, which a long press on Back lists, was "Your meetings", "Layoffs list", "Your meetings". I read it by DevTools' `Page.getNavigationHistory`. Saving a private series opens its page, so saving one is enough.
+
+**2. Searching People for a role says that nobody has it.**
+- Input: in TICKET.md's office, Mia opens People and types "Office manager" or "Employee" in its Search box.
+- Right answer: the rows that show those words, as "admin" finds the admin.
+- What it did: "No results". The words "staff" and "member", which are nowhere on the screen, find them. "Invited" also gives "No results" while rows have that mark, though README.md tells whoever upgrades to look through those.
+
+**3. On a computer or a tablet, an employee can't read the end of a room's "Location and equipment".**
+- Input: a room whose note is "Second floor, by the kitchen. Screen, whiteboard and a conference phone. Ask reception for the key. No step.", which is within the 120 characters. An employee opens Rooms.
+- Right answer: she can read all of it, as she can on a phone. No other screen of hers shows it.
+- What it did: at 1,280 pixels it ended at "whiteboard an…", and it's cut at 1,920 too. At 800, a manager saw "Second floor, by t…". Pointing, clicking and tapping brought up no tooltip.
+
+**4. A refused plan's error stays under the next plan, which is valid.**
+- Input: at 9:00 on March 1, Ann finds rooms for that day alone, 10:00 to 11:00, names it, and presses Save at 10:01. It's rightly refused. She sets Until to March 31, and presses "Find rooms".
+- Right answer: the new plan with no error, as on the Change screen.
+- What it did: under "Save and book 4 dates" it still said "Until: It's too late to book any of those dates.", which is false of that plan. That was in a scene. In Chromium, a plan for 15 was refused once Atrium was retired, and its error stayed under a new plan for 8, which then saved.
+
+### For the owner to decide
+I saw each of these.
+- If the mail relay refuses an invitation's address for good, only the log says so. The invitation succeeds, and People lists it as Invited like any other.
+- Disabling an invitee and enabling them again ends their link, and "Get a new link" then sends nothing. They're still listed as Invited, and nothing tells the manager to invite them again.
+- As README.md says, an invitation from before senders were recorded outlasts its sender. After an upgrade, one for an admin still let its holder in once the admin who sent it was disabled.
+- The time zone's box says "Type a nearby city", but "Boston", "Munich", "Delhi", "Beijing" and "London " with a space after it get "No matches". "GMT+2" offers only Etc/GMT+2, which puts the office two hours behind UTC.
+
+### What I tried
+- Upgrades from cb47603, fe0cd5e and fa4577f, each killed with series, given-back dates and open invitations saved. The series came through the same. Going back worked until a change was saved, and was then refused with nothing lost.
+- Mail, through a small SMTP server on this machine: 22 odd addresses, refused and stalled ones among good ones, and 150 invitations queued through an outage and a kill. Also the link that `stet run --watch` prints, and an ADMIN_EMAIL that's already someone's.
+- Scenes: summer time in Santiago, Havana and Lord Howe, a save during a disk error or five minutes offline, and a date that's dropped while a manager is asked about it.
+- Chromium: dates and times by keyboard, typing in Plan before its script loads, a double click on a stale Save, Back with a question open, a session that ends under an open dialog, two managers editing one room, choosing and changing a password, ten tabs, dark mode, and 204 rooms with 166 series on one first screen (under 2 s).
+- Not tried: a relay with TLS or a login, other browsers, and backups. `stet release` passed, but its `--verify` and `stet deploy docker` need tools that this machine doesn't have.
