@@ -27,7 +27,7 @@ pub data Firm {
   sync: Text,
 }
 
-fn hire(login: Str, name: UserName, role: Role) -> (TestClient, Text) {
+pub fn hire(login: Str, name: UserName, role: Role) -> (TestClient, Text) {
   (person, id) = invited(login, role)
   _ = person.send(Server.account.rename(Edit.of(person.send(Server.account.my_name()), name)))
   (person, id)
