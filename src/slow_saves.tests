@@ -2,7 +2,7 @@
 import test_tabs { BrowserTab, css }
 import server/scenarios { wait }
 import ../share/slots { hours }
-import ./changes { half_past_ten }
+import ./changes { half_past_ten, retire }
 import ./main { play }
 import ./plans { book }
 import ./search { once }
@@ -13,15 +13,13 @@ with scenarios, test_tabs
 
 const save_button = ".review button.primary"
 
-fn plan_retro(office: Team) -> BrowserTab {
-  tab = office.ann.open_tab("/plan")
+fn plan_retro(tab: BrowserTab) {
   tab.click("Find rooms")
   tab.type("Name of the meeting", "Retro")
   expect tiles(tab) == times(12, "Nook")
-  tab
 }
 
-fn review_move(office: Team, tab: BrowserTab) {
+fn review_move(tab: BrowserTab) {
   tab.click("Meetings")
   tab.click("Dates of Design sync")
   tab.click("Change")
@@ -53,7 +51,8 @@ const about_sync = "Nothing was saved. “Design sync” hasn't changed. Review 
 test "a plan that turns out stale says so on the Schedule, and links to the new one" {
   play(() => {
     office = team()
-    tab = plan_retro(office)
+    tab = office.ann.open_tab("/plan")
+    plan_retro(tab)
     take_nook(office)
     save_slowly(tab)
     tab.click("Schedule")
@@ -74,7 +73,7 @@ test "a change that turns out stale says so on Rooms, and links to the new revie
   play(() => {
     office = team()
     tab = office.ann.open_tab("/")
-    review_move(office, tab)
+    review_move(tab)
     take_cedar(office)
     save_slowly(tab)
     tab.click("Rooms")
@@ -91,7 +90,8 @@ test "a change that turns out stale says so on Rooms, and links to the new revie
 test "whoever stays on Plan gets just the notice above the new plan" {
   play(() => {
     office = team()
-    tab = plan_retro(office)
+    tab = office.ann.open_tab("/plan")
+    plan_retro(tab)
     take_nook(office)
     save_slowly(tab)
     wait(5s)
@@ -103,11 +103,71 @@ test "whoever stays on Plan gets just the notice above the new plan" {
 
 test "a plan that's saved says so on the Schedule" {
   play(() => {
-    tab = plan_retro(team())
+    tab = team().ann.open_tab("/plan")
+    plan_retro(tab)
     save_slowly(tab)
     tab.click("Schedule")
     wait(3s)
     expect tab.title() == "Schedule" and tab.is_visible("Your series is saved.")
     expect messages(tab).is_empty()
   })
+}
+
+type Fate = saved | stale | refused
+
+// What can be pressed while a save is on its way. `back` may return to the screen that saved.
+// Rooms is left to the scene above, since its table needs Chromium, which is too slow for so many.
+type Move = meetings | plan | schedule | account | back | find_rooms
+
+fn make_move(tab: BrowserTab, move: Move) {
+  match move {
+    :meetings => tab.click("Meetings")
+    :plan => tab.click("Plan")
+    :schedule => tab.click("Schedule")
+    :account => {
+      tab.click("Account menu")
+      tab.click("Your account")
+    }
+    :back => tab.back()
+    :find_rooms => if tab.is_visible("Find rooms") { tab.click("Find rooms") }
+  }
+}
+
+fn expect_to_be_told(is_change: Bool, fate: Fate, moves: [Move]) {
+  office = team()
+  tab = office.ann.open_tab("/")
+  for link in ["Schedule", "Meetings", "Plan"] { tab.click(link) }  // so that Back stays in the app
+  if is_change { review_move(tab) } else { plan_retro(tab) }
+  match fate {
+    :saved => {}
+    :stale => if is_change { take_cedar(office) } else { take_nook(office) }
+    :refused => for room in ["Nook", "Cedar", "Atrium"] { retire(office.mia, room) }
+  }
+
+  (before, address) = (office.ann.send(Server.series.mine()), tab.address())
+  save_slowly(tab)
+  for move in moves { make_move(tab, move) }
+  wait(4s)
+  is_saved = office.ann.send(Server.series.mine()) != before
+  expect is_saved == (fate is :saved) and tab.screen().contains(" is saved.") == is_saved
+
+  // On its own screen, a refusal is an error from the form that was sent.
+  wait(1m)
+  is_told_by_form = tab.address() == address and tab.screen().contains("There are no rooms")
+  not_saved_count = tab.count(css("strong", text: "Nothing was saved."))
+  expect not_saved_count == if is_saved or is_told_by_form { 0 } else { 1 }
+}
+
+test "whoever presses Save is told once whether it was saved, whatever they press next" {
+  set_time_limit(3m)
+  play(() => expect_to_be_told(each(false, true), each(Fate.all), [each(Move.all)]))
+}
+
+test "whoever presses Save is told once whether it was saved, wherever they wander" (
+  is_change: Bool,
+  fate: Fate,
+  moves: [Move; 3],
+) {
+  set_time_limit(3m)
+  play(() => expect_to_be_told(is_change, fate, moves))
 }
