@@ -9,6 +9,7 @@ Rooms and dates:
 - A meeting is only given a room that's in use and seats everyone, and a room's seats can't be lowered below what a meeting that's still to come needs. Nor can the time zone be changed to one that would bring back a meeting whose room is now too small, until that meeting is over there too or the seats are added back.
 - The usual room is the one that's free on the most dates, of those that fit. Each of its gaps gets the smallest free room that fits, and a date is only left over if there's none. Only "Keep its rooms", in a change, comes before this.
 - What's saved is exactly the plan on the screen, for the request in the form, however the organizer came back to it. If it has gone stale, nothing is saved, and they're shown the new one.
+- Whoever presses Save on a plan or a change, and stays in the app, is told whether it was saved.
 - Giving back one date leaves the rest of the series exactly where it was. If that date has got another room since the person was asked, nothing is given back.
 - Unless its organizer saves a change, a booked date never moves to another room or time, and can only be given back, and a series and its dates keep their time, head count and usual room. A series is never deleted.
 - A change is saved whole, exactly as it was reviewed, or not at all. The series holds its old rooms until then.
@@ -34,6 +35,8 @@ People:
 - There's no quota on what one person books, and series are kept for good.
 - Of two rooms that are free equally often, the smaller becomes the usual one. A large room that's always free still wins over a snug one that's taken once. Between rooms that are otherwise equal, the first by name is chosen.
 - Any difference makes a plan stale: it's stale whenever the same request would now get a different plan, even if the old one could still be kept, as when a left-over date could now have a room.
+- If a save is stale, is refused or can't reach the server, and its organizer has moved on, a message at the top of every screen says that nothing was saved, and links to that plan or review. Each has its own, which stays until it's dismissed, that screen is opened again or the page is reloaded. Someone who's on that screen when the reply comes gets only its own notice or error.
+- If the network leaves it unknown whether a save worked, the organizer is told just that, and to check.
 - A plan that has no room on any date can't be saved.
 - "Why these rooms?" gives each room's taken dates in words, with their years if the plan crosses a new year. More than six are folded away, and open to a line for each month.
 - Coming back to Plan in the same tab shows the request, the plan, the name and "Hide the name" as they were left, until the page is reloaded. If the request has changed since the plan was made, Save waits for a new one. The name is never in the address, or stored on the device.

@@ -2,6 +2,7 @@
 import test_tabs { BrowserTab, css }
 import server/scenarios { wait }
 import ../share/slots { hours }
+import ./account { sign_in_by_form }
 import ./changes { half_past_ten, retire }
 import ./main { play }
 import ./plans { book }
@@ -110,6 +111,87 @@ test "a plan that's saved says so on the Schedule" {
     wait(3s)
     expect tab.title() == "Schedule" and tab.is_visible("Your series is saved.")
     expect messages(tab).is_empty()
+  })
+}
+
+test "a save that can't reach the server says that nothing was saved, once one has moved on" {
+  play(() => {
+    tab = team().ann.open_tab("/plan")
+    plan_retro(tab)
+    tab.set_network(:offline)
+    tab.click(css(save_button))
+    tab.click("Schedule")
+    wait(1m)
+    expect messages(tab) == [about_retro] and tab.screen().contains("The server can't be reached.")
+    tab.set_network(:ok)
+    wait(10s)
+    tab.click(css("a", text: "Review the plan"))
+    tab.click("Save and book 12 dates")
+    expect tab.title() == "Retro" and messages(tab).is_empty()
+  })
+}
+
+// Ann is on the Schedule, and neither her plan nor her change was saved.
+fn miss_both(office: Team) -> BrowserTab {
+  tab = office.ann.open_tab("/plan")
+  plan_retro(tab)
+  take_nook(office)
+  save_slowly(tab)
+  tab.click("Meetings")
+  wait(5s)
+  review_move(tab)
+  take_cedar(office)
+  save_slowly(tab)
+  tab.click("Schedule")
+  wait(5s)
+  expect messages(tab) == [about_retro, about_sync]
+  tab
+}
+
+test "each message stays until it's dismissed, or its own screen is opened by any route" {
+  play(() => {
+    office = team()
+    tab = miss_both(office)
+    _ = book(office.ann, "Standup", once("2027-03-10", hours(9, 10)))
+    for link in ["Meetings", "Dates of Standup", "Change"] { tab.click(link) }
+    expect messages(tab) == [about_retro, about_sync]
+
+    tab.click(each("Plan", css(".unsaved .alert:first-child button")))
+    expect messages(tab) == [about_sync]
+    for link in ["Meetings", "Dates of Design sync"] { tab.click(link) }
+    expect messages(tab) == [about_sync]
+    tab.click("Change")
+    tab.back()
+    expect messages(tab).is_empty()
+  })
+}
+
+test "the messages name meetings, so they're hidden with the session, and from the next person" {
+  play(() => {
+    office = team()
+    tab = miss_both(office)
+    expect office.ann.post("/_calls/sign_out", "").status() == 204
+    tab.hide()
+    tab.show()
+    wait(5s)
+    expect tab.is_visible("Your session has ended.") and not tab.screen().contains("Retro")
+
+    name = each("ann", "bo")
+    sign_in_by_form(tab, name, "a-password")
+    expect messages(tab).size == if name == "ann" { 2 } else { 0 }
+  })
+}
+
+test "a message is in sight on a screen that's scrolled down" {
+  play(() => {
+    tab = miss_both(team())
+    tab.resize(each(360, 1280), 400)
+    tab.scroll_by(css("h1"), 0.0, 2000.0)
+    wait(1s)
+    expect tab.bounding_box(css("main")).y < 0.0 and tab.bounding_box(css(".unsaved")).y == 0.0
+    expect not tab.overflows_horizontally(css("html"))
+    tab.click(css("a", text: "Review the plan"))
+    expect messages(tab) == [about_sync]
   })
 }
 

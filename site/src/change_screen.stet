@@ -12,6 +12,7 @@ import ./layout { Shell }
 import ./other_times { OtherTimesForChange }
 import ./plan_review { StaleNotice }
 import ./request_form { RequestForm }
+import ./unsaved { Unsaved }
 import ./vacancy_chart { VacancyChart }
 import ./wording
 
@@ -57,20 +58,22 @@ view ChangeScreen(id: Text) at "/series/{id}/change" in Shell {
       </button>
     </header>
     if @kept.get(id) is some(draft) {
-      <Changer key={draft.number} id={id} draft={edit draft}/>
+      <Changer key={draft.number} id={id} title={@opening.title} draft={edit draft}/>
     } else {
-      <Changer id={id} draft={edit @blank}/>
+      <Changer id={id} title={@opening.title} draft={edit @blank}/>
     }
   </main>
 }
 
-view Changer(id: Text, edit draft: ChangeDraft) {
+view Changer(id: Text, title: Text, edit draft: ChangeDraft) {
   live is_edited = @draft.is_edited()
 
   fn find_rooms(request: Request) {
+    noticed = copy @draft.stale_review
     found = await Server.changes.preview(id, Change { request, keeps_rooms: @draft.keeps_rooms })
     if @kept.get(id)?.number != @draft.number { return }
     @draft.proposal = found
+    if @draft.stale_review != noticed { return }  // A save has just turned out stale, and that's news.
     @draft.stale_review = none
     Window.focus("plan")
   }
@@ -81,12 +84,24 @@ view Changer(id: Text, edit draft: ChangeDraft) {
   }
 
   fn save(seen: ChangeProposal) {
-    match await Server.changes.save(id, seen.change, seen.review) {
+    if_unsaved = Unsaved {
+      address: "/series/{id}/change",
+      consequence: "“{title}” hasn't changed.",
+      link_text: "Review the change",
+    }
+
+    outcome = await Server.changes.save(id, seen.change, seen.review) catch error {
+      unsaved.report_failure(if_unsaved, error)
+      fail error
+    }
+
+    match outcome {
       :saved => {
         toasts.show("Your change is saved.", kind: :success)
         close(id, seen.change.request)
       }
       :stale(fresh) => {
+        unsaved.report(if_unsaved)
         @draft.stale_review = seen.review
         @draft.proposal = fresh
         Window.focus("stale")  // so that a second press of Enter can't save it unread

@@ -8,6 +8,7 @@ import widgets/toasts
 import widgets/tooltips
 import ../../src/account
 import ./sign_in { SignInAgain }
+import ./unsaved { UnsavedMessages }
 
 // Goes around every screen, including the sign-in form.
 pub view Layout(children: view()) {
@@ -15,7 +16,10 @@ pub view Layout(children: view()) {
   if Server.session_ended { <SignInAgain/> }
 
   // An invisible screen keeps its typing and its scroll position.
-  <div class.signed-out={Server.session_ended}>children()</div>
+  <div class.signed-out={Server.session_ended}>
+    <UnsavedMessages/>
+    children()
+  </div>
   <dialog.ConfirmDialog/>
   <tooltips.Tooltips/>
 

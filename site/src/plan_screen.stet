@@ -61,9 +61,11 @@ view Planner(edit draft: PlanDraft, on.saved) {
   live is_edited = @draft.is_edited()
 
   fn find_rooms(request: Request) {
+    noticed = copy @draft.stale_plan
     found = await Server.plans.preview(request)
     if @kept?.number != @draft.number { return }
     @draft.proposal = found
+    if @draft.stale_plan != noticed { return }  // A save has just turned out stale, and that's news.
     @draft.stale_plan = none
     Window.focus("plan")
   }

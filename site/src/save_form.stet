@@ -4,6 +4,7 @@ import widgets/toasts
 import ../../share/heading { Heading }
 import ../../src/plans { Proposal }
 import ./layout { Field }
+import ./unsaved { Unsaved }
 
 // `is_outdated` means that the request has been edited since the plan was made.
 pub view SaveForm(
@@ -15,13 +16,27 @@ pub view SaveForm(
   on.stale: Proposal,
 ) {
   fn save(heading: Heading) {
-    match await Server.plans.save(proposal.request, proposal.plan, heading) {
+    if_unsaved = Unsaved {
+      address: "/plan",
+      consequence: "“{heading.title}” isn't booked.",
+      link_text: "Review the plan",
+    }
+
+    outcome = await Server.plans.save(proposal.request, proposal.plan, heading) catch error {
+      unsaved.report_failure(if_unsaved, error)
+      fail error
+    }
+
+    match outcome {
       :saved(id) => {
         toasts.show("Your series is saved.", kind: :success)
         router.push("/series/{id}")
         await on.saved()
       }
-      :stale(fresh) => await on.stale(fresh)
+      :stale(fresh) => {
+        unsaved.report(if_unsaved)
+        await on.stale(fresh)
+      }
     }
   }
 
