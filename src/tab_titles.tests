@@ -1,7 +1,10 @@
 // The browser's history keeps a tab's titles for whoever uses it next.
 import test_tabs { BrowserTab, css }
 import server/scenarios { wait }
+import ../share/requests { tuesdays }
 import ./main { play }
+import ./plans { book }
+import ./rooms { furnish }
 import ./team { team }
 
 with scenarios, test_tabs
@@ -43,5 +46,41 @@ test "a name that's hidden as it's given is never the title" {
     )
 
     expect headings(tab) == ["Pay review"] and tab.title() == "Private meeting"
+  })
+}
+
+// Follows each link from each screen that they lead to, so it finds screens that are added later.
+// Returns their paths.
+fn visit_every_screen(tab: BrowserTab, starts: [Str]) -> Set<Text> {
+  var paths = Set<Text>(), to_visit = starts.map(it => Text(it))
+  loop {
+    address = to_visit.pop() else return paths
+    tab.visit(address)
+    for text in tab.texts(css("main a, nav a")) {
+      link = css("a", text: text)
+      if text.is_empty() or tab.count(link) != 1 { continue }
+      tab.click(link)
+      if paths.add(tab.address().cut('?').0) { to_visit.push(tab.address()) }
+      if tab.address() != address { tab.back() }
+    }
+  }
+}
+
+test "no screen's title has a private name, even for its organizer or for a moment" {
+  set_time_limit(3m)
+  play(() => {
+    admin = furnish()
+    id = book(admin, "Layoffs list", tuesdays(), is_private: true)
+    tab = admin.open_tab("/schedule")
+    paths = always(
+      () => not tab.title().contains("Layoffs"),
+      () => {
+        tab.type("Find a meeting", "Layoffs list")
+        expect tab.is_visible("1 meeting matches.")
+        visit_every_screen(tab, ["/schedule?date=2027-03-02", "/account"])
+      },
+    )
+
+    expect paths.has("/series/{id}/change") and paths.has("/people")
   })
 }
