@@ -26,6 +26,7 @@ People:
 - An **admin** is an office manager who also gives out roles.
 - Nobody gets in by an invitation that rests on someone who couldn't send it now. Until it's accepted, it rests on whoever last sent it or changed its role.
 - Only its organizer sees the name of a private series, or of a plan that isn't saved. Nobody else can work it out by searching.
+- No tab's title ever has a private name, even for its organizer or for a moment. It has "Private meeting" in its place.
 
 ## Other rules
 - Times are on the office's clock, in steps of 15 minutes, and a meeting ends on the day that it starts. A 10:00 meeting stays at 10:00 when the clocks or the time zone change. One in the hour that the clocks skip keeps its room, and is over as soon as they've gone forward. The zone is UTC until a manager sets it.

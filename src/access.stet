@@ -3,7 +3,7 @@
 import calls
 import server/backend { User }
 import server/private_rows
-import ../share/heading { Title }
+import ../share/heading { Title, hidden_title }
 import ./roles { Role }
 import ./state { Series, State }
 
@@ -31,8 +31,6 @@ pub fn series(db: State, user: User, id: Str, action: Action) -> Series {
   if not may(user, saved, action) { fail calls.forbidden("That isn't your series.") }
   saved
 }
-
-const hidden_title: Title = "Private meeting"
 
 // Whether `shown` is the stand-in for the title, if the series is private and someone else's.
 pub spec fn is_discreet(db: State, user: User, series_id: Str, shown: Str) -> Bool {

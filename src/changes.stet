@@ -2,7 +2,7 @@
 import calls
 import time { Date }
 import server/backend { Now, Tx, User }
-import ../share/heading { Title }
+import ../share/heading { Heading }
 import ../share/plan { Placement, Plan, RoomLabel, Vacancy }
 import ../share/requests { Change, Request }
 import ../share/room_details { Seats }
@@ -34,13 +34,15 @@ pub data ChangeProposal { change: Change, review: Review, vacancies: List<Vacanc
 pub type ChangeOutcome = saved | stale(ChangeProposal)
 
 // What the form opens with.
-pub data Opening { title: Title, request: Request }
+pub data Opening { heading: Heading, request: Request }
 
 export query opening(user: User, db: State, now: Now, id: Text) -> Opening {
-  latest = access.series(db, user, id, :organize).request
+  saved = access.series(db, user, id, :organize)
+  latest = saved.request
   tomorrow = db.office_time(now).today.plus_days(1) else panic("the calendar has ended")
   from = if latest.from < tomorrow { tomorrow } else { latest.from }
-  Opening { title: access.title(db, user, id), request: Request { ..latest, from } }
+  heading = Heading { title: access.title(db, user, id), is_private: saved.is_private }
+  Opening { heading, request: Request { ..latest, from } }
 }
 
 export query preview(user: User, db: State, now: Now, id: Text, change: Change) -> ChangeProposal {

@@ -65,9 +65,10 @@ test "a plan outlasts a look at the Schedule, and saving clears it" {
     expect_pay_review(tab)
 
     tab.click("Save and book 4 dates")
-    expect tab.title() == "Pay review" and tiles(tab) == "Cedar, Atrium, No room, Cedar, Cedar"
+    expect tab.texts(css("h1")) == ["Pay review"] and tab.title() == "Private meeting"
+    expect tiles(tab) == "Cedar, Atrium, No room, Cedar, Cedar"
     expect ann.send(Server.series.mine())[0].request.slot.start == 10 * 60 + 30
-    expect joined("bo").open_tab(tab.address()).title() == "Private meeting"
+    expect joined("bo").open_tab(tab.address()).texts(css("h1")) == ["Private meeting"]
     if each(true, false) { tab.click("Plan") } else { tab.back() }
     expect_fresh_start(tab)
   })

@@ -42,8 +42,9 @@ test "an organizer reviews a plan with a gap and a date left over, and saves it"
     tab.type("Name of the meeting", "Sync")
     tab.click("Hide the name from everyone else")
     tab.click("Save and book 4 dates")
-    expect tab.title() == "Sync" and tiles(tab) == "Cedar, Atrium, No room, Cedar, Cedar"
-    expect joined("bo").open_tab(tab.address()).title() == "Private meeting"
+    expect tab.texts(css("h1")) == ["Sync"] and tab.title() == "Private meeting"
+    expect tiles(tab) == "Cedar, Atrium, No room, Cedar, Cedar"
+    expect joined("bo").open_tab(tab.address()).texts(css("h1")) == ["Private meeting"]
   })
 }
 
@@ -177,8 +178,8 @@ test "a private name outlasts a stale plan that has no room left" {
     tab.click(css(".other-times button", text: "11:00 AM"))
     expect tab.is_checked("Hide the name from everyone else")
     tab.click("Save and book 5 dates")
-    expect tab.title() == "Layoffs"
-    expect joined("bo").open_tab(tab.address()).title() == "Private meeting"
+    expect tab.texts(css("h1")) == ["Layoffs"] and tab.title() == "Private meeting"
+    expect joined("bo").open_tab(tab.address()).texts(css("h1")) == ["Private meeting"]
   })
 }
 

@@ -186,7 +186,7 @@ test "a private series stays private when it's renamed" {
     tab.click("Rename")
     tab.type("Name of the meeting", "Bo's party")
     tab.click("Save")
-    expect tab.title() == "Bo's party"
+    expect tab.texts(css("h1")) == ["Bo's party"] and tab.title() == "Private meeting"
     expect admin.send(Server.series.one(id)).heading.title == "Private meeting"
   })
 }

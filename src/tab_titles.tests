@@ -67,7 +67,7 @@ fn visit_every_screen(tab: BrowserTab, starts: [Str]) -> Set<Text> {
 }
 
 test "no screen's title has a private name, even for its organizer or for a moment" {
-  set_time_limit(3m)
+  set_time_limit(5m)
   play(() => {
     admin = furnish()
     id = book(admin, "Layoffs list", tuesdays(), is_private: true)

@@ -42,11 +42,11 @@ view ChangeScreen(id: Text) at "/series/{id}/change" in Shell {
     if @kept.get(id).map(it => it.is_untouched()) else true { start_over(id, @opening.request) }
   }
 
-  <title>"Change {@opening.title}"</title>
+  <title>"Change {@opening.heading.public_title()}"</title>
   <main class="flow">
     <header>
       <hgroup>
-        <h1>"Change {@opening.title}"</h1>
+        <h1>"Change {@opening.heading.title}"</h1>
         <p>"Your series stays as it is until you save the change."</p>
       </hgroup>
       // It's too late to call off a save that's on its way.
@@ -58,9 +58,9 @@ view ChangeScreen(id: Text) at "/series/{id}/change" in Shell {
       </button>
     </header>
     if @kept.get(id) is some(draft) {
-      <Changer key={draft.number} id={id} title={@opening.title} draft={edit draft}/>
+      <Changer key={draft.number} id={id} title={@opening.heading.title} draft={edit draft}/>
     } else {
-      <Changer id={id} title={@opening.title} draft={edit @blank}/>
+      <Changer id={id} title={@opening.heading.title} draft={edit @blank}/>
     }
   </main>
 }

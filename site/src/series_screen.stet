@@ -23,7 +23,7 @@ view SeriesScreen(id: Text) at "/series/{id}" in Shell {
   live shown = await Server.series.one(id)
   live with_year = wording.span_years(@shown.dates.map(it => it.date))
 
-  <title>{@shown.heading.title}</title>
+  <title>{@shown.heading.public_title()}</title>
   <main class="flow">
     <header>
       <hgroup>
