@@ -2,7 +2,9 @@
 import calls { Edit }
 import test_tabs { BrowserTab, css }
 import server/scenarios { TestClient }
-import ../share/room_details { RoomDetails, RoomNote }
+import ../share/room_details { RoomDetails, RoomName, RoomNote }
+import ./account { signed_in }
+import ./changes { retire }
 import ./main { play }
 import ./rooms
 import ./team { team }
@@ -36,6 +38,31 @@ test "everyone can read the whole of a room's location and equipment" {
         tab.resize(width, 800)
         expect_to_read(tab, note)
       }
+    }
+  })
+}
+
+// Text that's `length` characters long, in words of `word_length` wide letters.
+fn filler(length: Size, word_length: Size) -> Text {
+  Text("{"W".repeat(word_length)} ".repeat(length).first_bytes(length - 1)) + "."
+}
+
+test "nothing about a room is cut off, at its longest, in words of any length and at any width" {
+  set_time_limit(3m)
+  play(() => {
+    admin = signed_in("admin")
+    listed = [3, 12, 30, 120].map(word_length => RoomDetails {
+      name: RoomName(filler(40, word_length)),
+      seats: 1000,
+      note: RoomNote(filler(120, word_length)),
+    })
+
+    for details in listed { admin.send(Server.rooms.add(details)) }
+    retire(admin, listed[3].name)
+    tab = admin.open_tab("/rooms")
+    for width in 320..=1920 by 40 {
+      tab.resize(width, 3000)  // Only the rows in sight are drawn.
+      for details in listed { expect_to_read(tab, details.note) }
     }
   })
 }
