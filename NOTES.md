@@ -58,6 +58,7 @@ People:
 - Back or a reload returns to the same search, and the "Schedule" link opens with none. What's typed may be a private name, so it's never in the address. It's kept for that tab and account alone, and erased by signing out.
 - On a phone, messages stay clear of the navigation at the bottom.
 - No two rooms have the same name, whatever its capitals, the kind or number of spaces between its words, or its invisible characters. If two such names are already stored, neither room can be edited without renaming one.
+- Rooms shows the whole of each name and "Location and equipment" at any width, on as many lines as it takes.
 - A room is retired, and never deleted. Its meetings keep it, and it only stops being offered.
 - Ending a series gives back every date that hasn't begun, left-over ones too. A meeting that's under way keeps its room, unless it's given back by itself.
 - A plan with gaps suggests up to three other times, in half hours and within two hours, at which one room is free on every date. That includes today, if the later time hasn't begun.

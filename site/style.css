@@ -39,6 +39,9 @@
   #notices { bottom: var(--above-navigation) }
 }
 
+/* A data table wraps these cells between words, and would still cut off a long one. */
+table .wrap { overflow-wrap: anywhere }
+
 .own-name { max-width: 12rem; overflow: hidden; text-overflow: ellipsis; white-space: nowrap }
 
 .sign-in { width: 100%; max-width: 24rem; margin-inline: auto }
