@@ -1,4 +1,4 @@
-import test_tabs { css }
+import test_tabs { BrowserTab, css, role }
 import server/scenarios { wait }
 import ../share/requests { Request, tuesdays }
 import ../share/room_details { RoomDetails }
@@ -8,6 +8,7 @@ import ./main { play }
 import ./plans { book }
 import ./rooms { furnish }
 import ./series
+import ./team { team }
 
 test "a manager finds the office's time zone, and its clock and date follow"
     with scenarios, test_tabs {
@@ -19,6 +20,53 @@ test "a manager finds the office's time zone, and its clock and date follow"
     tab.click("Pacific/Pago Pago")
     tab.click("Save")
     expect tab.is_visible("It's 10:00 PM on Sun, Feb 28 at the office (Pacific/Pago Pago).")
+  })
+}
+
+fn offers_for(tab: BrowserTab, typed: Str) -> List<Text> {
+  tab.type("Time zone", typed)
+  tab.texts(role(:option))
+}
+
+test "the time zone's box offers no offsets, ignores extra spaces, and says what to type"
+    with scenarios, test_tabs {
+  play(() => {
+    tab = team().mia.open_tab("/rooms")
+    tab.click("Set time zone")
+    for typed in ["GMT-5", "GMT+2", "Boston"] {
+      expect offers_for(tab, typed) == []
+      expect tab.has_text(
+        role(:dialog),
+        "Only a few large cities are listed, so type one that keeps the same time as yours, such as New York for Boston.",
+      )
+    }
+
+    expect offers_for(tab, "London ") == ["Europe/London"] and offers_for(tab, "UTC").has("UTC")
+    expect offers_for(tab, " new  york") == ["America/New York"]
+    tab.click("America/New York")
+    tab.click("Save")
+    expect tab.is_visible("It's 4:00 AM on Mon, Mar 1 at the office (America/New York).")
+  })
+}
+
+test "an office that has saved an offset keeps its clock until a manager picks another zone"
+    with scenarios, test_tabs {
+  play(() => {
+    admin = signed_in("admin")
+    _ = admin.send(Server.office.set_time_zone(Edit<Text?>.of(none, "Etc/GMT-5")))
+    tab = admin.open_tab("/rooms")
+    tab.click("Set time zone")
+    expect tab.value("Time zone") == "Etc/GMT-5"
+    tab.click(each("Save", "Cancel"))
+    expect not tab.is_visible(role(:dialog))
+    expect tab.is_visible("It's 2:00 PM on Mon, Mar 1 at the office (Etc/GMT-5).")
+
+    wait(1s)
+    tab.click("Set time zone")
+    expect offers_for(tab, "GMT-5") == [] and offers_for(tab, "chicago") == ["America/Chicago"]
+    tab.click("America/Chicago")
+    tab.click("Save")
+    expect tab.is_visible("It's 3:00 AM on Mon, Mar 1 at the office (America/Chicago).")
   })
 }
 
