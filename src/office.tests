@@ -1,9 +1,9 @@
-import test_tabs { BrowserTab, css, role }
+import test_tabs { BrowserTab, css, open_blank_tab, role }
 import server/scenarios { wait }
 import ../share/requests { Request, tuesdays }
 import ../share/room_details { RoomDetails }
 import ../share/slots { day }
-import ./account { joined, signed_in }
+import ./account { joined, sign_in_by_form, signed_in }
 import ./main { play }
 import ./plans { book }
 import ./rooms { furnish }
@@ -67,6 +67,48 @@ test "an office that has saved an offset keeps its clock until a manager picks a
     tab.click("America/Chicago")
     tab.click("Save")
     expect tab.is_visible("It's 3:00 AM on Mon, Mar 1 at the office (America/Chicago).")
+  })
+}
+
+// An offset's name ends in its hours. Their sign is the opposite of the one that people use.
+fn ends_in_hours(zone: Str) -> Bool { zone[zone.size - 1].is_digit() }
+
+test "every zone but an offset is found by its name, however that's spaced" with scenarios {
+  set_time_limit(2m)
+  play(() => {
+    admin = signed_in("admin")
+    (edge, gap) = each((" ", " "), ("", "   "), ("\u{a0}\t", "\u{a0} "))
+    for name in tzdata.names() {
+      found = admin.send(Server.office.find_time_zones(name))
+      expect admin.send(Server.office.find_time_zones(edge + name.replace("_", gap) + edge))
+        == found
+      expect found.has(name) != ends_in_hours(name) and not found.any(it => ends_in_hours(it))
+    }
+  })
+}
+
+test "a zone's whole name can be saved without picking it, however that's spaced"
+    with scenarios, test_tabs {
+  play(() => {
+    admin = signed_in("admin")
+    tab = admin.open_tab("/rooms")
+    tab.click("Set time zone")
+    tab.type("Time zone", each("America/New York", " america/new  york "))
+    tab.press("enter")
+    expect admin.send(Server.office.clock()).time_zone == "America/New_York"
+  })
+}
+
+test "the box's example is the device's own zone, unless that's an offset"
+    with scenarios, test_tabs {
+  play(() => {
+    (device, example) = each(("America/New_York", "America/New York"), ("Etc/GMT-5", "UTC"))
+    tab = open_blank_tab()
+    tab.set_time_zone(device)
+    tab.visit("/rooms")
+    sign_in_by_form(tab, "admin", "a-password")
+    tab.click("Set time zone")
+    expect tab.attribute("Time zone", "placeholder") == "Such as {example}"
   })
 }
 
