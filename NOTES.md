@@ -30,6 +30,7 @@ People:
 
 ## Other rules
 - Times are on the office's clock, in steps of 15 minutes, and a meeting ends on the day that it starts. A 10:00 meeting stays at 10:00 when the clocks or the time zone change. One in the hour that the clocks skip keeps its room, and is over as soon as they've gone forward. The zone is UTC until a manager sets it.
+- The time zone's box ignores capitals, and spaces before, after or doubled between words. It doesn't offer the zones that are named by an offset, such as Etc/GMT-5 or GMT+0, but it does offer UTC and GMT. An office that has saved an offset keeps it until a manager picks another zone.
 - A time in the hour that's repeated when summer time ends means its first showing. The app's clock stands still through the second, as at 2:59, so nothing that has begun or is over comes back, and nothing can be booked to start in it.
 - The server's own clock is followed, even if it's put back. A meeting that was over is then to come again, even if its room has since been made too small.
 - A run of dates ends at most 366 days after it starts, and 731 days after today. A change's run starts at its own From, so a series can be renewed year after year. Its dates that have already begun are left out of the plan.

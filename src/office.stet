@@ -4,6 +4,7 @@ import text_search
 import tzdata
 import server/backend { Now, Staff, Tx, User }
 import ../share/slots { OfficeTime }
+import ../share/time_zones { as_words, is_offset }
 import ./state { State }
 
 // `time_zone` is none until a manager has chosen one.
@@ -16,8 +17,9 @@ export query clock(_: User, db: State, now: Now) -> OfficeClock {
 const max_suggestions = 30
 
 export query find_time_zones(_: Staff, words: Text) -> List<Text> {
-  wanted = words.replace("_", " ")
-  var found = tzdata.names().filter(name => text_search.contains(name.replace("_", " "), wanted))
+  wanted = as_words(words)
+  var found = tzdata.names()
+    .filter(name => not is_offset(name) and text_search.contains(as_words(name), wanted))
   found.truncate(max_suggestions)
   found
 }

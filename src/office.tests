@@ -93,7 +93,7 @@ test "a zone's whole name can be saved without picking it, however that's spaced
     admin = signed_in("admin")
     tab = admin.open_tab("/rooms")
     tab.click("Set time zone")
-    tab.type("Time zone", each("America/New York", " america/new  york "))
+    tab.type("Time zone", each("America/New York ", " america/new  york "))
     tab.press("enter")
     expect admin.send(Server.office.clock()).time_zone == "America/New_York"
   })

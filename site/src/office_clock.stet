@@ -2,8 +2,10 @@
 import editing { Draft }
 import icons { Icon }
 import locale
+import text_search
 import widgets/combobox
 import widgets/dialog
+import ../../share/time_zones { as_words, is_offset }
 import ../../src/office { OfficeClock }
 import ./wording
 
@@ -35,7 +37,18 @@ pub view OfficeClockNote(clock: OfficeClock, is_manager: Bool) {
 }
 
 fn as_option(zone: Str) -> combobox.Option {
-  combobox.Option { value: zone, label: zone.replace("_", " ") }
+  combobox.Option { value: zone, label: as_words(zone) }
+}
+
+// Typing an option's whole label picks it, but only with the same spaces between the words.
+fn as_offer(zone: Str, typed: Str) -> combobox.Option {
+  (label, words) = (as_words(zone), as_words(typed))
+  is_respaced = typed.size != words.size and text_search.equals_no_case(words, label)
+  combobox.Option { value: zone, label: if is_respaced { typed } else { label } }
+}
+
+fn example_zone() -> Text {
+  if locale.zone_name() is some(own) and not is_offset(own) { as_words(own) } else { "UTC" }
 }
 
 view TimeZoneDialog(current: Text?, on.close) {
@@ -54,15 +67,16 @@ view TimeZoneDialog(current: Text?, on.close) {
     >
       <h2>"The office's time zone"</h2>
       <p class="muted">
-        "Type a nearby city. Meetings that are already booked keep their time on the clock."
+        "Only a few large cities are listed, so type one that keeps the same time as yours, such as New York for Boston. "
+        "Meetings that are already booked keep their time on the clock."
       </p>
       <div class="zone-field">
         <combobox.SelectField
           value={edit @draft}
           aria-label="Time zone"
-          options={@found.map(zones => zones.map(zone => as_option(zone)))}
+          options={@found.map(zones => zones.map(zone => as_offer(zone, @words.trim())))}
           saved={current.map(zone => as_option(zone))}
-          placeholder="Such as {as_option(locale.zone_name() else "UTC").label}"
+          placeholder="Such as {example_zone()}"
           on.search={@words = value}
         />
       </div>
