@@ -42,19 +42,27 @@ view PeopleScreen() at "/people" in Shell {
   </main>
 }
 
-// The table finds each column's field by its name.
-data PersonRow { person: Person }
+// The table finds each column's field by its name, and searches the fields, not what's drawn.
+// So `role_words` has all that the Role column shows.
+data PersonRow { person: Person, role_words: Text }
 
 PersonRow is fields.Fields
+
+fn PersonRow.of(person: Person) -> PersonRow {
+  var role_words = Text(role_title(person.role))
+  if person.is_invited { role_words += " Invited" }
+  if person.is_disabled { role_words += " Disabled" }
+  PersonRow { person, role_words }
+}
 
 view PeopleTable(everyone: List<Person>, is_admin: Bool) {
   live columns = [
     data_table.column("person.name", "Name"),
     data_table.column("person.email", "Email"),
-    data_table.column("person.role", "Role"),
+    data_table.column("person.role", "Role", searchable: false, also_shows: ["role_words"]),
     data_table.actions_column("Actions"),
   ]
-  live rows = everyone.map(person => PersonRow { person })
+  live rows = everyone.map(person => PersonRow.of(person))
   live table = data_table.table(@rows, row => row.person.id, @columns, default_sort: "person.name")
 
   <data_table.DataTable table={@table} label="Accounts">
