@@ -1,8 +1,5 @@
 # Notes
 
-## Open questions
-- Should "Find a meeting" ever go by the hidden name of a private series? Its ticket says that a series matches by its name, and doesn't mention private ones. Even a match, a count or a place in the order would give that name away, so for everyone but its organizer, managers too, it's matched, ordered and shown as "Private meeting". They can still find it by its organizer's name.
-
 ## Rules that always hold
 Rooms and dates:
 - No room is ever promised to two meetings at once. One meeting may start just as another ends.
@@ -54,6 +51,7 @@ People:
 - Giving back a date, or accepting its offer, names only the room. If a change has just given that date another time in the same room, it goes ahead at the new time.
 - A series' heading gives its latest request and usual room, and that room is offered first for any of its dates. On its page, a date with another weekday, time or head count shows its own, and dates show their years if the series spans several. Everything else goes by each date's own time and head count.
 - "Find a meeting", on the Schedule, takes up to 100 characters and searches the whole office. A series matches if each word, or part of one, is in its name or its organizer's. Capitals and the order of the words don't matter. Any kind of space separates words, and every other character stands for itself, so "cafe" doesn't find "Café".
+- For everyone but its organizer, even an admin, a private series is matched, ordered and shown as "Private meeting". They can still find it by its organizer's name.
 - A result gives its series' next date, which is the first that's neither over nor given back, with that date's own time and its room or "No room". A series with no such date isn't listed, and one whose organizer is disabled is.
 - Results are in order of name, whatever the capitals, and then of next date and start. The first 20 are shown, with how many match in all if there are more. They take the place of the day until the box is empty or has only spaces, and keep up with other people's changes.
 - Back or a reload returns to the same search, and the "Schedule" link opens with none. What's typed may be a private name, so it's never in the address. It's kept for that tab and account alone, and erased by signing out.
