@@ -63,7 +63,7 @@ People:
 - A plan with gaps suggests up to three other times, in half hours and within two hours, at which one room is free on every date. That includes today, if the later time hasn't begun.
 - When a manager gives back someone's dates, the organizer's first screen says so until those dates are over or booked again. No mail is sent.
 - Disabling an account leaves its series booked, until a manager ends them.
-- The search on People finds those whose row shows each word, or part of one, in its name, address, role or the marks "Invited" and "Disabled". It goes by nothing else, and capitals don't matter.
+- The search on People finds those whose row shows each word, or part of one, in its name, address, role or the marks "Invited" and "Disabled". It goes by nothing else, and capitals don't matter. Hiding a column doesn't change what it finds.
 - An invitation can be withdrawn until it's accepted, which ends its link and frees its address.
 - Disabling someone, or giving them a role that couldn't send an invitation that rests on them, withdraws it in the same step and for good. Whoever made the change is shown those names and addresses, until they dismiss them. Accepted accounts are untouched.
 - An invitation keeps resting on the same person if it's disabled, enabled or given the role that it has, or if its invitee asks for a new link.
