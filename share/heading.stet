@@ -10,4 +10,6 @@ pub const hidden_title: Title = "Private meeting"
 
 // What to call a series where anyone might read it, such as in a tab's title, which the browser's
 // history keeps.
-pub fn Heading.public_title(self) -> Title { if @is_private { hidden_title } else { @title } }
+pub fn Heading.public_title(self) -> Title {
+  if @is_private { hidden_title } else { @title }
+}

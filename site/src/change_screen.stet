@@ -73,7 +73,9 @@ view Changer(id: Text, title: Text, edit draft: ChangeDraft) {
     found = await Server.changes.preview(id, Change { request, keeps_rooms: @draft.keeps_rooms })
     if @kept.get(id)?.number != @draft.number { return }
     @draft.proposal = found
-    if @draft.stale_review != noticed { return }  // A save has just turned out stale, and that's news.
+
+    // If a save turned out stale meanwhile, its notice hasn't been read yet.
+    if @draft.stale_review != noticed { return }
     @draft.stale_review = none
     Window.focus("plan")
   }

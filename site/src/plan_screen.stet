@@ -65,7 +65,9 @@ view Planner(edit draft: PlanDraft, on.saved) {
     found = await Server.plans.preview(request)
     if @kept?.number != @draft.number { return }
     @draft.proposal = found
-    if @draft.stale_plan != noticed { return }  // A save has just turned out stale, and that's news.
+
+    // If a save turned out stale meanwhile, its notice hasn't been read yet.
+    if @draft.stale_plan != noticed { return }
     @draft.stale_plan = none
     Window.focus("plan")
   }

@@ -49,7 +49,12 @@ view RoomTable(listed: List<ListedRoom>, is_manager: Bool, on.choose: Text) {
   live columns = [
     data_table.column("room.details.name", "Room", cell_class: "wrap"),
     data_table.column("room.details.seats", "Seats", width: 100, numeric: true),
-    data_table.column("room.details.note", "Location and equipment", sortable: false, cell_class: "wrap"),
+    data_table.column(
+      "room.details.note",
+      "Location and equipment",
+      sortable: false,
+      cell_class: "wrap",
+    ),
     data_table.column("room.booking_count", "Bookings from today", width: 190, numeric: true),
     data_table.actions_column("Actions"),
   ]

@@ -9,8 +9,11 @@ pub data Unsaved { key address: Text, consequence: Text, link_text: Text }
 var messages: List<Unsaved> = []
 
 // A link changes the address at once, but the old screen stays until the save has been answered.
-live open_address: Text? =
-  if router.url == router.shown_url() { "/{router.segments().join("/")}" } else { none }
+live open_address: Text? = if router.url == router.shown_url() {
+  "/{router.segments().join("/")}"
+} else {
+  none
+}
 
 // The screen that sent a save says what became of it, so this is only for those who have left.
 pub fn report(unsaved: Unsaved) {
@@ -18,7 +21,7 @@ pub fn report(unsaved: Unsaved) {
   if @open_address != unsaved.address { @messages.push(unsaved) }
 }
 
-// Stet shows these two failures with just their reason. Another, such as :uncertain, may have saved.
+// For these two, Stet only shows the reason. After one that's :uncertain, the save may have worked.
 pub fn report_failure(unsaved: Unsaved, error: CallError) {
   if error.kind is :invalid | :unreachable { report(unsaved) }
 }
