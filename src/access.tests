@@ -6,17 +6,19 @@ import server/two_worlds
 import ../share/heading { Heading, Title }
 import ../share/requests { Change, tuesdays }
 import ../share/room_details { RoomDetails, RoomName }
-import ./account { joined, signed_in }
+import ./account { joined }
 import ./changes
+import ./dates
+import ./helpers/accounts { id_of, invited, signed_in }
+import ./helpers/bookings { book, plan_for }
 import ./main { play }
 import ./office
-import ./people { id_of, invited }
-import ./plans { book, plan_for }
+import ./people
+import ./plans
 import ./rooms { furnish }
+import ./schedule
 import ./search
 import ./series
-import ./dates
-import ./schedule
 
 // This fails if a user can see or change what's another's, or use what's only for staff. It finds
 // each export by itself. The rooms and who has them are meant for everyone, so they're listed here.

@@ -3,14 +3,15 @@ import test_tabs { BrowserTab, css }
 import server/scenarios { move_clock, wait }
 import ../share/requests { tuesdays }
 import ../share/slots { hours }
-import ./account { sign_in_by_form }
-import ./changes { asking, office }
-import ./changing_screen { eleven_from_the_16th, open_change, review, save }
-import ./dates { outline }
+import ./changes { office }
+import ./changing_screen { open_change }
+import ./helpers/bookings { asking, book, outline }
+import ./helpers/screens {
+  eleven_from_the_16th, notices_in, request_in, review, save_change, sign_in_by_form, sign_out,
+  tiles,
+}
 import ./main { play }
-import ./plan_keeping { notices_in, request_in }
-import ./plans { book }
-import ./series { tiles }
+import ./series
 
 with scenarios, test_tabs
 
@@ -39,7 +40,7 @@ test "a change outlasts a look at the Schedule, holds no rooms, and can be disca
     expect tab.is_visible("Cedar · ann")
     if each(true, false) { tab.back() } else { open_from_meetings(tab, "Sync") }
     expect (request_in(tab), tab.texts(css(".review"))) == shown and notices_in(tab) == ""
-    expect tab.is_visible("Mar 30 would lose its room.") and tab.is_enabled(save)
+    expect tab.is_visible("Mar 30 would lose its room.") and tab.is_enabled(save_change)
 
     tab.click("Discard")
     expect tab.title() == "Sync" and scene.ann.send(Server.series.one(scene.id)) == before
@@ -61,7 +62,7 @@ test "a change disturbs neither a plan that isn't saved, nor a change to another
     open_from_meetings(tab, "Sync")
     expect_fresh_start(tab)
     review(tab, eleven_from_the_16th)
-    tab.click(each(save, "Discard"))
+    tab.click(each(save_change, "Discard"))
 
     tab.click("Plan")
     expect (request_in(tab), tiles(tab)) == planned
@@ -88,7 +89,7 @@ test "a change to any part of the request keeps its review from being saved, eve
 
     tab.click("Schedule")
     tab.back()
-    expect tab.is_disabled(save)
+    expect tab.is_disabled(save_change)
   })
 }
 
@@ -115,7 +116,7 @@ test "a review that's on its way is kept if its organizer looks away, but not if
     tab.back()
     wait(10s)
     if not is_wanted { return expect_fresh_start(tab) }
-    expect tiles(tab) == "Cedar, Cedar, Cedar, Cedar, Cedar" and tab.is_enabled(save)
+    expect tiles(tab) == "Cedar, Cedar, Cedar, Cedar, Cedar" and tab.is_enabled(save_change)
   })
 }
 
@@ -125,7 +126,7 @@ test "a change is saved once, whatever the network does, and can't be discarded 
     tab = open_change(scene)
     review(tab, eleven_from_the_16th)
     tab.set_network(each(:lost_request(2), :lost_reply(2)), only: "changes/save")
-    tab.click(save)
+    tab.click(save_change)
     expect tab.is_disabled("Discard")
     doing = each("waiting", "looking away", "coming back")
     if doing != "waiting" { tab.click("Schedule") }
@@ -148,8 +149,7 @@ test "a reload or a sign-out clears a change" {
     if each(true, false) {
       tab.reload()
     } else {
-      tab.click("Account menu")
-      tab.click("Sign out")
+      sign_out(tab)
       sign_in_by_form(tab, "ann", "a-password")
       open_from_meetings(tab, "Sync")
     }
@@ -167,7 +167,7 @@ test "a series that has finished can be renewed" {
     tab = open_change(scene)
     expect_fresh_start(tab, "Tue, 10:30 AM, 11:30 AM, 2027-03-29, 2027-03-23, 6")
     review(tab, [("Until", "2028-03-29")])
-    tab.click(save)
+    tab.click(save_change)
     expect tab.texts(css("dd")) == ["Cedar", "Mar 2, 2027", "Mar 28, 2028"]
   })
 }

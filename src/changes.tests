@@ -6,16 +6,17 @@ import ../share/requests { tuesdays }
 import ../share/room_details { RoomDetails }
 import ../share/slots { day, hours }
 import ./account { joined }
-import ./dates { giving_back, outline }
+import ./dates
+import ./helpers/accounts { invited }
+import ./helpers/bookings {
+  asking, book, giving_back, half_past_ten, outline, plan_for, retire, rooms_in, titled,
+}
 import ./main { play }
-import ./people { invited }
-import ./plans { book, crowd_tuesdays, plan_for, rooms_in, titled }
+import ./plans { crowd_tuesdays }
 import ./rooms { furnish }
 import ./schedule
 
 with scenarios
-
-pub const half_past_ten = Slot { start: 630, end: 690 }
 
 // Ann's series has Cedar, Atrium, no room, Cedar and Cedar, on the Tuesdays in March at 10:30.
 pub data Office { admin: TestClient, ann: TestClient, id: Text }
@@ -24,18 +25,6 @@ pub fn office() -> Office {
   (admin, ann) = (furnish(), joined("ann"))
   crowd_tuesdays(admin)
   Office { admin, ann, id: book(ann, "Sync", Request { ..tuesdays(), slot: half_past_ten }) }
-}
-
-// What's left out is as "Change" opens for that series.
-pub fn asking(
-  weekday: Int = 2,
-  slot: Slot = half_past_ten,
-  head_count: Seats = 6,
-  from: Str = "2027-03-02",
-  until: Str = "2027-03-31",
-  keeps_rooms: Bool = true,
-) -> Change {
-  Change { request: Request { ..tuesdays(from, until, head_count), weekday, slot }, keeps_rooms }
 }
 
 pub fn Office.review(self, change: Change) -> Review {
@@ -50,11 +39,6 @@ pub fn Office.save(self, change: Change) {
 fn Office.rooms_for(self, change: Change) -> Text {
   plan = @review(change).plan
   "{plan.usual.name}: {rooms_in(plan)}"
-}
-
-pub fn retire(admin: TestClient, name: Str) {
-  room = admin.send(Server.rooms.list()).first_where(it => it.details.name == name)
-  admin.send(Server.rooms.set_retired(room?.id else panic("it isn't listed"), true))
 }
 
 test "a longer run keeps its rooms, unless it's planned afresh" {

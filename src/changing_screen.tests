@@ -4,31 +4,21 @@ import server/scenarios { move_clock, wait }
 import ../share/requests { Request, tuesdays }
 import ../share/slots { Slot, day }
 import ./account { joined }
-import ./changes { Office, office, retire }
-import ./dates { giving_back, outline }
+import ./changes { Office, office }
+import ./helpers/accounts { invited }
+import ./helpers/bookings { book, giving_back, outline, retire }
+import ./helpers/screens {
+  eleven_from_the_16th, notices_in, request_in, review, save_change, tiles,
+}
 import ./main { play }
-import ./people { invited }
-import ./plan_keeping { notices_in, request_in }
-import ./plans { book }
-import ./series { tiles }
 
 with scenarios, test_tabs
-
-pub const save = "Save the change"
 
 pub fn open_change(scene: Office) -> BrowserTab {
   tab = scene.ann.open_tab("/series/{scene.id}")
   tab.click("Change")
   tab
 }
-
-// Types each value in its field, and finds rooms.
-pub fn review(tab: BrowserTab, entries: [(Str, Str)]) {
-  for (field, text) in entries { tab.type(field, text) }
-  tab.click("Find rooms")
-}
-
-pub const eleven_from_the_16th: [(Str, Str)] = [("Starts", "11:00 AM"), ("From", "2027-03-16")]
 
 fn fates(tab: BrowserTab) -> List<Text> { tab.texts(css(".fate")) }
 
@@ -49,12 +39,12 @@ test "a longer run shows which dates are new, and can be planned afresh" {
     expect tab.is_visible("Left over: Mar 16.") and not tab.is_visible(css("#losing"))
 
     tab.click("Keep its rooms")
-    expect tab.is_disabled(save)
+    expect tab.is_disabled(save_change)
     tab.click("Find rooms")
     expect tab.is_visible("Your usual room is Atrium")
     expect tiles(tab) == "Atrium, Atrium, No room, Atrium, Cedar, Atrium, Atrium"
     expect fates(tab)[..2] == ["Changed from Cedar", "Unchanged"]
-    tab.click(save)
+    tab.click(save_change)
     expect outline(scene.ann, scene.id) == "Atrium Atrium - Atrium Cedar Atrium Atrium"
   })
 }
@@ -70,7 +60,7 @@ test "a new time is saved from its From on, and is what Change opens with next" 
     tab.click("Why these rooms?")
     expect tab.texts(css(".vacancies .count")) == ["Free on 3 of 3", "Free on 3 of 3"]
 
-    tab.click(save)
+    tab.click(save_change)
     expect tab.address() == "/series/{scene.id}" and tab.is_visible("Your change is saved.")
     expect tab.is_visible("Tuesdays, 11:00 AM – 12:00 PM · 6 people · Organized by ann")
     expect tiles(tab) == "Cedar, Atrium, Cedar, Cedar, Cedar"
@@ -91,9 +81,11 @@ test "a date that would lose its room is named beside Save" {
     expect tab.texts(css("form #losing")) == ["Mar 30 would lose its room."]
 
     review(tab, [("From", "2027-03-30")])
-    expect tab.is_visible("No room is free at that time") and tab.is_disabled(save)
+    expect tab.is_visible("No room is free at that time") and tab.is_disabled(save_change)
     tab.click(css(".other-times button", text: "11:00 AM"))
-    expect tiles(tab) == "Atrium" and tab.is_enabled(save) and not tab.is_visible(css("#losing"))
+    expect tiles(tab) == "Atrium"
+      and tab.is_enabled(save_change)
+      and not tab.is_visible(css("#losing"))
   })
 }
 
@@ -116,12 +108,12 @@ test "a given-back date is shown as that, and can be booked at the new time afte
     mia.send(giving_back(mia, scene.id, day("2027-03-23")))
     tab = open_change(scene)
     review(tab, [("From", "2027-03-23"), ("Until", "2027-03-23")])
-    expect tab.is_visible("All of those dates are given back") and tab.is_disabled(save)
+    expect tab.is_visible("All of those dates are given back") and tab.is_disabled(save_change)
 
     review(tab, [("Starts", "2:00 PM"), ("From", "2027-03-02"), ("Until", "2027-03-31")])
     expect tiles(tab) == "Cedar, Cedar, Cedar, Given back, Cedar" and fates(tab)[3] == "by mia"
     expect tab.texts(css(".tally li")) == ["4 in Cedar", "1 given back"]
-    tab.click(save)
+    tab.click(save_change)
     expect tab.is_visible("by mia")
     tab.click("Book Cedar on Tue, Mar 23")
     tab.visit("/schedule?date=2027-03-23")
@@ -138,7 +130,7 @@ test "another weekday shows the new dates among the dropped ones" {
     expect tiles(tab) == "Cedar, Dropped, Cedar, Dropped, Cedar, Dropped"
     expect fates(tab) == ["New", "Had no room", "New", "Frees Cedar", "New", "Frees Cedar"]
     expect tab.texts(css(".tally li")) == ["3 in Cedar", "3 dropped"]
-    tab.click(save)
+    tab.click(save_change)
     expect days(tab) == "Mar 2, Mar 9, Mar 11, Mar 18, Mar 25"
   })
 }
@@ -153,23 +145,23 @@ test "a change that has gone stale is shown again, each time, before it's saved"
       slot: Slot { start: 690, end: 750 },
     })
 
-    tab.double_click(save)
+    tab.double_click(save_change)
     expect outline(scene.ann, scene.id) == "Cedar Atrium - Cedar Cedar"
     expect tab.is_focused(css("#stale")) and tab.has_text(css("#stale"), "3 dates are different.")
     expect tab.is_visible("Your usual room is Atrium") and tiles(tab) == "Atrium, Atrium, Atrium"
 
     second = open_change(scene)
     review(second, [("Until", "2027-04-06")])
-    second.click(save)
+    second.click(save_change)
     wait(2s)
-    tab.click(save)
+    tab.click(save_change)
     expect outline(scene.ann, scene.id) == "Cedar Atrium - Cedar Cedar Cedar"
     expect tiles(tab) == "Atrium, Atrium, Atrium, Dropped"
       and tab.has_text(css("#stale"), "1 date is different.")
     expect tab.texts(css(".tile:has(mark) .leaf")) == ["Apr 6"]
 
     wait(2s)
-    tab.click(save)
+    tab.click(save_change)
     expect outline(scene.ann, scene.id) == "Cedar Atrium Atrium Atrium Atrium"
   })
 }
@@ -196,12 +188,12 @@ test "a From before tomorrow is refused, on saving too" {
     move_clock(15h)
     wait(70s)
     expect notices_in(tab) == ""
-    tab.click(save)
+    tab.click(save_change)
     expect tab.is_visible("From: A change can't start before tomorrow.")
     expect outline(scene.ann, scene.id) == "Cedar Atrium - Cedar Cedar"
     review(tab, [("From", "2027-03-03")])
     expect not tab.has_text(css("body"), "before tomorrow")
-    tab.click(save)
+    tab.click(save_change)
     expect outline(scene.ann, scene.id) == "Cedar Atrium - Atrium -"
   })
 }

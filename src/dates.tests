@@ -3,32 +3,15 @@ import server/scenarios { TestClient, anonymous, kill, start, wait }
 import ../share/requests { Request, tuesdays }
 import ../share/slots { day }
 import ./account { joined }
+import ./helpers/accounts { invited }
+import ./helpers/bookings { book, giving_back, outline, plan_for, rooms_in }
 import ./main { play }
-import ./people { invited }
-import ./plans { book, crowd_tuesdays, plan_for, rooms_in }
+import ./office
+import ./plans { crowd_tuesdays }
 import ./rooms { furnish }
 import ./series
-import ./office
 
 with scenarios
-
-// Gives each date's room, or "-" if it was left over, or "x" if it was given back.
-pub fn outline(viewer: TestClient, id: Str) -> Text {
-  words: List<Text> = viewer.send(Server.series.one(id)).dates.map(it => match it.standing {
-    :booked(room) => room.name
-    :left_over => "-"
-    :given_back(_) => "x"
-  })
-
-  words.join(" ")
-}
-
-// The call that gives back the room that this date has now, if it has one.
-pub fn giving_back(viewer: TestClient, id: Str, date: Date) -> ExportCall<()> {
-  shown = viewer.send(Server.series.one(id))
-  standing = shown.dates.first_where(it => it.date == date)?.standing
-  Server.dates.give_back(id, date, if standing is some(:booked(room)) { room.id } else { "" })
-}
 
 fn refusal(caller: TestClient, call: ExportCall<()>) -> Text {
   caller.send(call) catch e { return e.message }

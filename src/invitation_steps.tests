@@ -1,9 +1,8 @@
 // Takes generated steps with people's accounts, and compares the server with a plain model.
 import server/scenarios { kill, start }
-import ./account { signed_in }
-import ./invitations { accept, send_invitation }
+import ./helpers/accounts { accept, id_of, invited, send_invitation, signed_in }
 import ./main { play }
-import ./people { Withdrawn, id_of, invited }
+import ./people { Withdrawn }
 import ./roles { Role }
 
 with scenarios

@@ -2,30 +2,13 @@
 import tasks
 import test_tabs { BrowserTab, css }
 import server/scenarios { TestClient, anonymous, checkpoint, kill, start, wait }
-import ./account { mailed_code, signed_in }
+import ./account
+import ./helpers/accounts { accept, id_of, invited, mailed_code, send_invitation, signed_in }
 import ./main { play }
-import ./people { id_of, invited }
-import ./roles { Role }
+import ./people
 import ./reset
 
 with scenarios, test_tabs
-
-// Returns the code in the link that's mailed.
-pub fn send_invitation(sender: TestClient, name: Str, role: Role = :member) -> Text {
-  since = checkpoint()
-  sender.send(Server.people.invite(name, "{name}@example.com", role))
-  mailed_code(name, since)
-}
-
-// Returns false if the link has ended.
-pub fn accept(code: Str) -> Bool {
-  anonymous().send(Server.reset.set_password(code, "a-password")) catch e {
-    expect e.code == "bad-link"
-    return false
-  }
-
-  true
-}
 
 fn admins() -> (TestClient, TestClient) { (invited("ada", :admin).0, invited("ben", :admin).0) }
 

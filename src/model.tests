@@ -5,10 +5,9 @@ import server/scenarios { TestClient }
 import ../share/requests { Change, Request }
 import ../share/room_details { RoomDetails }
 import ../share/slots { day, hours }
-import ./changes { retire }
-import ./dates { giving_back, outline }
+import ./changes
+import ./helpers/bookings { book, giving_back, outline, retire, rooms_in }
 import ./main { play }
-import ./plans { book, rooms_in }
 import ./rooms { furnish }
 import ./series
 

@@ -3,9 +3,11 @@ import server/scenarios { wait }
 import ../share/requests { Request, tuesdays }
 import ../share/room_details { RoomDetails }
 import ../share/slots { day }
-import ./account { joined, sign_in_by_form, signed_in }
+import ./account { joined }
+import ./helpers/accounts { signed_in }
+import ./helpers/bookings { book }
+import ./helpers/screens { sign_in_by_form }
 import ./main { play }
-import ./plans { book }
 import ./rooms { furnish }
 import ./series
 import ./team { team }

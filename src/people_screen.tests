@@ -1,9 +1,9 @@
 // Searching the list of people.
 import test_tabs { BrowserTab, css }
 import server/scenarios
-import ./account { signed_in }
+import ./helpers/accounts { id_of, signed_in }
 import ./main { play }
-import ./people { id_of }
+import ./people
 import ./roles { Role }
 import ./team { Team, team }
 

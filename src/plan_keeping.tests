@@ -2,15 +2,15 @@
 import test_tabs { BrowserTab, css }
 import server/scenarios { TestClient, move_clock, wait }
 import ../share/requests { tuesdays }
-import ./account { joined, sign_in_by_form }
+import ./account { joined }
+import ./helpers/bookings { book }
+import ./helpers/screens { hide_name, notices_in, request_in, sign_in_by_form, sign_out, tiles }
 import ./main { play }
-import ./plans { book, crowd_tuesdays }
+import ./plans { crowd_tuesdays }
 import ./rooms { furnish }
-import ./series { tiles }
+import ./series
 
 with scenarios, test_tabs
-
-const hide_name = "Hide the name from everyone else"
 
 // Ann has found rooms and named her meeting, but hasn't saved it.
 fn plan_pay_review() -> (TestClient, BrowserTab) {
@@ -27,14 +27,6 @@ fn plan_pay_review() -> (TestClient, BrowserTab) {
   (ann, tab)
 }
 
-pub fn request_in(tab: BrowserTab) -> Text {
-  days = ["Mon", "Tue", "Wed", "Thu", "Fri", "Sat", "Sun"].filter(it => tab.is_checked(it))
-  fields = ["From", "Until", "Head count"].map(it => tab.value(it))
-  (days + tab.texts(css("option:checked")) + fields).join(", ")
-}
-
-pub fn notices_in(tab: BrowserTab) -> Text { tab.texts(css("#notices")).join("") }
-
 fn expect_pay_review(tab: BrowserTab) {
   expect request_in(tab) == "Tue, 10:30 AM, 11:30 AM, 2027-03-01, 2027-03-31, 6"
   expect tab.is_visible("Your usual room is Cedar")
@@ -50,11 +42,6 @@ fn expect_fresh_start(tab: BrowserTab, request: Str = first_values) {
   expect notices_in(tab) == ""
   tab.click("Find rooms")
   expect tab.value("Name of the meeting") == "" and not tab.is_checked(hide_name)
-}
-
-fn sign_out(tab: BrowserTab) {
-  tab.click("Account menu")
-  tab.click("Sign out")
 }
 
 test "a plan outlasts a look at the Schedule, and saving clears it" {

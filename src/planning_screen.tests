@@ -1,30 +1,17 @@
 // Planning a series through the page. The scenes start on Monday, March 1, at 9:00.
-import test_tabs { BrowserTab, css }
-import server/scenarios { TestClient, becomes_true, move_clock, wait }
+import test_tabs { css }
+import server/scenarios { becomes_true, move_clock, wait }
 import ../share/requests { tuesdays }
 import ./account { joined }
 import ./dates
+import ./helpers/bookings { book }
+import ./helpers/screens { ask, hide_name, tiles }
 import ./main { play }
-import ./plans { book, crowd_tuesdays }
+import ./plans { crowd_tuesdays }
 import ./rooms { furnish }
-import ./series { tiles }
+import ./series
 
 with scenarios, test_tabs
-
-// Asks for Tuesdays from 10 to 11, for six people.
-pub fn ask(
-  organizer: TestClient,
-  from: Str = "2027-03-01",
-  until: Str = "2027-03-31",
-) -> BrowserTab {
-  tab = organizer.open_tab("/plan")
-  tab.click("Tue")
-  tab.type("From", from)
-  tab.type("Until", until)
-  tab.type("Head count", "6")
-  tab.click("Find rooms")
-  tab
-}
 
 test "an organizer reviews a plan with a gap and a date left over, and saves it" {
   play(() => {
@@ -40,7 +27,7 @@ test "an organizer reviews a plan with a gap and a date left over, and saves it"
     tab.click("Save and book 4 dates")
     expect tab.is_visible("Enter a name of up to 80 characters.")
     tab.type("Name of the meeting", "Sync")
-    tab.click("Hide the name from everyone else")
+    tab.click(hide_name)
     tab.click("Save and book 4 dates")
     expect tab.texts(css("h1")) == ["Sync"] and tab.title() == "Private meeting"
     expect tiles(tab) == "Cedar, Atrium, No room, Cedar, Cedar"
@@ -170,13 +157,13 @@ test "a private name outlasts a stale plan that has no room left" {
     admin = furnish()
     tab = ask(admin)
     tab.type("Name of the meeting", "Layoffs")
-    tab.click("Hide the name from everyone else")
+    tab.click(hide_name)
     _ = (book(admin, "One", tuesdays()), book(admin, "Two", tuesdays()))
     tab.click("Save and book 5 dates")
     expect tab.is_focused(css("#stale")) and not tab.is_visible("Name of the meeting")
     wait(3s)
     tab.click(css(".other-times button", text: "11:00 AM"))
-    expect tab.is_checked("Hide the name from everyone else")
+    expect tab.is_checked(hide_name)
     tab.click("Save and book 5 dates")
     expect tab.texts(css("h1")) == ["Layoffs"] and tab.title() == "Private meeting"
     expect joined("bo").open_tab(tab.address()).texts(css("h1")) == ["Private meeting"]

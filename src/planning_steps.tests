@@ -2,16 +2,15 @@
 import test_tabs { BrowserTab, css }
 import server/scenarios { move_clock, wait }
 import ../share/requests { Request, tuesdays }
+import ./helpers/bookings { book }
+import ./helpers/screens { hide_name, notices_in, request_in, save_button }
 import ./main { play }
-import ./plan_keeping { notices_in, request_in }
-import ./plans { book, crowd_tuesdays }
+import ./plans { crowd_tuesdays }
 import ./rooms { furnish }
 
 with scenarios, test_tabs
 
 type Step = find | pick_time_slowly | add_person | choose_tuesday | try_full_day | pause | sleep
-
-const save_button = ".review button.primary"
 
 fn take_step(tab: BrowserTab, step: Step) {
   match step {
@@ -57,7 +56,7 @@ fn plan_layoffs() -> BrowserTab {
   tab.type("Head count", "6")
   tab.click("Find rooms")
   tab.type("Name of the meeting", "Layoffs")
-  tab.click("Hide the name from everyone else")
+  tab.click(hide_name)
   tab
 }
 
@@ -72,7 +71,7 @@ test "whenever a plan can be saved, it has the request and the name that were en
       if tab.is_visible(css(save_button)) and tab.is_enabled(css(save_button)) {
         expect tab.texts(css(".review hgroup p")) == [asked_for(tab)]
         expect tab.value("Name of the meeting") == "Layoffs"
-        expect tab.is_checked("Hide the name from everyone else")
+        expect tab.is_checked(hide_name)
       }
     }
   })
@@ -96,7 +95,7 @@ fn look_away(tab: BrowserTab, way_back: WayBack) {
 fn all_that_shows(tab: BrowserTab) -> List<Text> {
   var shown = [request_in(tab)] + tab.texts(css(".review"))
   if tab.is_visible(css(save_button)) {
-    is_private = tab.is_checked("Hide the name from everyone else")
+    is_private = tab.is_checked(hide_name)
     shown.push("{tab.value("Name of the meeting")} {is_private} {tab.is_enabled(css(save_button))}")
   }
 

@@ -1,33 +1,16 @@
 // These scenes call the server directly, as anyone could. They start on Monday, March 1, at 9:00.
 import tasks
 import server/scenarios { TestClient, anonymous, kill, start, wait }
-import ../share/heading { Title }
 import ../share/requests { tuesdays }
 import ../share/room_details { RoomDetails }
 import ../share/slots { hours }
-import ./account { joined, signed_in }
+import ./account { joined }
+import ./helpers/accounts { signed_in }
+import ./helpers/bookings { book, plan_for, rooms_in, titled }
 import ./main { play }
 import ./rooms { furnish }
 
 with scenarios
-
-pub fn titled(title: Title) -> Heading { Heading { title, is_private: false } }
-
-pub fn plan_for(organizer: TestClient, request: Request) -> Plan {
-  organizer.send(Server.plans.preview(request)).plan
-}
-
-// Plans a series and saves it. Returns its id.
-pub fn book(
-  organizer: TestClient,
-  title: Title,
-  request: Request,
-  is_private: Bool = false,
-) -> Text {
-  saving = Server.plans.save(request, plan_for(organizer, request), Heading { title, is_private })
-  :saved(id) = organizer.send(saving) else panic("the plan has only just been made")
-  id
-}
 
 // Takes Cedar on March 9, and both Cedar and the Atrium on the 16th, and the Atrium on the 30th.
 pub fn crowd_tuesdays(organizer: TestClient) {
@@ -35,8 +18,6 @@ pub fn crowd_tuesdays(organizer: TestClient) {
   _ = book(organizer, "Board", tuesdays("2027-03-16", "2027-03-16", 15))
   _ = book(organizer, "Audit", tuesdays("2027-03-30", "2027-03-30", 15))
 }
-
-pub fn rooms_in(plan: Plan) -> Text { plan.placements.map(it => it.room?.name else "-").join(" ") }
 
 test "a plan works around what's booked, at that time alone" {
   play(() => {

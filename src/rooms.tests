@@ -1,10 +1,11 @@
 import test_tabs { css }
 import server/scenarios { TestClient, anonymous, wait }
 import ../share/requests { Request, tuesdays }
-import ./account { joined, signed_in }
-import ./dates { outline }
+import ./account { joined }
+import ./helpers/accounts { signed_in }
+import ./helpers/bookings { book, outline, plan_for, titled }
 import ./main { play }
-import ./plans { book, plan_for, titled }
+import ./plans
 
 // Lists three rooms, whose order by size isn't their order by name or by age. Returns the admin.
 pub fn furnish() -> TestClient {

@@ -3,8 +3,8 @@ import calls { Edit }
 import test_tabs { BrowserTab, css }
 import server/scenarios { TestClient }
 import ../share/room_details { RoomDetails, RoomName, RoomNote }
-import ./account { signed_in }
-import ./changes { retire }
+import ./helpers/accounts { signed_in }
+import ./helpers/bookings { retire }
 import ./main { play }
 import ./rooms
 import ./team { team }

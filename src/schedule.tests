@@ -3,9 +3,8 @@ import server/scenarios
 import ../share/requests { Request, tuesdays }
 import ../share/slots { hours }
 import ./account { joined }
-import ./dates { giving_back }
+import ./helpers/bookings { book, giving_back }
 import ./main { play }
-import ./plans { book }
 import ./rooms { furnish }
 
 // Reads the hours that an element covers off the drawing, given the first and last that it shows.

@@ -2,18 +2,16 @@
 import calls { Edit }
 import server/scenarios { TestClient, anonymous, move_clock }
 import ../share/heading { Heading, Title }
-import ../share/requests { Change, Request, tuesdays }
-import ../share/room_details { Seats }
+import ../share/requests { Request, tuesdays }
 import ../share/slots { day, hours }
 import ./account { UserName }
-import ./changes { asking, half_past_ten }
-import ./dates { giving_back }
+import ./changes
+import ./helpers/accounts { invited }
+import ./helpers/bookings { asking, book, giving_back, half_past_ten, once }
 import ./main { play }
-import ./people { invited }
-import ./plans { book }
+import ./office
 import ./roles { Role }
 import ./rooms { furnish }
-import ./office
 
 with scenarios
 
@@ -31,10 +29,6 @@ pub fn hire(login: Str, name: UserName, role: Role) -> (TestClient, Text) {
   (person, id) = invited(login, role)
   _ = person.send(Server.account.rename(Edit.of(person.send(Server.account.my_name()), name)))
   (person, id)
-}
-
-pub fn once(date: Str, slot: Slot, head_count: Seats = 2) -> Request {
-  Request { weekday: day(date).weekday(), slot, head_count, from: day(date), until: day(date) }
 }
 
 pub fn firm() -> Firm {

@@ -5,13 +5,13 @@ import ../share/heading { Title }
 import ../share/requests { Change, Request }
 import ../share/search_text { SearchText }
 import ../share/slots { day, hours }
-import ./dates { giving_back }
+import ./changes
+import ./dates
+import ./helpers/accounts { signed_in }
+import ./helpers/bookings { book, giving_back, plan_for }
 import ./main { play }
-import ./plans { book, plan_for }
 import ./search { Match, firm }
 import ./series
-import ./account { signed_in }
-import ./changes
 
 with scenarios
 

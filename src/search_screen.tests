@@ -3,15 +3,15 @@ import test_tabs { BrowserTab, css }
 import server/scenarios { becomes_true, move_clock, wait }
 import ../share/heading { Title }
 import ../share/slots { Slot, day, hours }
-import ./account { sign_in_by_form }
-import ./changing_screen { eleven_from_the_16th, review, save }
-import ./dates { giving_back }
+import ./dates
+import ./helpers/bookings { book, giving_back, once }
+import ./helpers/screens {
+  eleven_from_the_16th, notices_in, request_in, review, save_change, sign_in_by_form, sign_out,
+}
 import ./main { play }
-import ./plan_keeping { notices_in, request_in }
-import ./plans { book }
-import ./search { Firm, firm, once }
-import ./series
 import ./people
+import ./search { Firm, firm }
+import ./series
 
 with scenarios, test_tabs
 
@@ -165,7 +165,7 @@ test "a search leaves an unsaved plan, an unsaved change and what's saved as the
 
     visit_a_result(tab)
     tab.click("Change")
-    expect (request_in(tab), tab.texts(css(".review"))) == change and tab.is_enabled(save)
+    expect (request_in(tab), tab.texts(css(".review"))) == change and tab.is_enabled(save_change)
     tab.click("Plan")
     expect (request_in(tab), tab.texts(css(".review"))) == plan
     expect tab.value("Name of the meeting") == "Retro" and notices_in(tab) == ""
@@ -183,8 +183,7 @@ test "whoever signs in next can't see a private name that was searched for" {
 
     if each(true, false) {
       tab.click("Rooms")
-      tab.click("Account menu")
-      tab.click("Sign out")
+      sign_out(tab)
       sign_in_by_form(tab, "bo", "a-password")
       tab.back()
     } else {

@@ -1,18 +1,18 @@
 // The screens that show saved series. The scenes start on Monday, March 1, at 9:00.
-import test_tabs { BrowserTab, css }
+import test_tabs { css }
 import server/scenarios { becomes_true, wait }
 import ../share/requests { tuesdays }
 import ../share/slots { day, hours }
-import ./account { joined, signed_in }
-import ./changes { asking, office }
-import ./dates { giving_back, outline }
+import ./account { joined }
+import ./changes { office }
+import ./helpers/accounts { signed_in }
+import ./helpers/bookings { asking, book, giving_back, outline, titled }
+import ./helpers/screens { hide_name, tiles }
 import ./main { play }
-import ./plans { book, crowd_tuesdays, titled }
+import ./plans { crowd_tuesdays }
 import ./rooms { furnish }
 
 with scenarios, test_tabs
-
-pub fn tiles(tab: BrowserTab) -> Text { tab.texts(css(".tile strong")).join(", ") }
 
 test "an organizer sees each date's room, and gives one back" {
   play(() => {
@@ -172,7 +172,7 @@ test "only its organizer can rename a series, or make its name public" {
     tab = ann.open_tab("/series/{id}")
     tab.click("Rename")
     tab.type("Name of the meeting", "Bo's party")
-    tab.click("Hide the name from everyone else")
+    tab.click(hide_name)
     tab.click("Save")
     expect admin.send(Server.series.one(id)).heading == titled("Bo's party")
   })

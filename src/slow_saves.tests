@@ -2,17 +2,13 @@
 import test_tabs { BrowserTab, css }
 import server/scenarios { wait }
 import ../share/slots { hours }
-import ./account { sign_in_by_form }
-import ./changes { half_past_ten, retire }
+import ./helpers/bookings { book, half_past_ten, once, retire }
+import ./helpers/screens { save_button, sign_in_by_form, tiles }
 import ./main { play }
-import ./plans { book }
-import ./search { once }
-import ./series { tiles }
+import ./series
 import ./team { Team, team }
 
 with scenarios, test_tabs
-
-const save_button = ".review button.primary"
 
 fn plan_retro(tab: BrowserTab) {
   tab.click("Find rooms")

@@ -6,11 +6,11 @@ import server/scenarios { TestClient, checkpoint, move_clock }
 import ../share/requests { Request, tuesdays }
 import ../share/room_details { RoomDetails }
 import ../share/slots { Slot, day, hours }
-import ./account { signed_in }
-import ./dates { outline }
+import ./dates
+import ./helpers/accounts { signed_in }
+import ./helpers/bookings { book, outline, plan_for, rooms_in }
 import ./main { play }
 import ./office
-import ./plans { book, plan_for, rooms_in }
 import ./rooms { furnish }
 import ./schedule
 import ./series

@@ -2,14 +2,13 @@
 import test_tabs { BrowserTab, css }
 import server/scenarios { wait }
 import ../share/requests { tuesdays }
+import ./helpers/bookings { book }
+import ./helpers/screens { hide_name }
 import ./main { play }
-import ./plans { book }
 import ./rooms { furnish }
 import ./team { team }
 
 with scenarios, test_tabs
-
-const hide_name = "Hide the name from everyone else"
 
 fn headings(tab: BrowserTab) -> List<Text> { tab.texts(css("h1")) }
 

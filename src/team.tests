@@ -1,8 +1,7 @@
 // A small office for scenes to start from.
 import server/scenarios { TestClient }
 import ../share/requests { Request, tuesdays }
-import ./changes { half_past_ten }
-import ./plans { book }
+import ./helpers/bookings { book, half_past_ten }
 import ./rooms { furnish }
 import ./search { hire }
 

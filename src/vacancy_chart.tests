@@ -3,9 +3,10 @@ import test_tabs { BrowserTab, css }
 import server/scenarios
 import ../share/requests { tuesdays }
 import ../share/room_details { Seats }
+import ./helpers/bookings { book }
+import ./helpers/screens { ask }
 import ./main { play }
-import ./planning_screen { ask }
-import ./plans { book, crowd_tuesdays }
+import ./plans { crowd_tuesdays }
 import ./rooms { furnish }
 
 with scenarios, test_tabs
