@@ -11,11 +11,12 @@ import ./changes
 import ./dates
 import ./helpers/accounts { id_of, invited, signed_in }
 import ./helpers/bookings { book, plan_for }
+import ./helpers/offices { furnish }
 import ./main { play }
 import ./office
 import ./people
 import ./plans
-import ./rooms { furnish }
+import ./rooms
 import ./schedule
 import ./search
 import ./series

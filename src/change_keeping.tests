@@ -3,9 +3,8 @@ import test_tabs { BrowserTab, css }
 import server/scenarios { move_clock, wait }
 import ../share/requests { tuesdays }
 import ../share/slots { hours }
-import ./changes { office }
-import ./changing_screen { open_change }
 import ./helpers/bookings { asking, book, outline }
+import ./helpers/offices { crowded_office }
 import ./helpers/screens {
   eleven_from_the_16th, notices_in, request_in, review, save_change, sign_in_by_form, sign_out,
   tiles,
@@ -30,20 +29,20 @@ fn open_from_meetings(tab: BrowserTab, title: Str) {
 
 test "a change outlasts a look at the Schedule, holds no rooms, and can be discarded" {
   play(() => {
-    scene = office()
-    before = scene.ann.send(Server.series.one(scene.id))
-    tab = open_change(scene)
+    scene = crowded_office()
+    before = scene.ann.send(Server.series.one(scene.sync))
+    tab = scene.open_change()
     review(tab, [("Head count", "9")])
     shown = (request_in(tab), tab.texts(css(".review")))
     tab.click("Schedule")
     tab.type("Go to date", "2027-03-30")
-    expect tab.is_visible("Cedar · ann")
-    if each(true, false) { tab.back() } else { open_from_meetings(tab, "Sync") }
+    expect tab.is_visible("Cedar · Ann Lee")
+    if each(true, false) { tab.back() } else { open_from_meetings(tab, "Design sync") }
     expect (request_in(tab), tab.texts(css(".review"))) == shown and notices_in(tab) == ""
     expect tab.is_visible("Mar 30 would lose its room.") and tab.is_enabled(save_change)
 
     tab.click("Discard")
-    expect tab.title() == "Sync" and scene.ann.send(Server.series.one(scene.id)) == before
+    expect tab.title() == "Design sync" and scene.ann.send(Server.series.one(scene.sync)) == before
     if each(true, false) { tab.back() } else { tab.click("Change") }
     expect_fresh_start(tab)
   })
@@ -51,7 +50,7 @@ test "a change outlasts a look at the Schedule, holds no rooms, and can be disca
 
 test "a change disturbs neither a plan that isn't saved, nor a change to another series" {
   play(() => {
-    scene = office()
+    scene = crowded_office()
     _ = book(scene.ann, "Retro", tuesdays(head_count: 3))
     tab = scene.ann.open_tab("/plan")
     tab.click("Find rooms")
@@ -59,7 +58,7 @@ test "a change disturbs neither a plan that isn't saved, nor a change to another
     planned = (request_in(tab), tiles(tab))
     open_from_meetings(tab, "Retro")
     tab.click("Keep its rooms")
-    open_from_meetings(tab, "Sync")
+    open_from_meetings(tab, "Design sync")
     expect_fresh_start(tab)
     review(tab, eleven_from_the_16th)
     tab.click(each(save_change, "Discard"))
@@ -75,7 +74,7 @@ test "a change disturbs neither a plan that isn't saved, nor a change to another
 
 test "a change to any part of the request keeps its review from being saved, even after a look away" {
   play(() => {
-    tab = open_change(office())
+    tab = crowded_office().open_change()
     tab.click("Find rooms")
     match each("day", "start", "end", "from", "until", "people", "rooms") {
       "day" => tab.click("Wed")
@@ -95,8 +94,8 @@ test "a change to any part of the request keeps its review from being saved, eve
 
 test "a change that's untouched opens afresh, with the latest request and from tomorrow" {
   play(() => {
-    scene = office()
-    tab = open_change(scene)
+    scene = crowded_office()
+    tab = scene.open_change()
     tab.back()
     scene.save(asking(slot: hours(14, 15)))
     move_clock(48h)
@@ -107,7 +106,7 @@ test "a change that's untouched opens afresh, with the latest request and from t
 
 test "a review that's on its way is kept if its organizer looks away, but not if they discard it" {
   play(() => {
-    tab = open_change(office())
+    tab = crowded_office().open_change()
     tab.click("Find rooms")
     tab.set_network(:late_request(5s), only: "changes/preview")
     tab.click(css(".other-times button", text: "11:00 AM"))
@@ -122,8 +121,8 @@ test "a review that's on its way is kept if its organizer looks away, but not if
 
 test "a change is saved once, whatever the network does, and can't be discarded meanwhile" {
   play(() => {
-    scene = office()
-    tab = open_change(scene)
+    scene = crowded_office()
+    tab = scene.open_change()
     review(tab, eleven_from_the_16th)
     tab.set_network(each(:lost_request(2), :lost_reply(2)), only: "changes/save")
     tab.click(save_change)
@@ -132,9 +131,9 @@ test "a change is saved once, whatever the network does, and can't be discarded 
     if doing != "waiting" { tab.click("Schedule") }
     if doing == "coming back" { tab.back() }
     wait(45s)
-    expect outline(scene.ann, scene.id) == "Cedar Atrium Cedar Cedar Cedar"
+    expect outline(scene.ann, scene.sync) == "Cedar Atrium Cedar Cedar Cedar"
     if doing == "looking away" { tab.back() }
-    if tab.title() == "Sync" { tab.click("Change") } else { expect doing != "waiting" }
+    if tab.title() == "Design sync" { tab.click("Change") } else { expect doing != "waiting" }
     expect_fresh_start(tab, "Tue, 11:00 AM, 12:00 PM, 2027-03-16, 2027-03-31, 6")
     tab.click("Find rooms")
     expect tiles(tab) == "Cedar, Cedar, Cedar"
@@ -143,7 +142,7 @@ test "a change is saved once, whatever the network does, and can't be discarded 
 
 test "a reload or a sign-out clears a change" {
   play(() => {
-    tab = open_change(office())
+    tab = crowded_office().open_change()
     tab.click("Keep its rooms")
     review(tab, eleven_from_the_16th)
     if each(true, false) {
@@ -151,7 +150,7 @@ test "a reload or a sign-out clears a change" {
     } else {
       sign_out(tab)
       sign_in_by_form(tab, "ann", "a-password")
-      open_from_meetings(tab, "Sync")
+      open_from_meetings(tab, "Design sync")
     }
 
     expect_fresh_start(tab)
@@ -160,11 +159,11 @@ test "a reload or a sign-out clears a change" {
 
 test "a series that has finished can be renewed" {
   play(() => {
-    scene = office()
+    scene = crowded_office()
     move_clock(20 * 24h)
     scene.save(asking(from: "2027-03-22", until: "2027-03-23"))
     move_clock(7 * 24h)
-    tab = open_change(scene)
+    tab = scene.open_change()
     expect_fresh_start(tab, "Tue, 10:30 AM, 11:30 AM, 2027-03-29, 2027-03-23, 6")
     review(tab, [("Until", "2028-03-29")])
     tab.click(save_change)

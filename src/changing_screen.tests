@@ -3,10 +3,8 @@ import test_tabs { BrowserTab, css }
 import server/scenarios { move_clock, wait }
 import ../share/requests { Request, tuesdays }
 import ../share/slots { Slot, day }
-import ./account { joined }
-import ./changes { Office, office }
-import ./helpers/accounts { invited }
 import ./helpers/bookings { book, giving_back, outline, retire }
+import ./helpers/offices { crowded_office }
 import ./helpers/screens {
   eleven_from_the_16th, notices_in, request_in, review, save_change, tiles,
 }
@@ -14,21 +12,15 @@ import ./main { play }
 
 with scenarios, test_tabs
 
-pub fn open_change(scene: Office) -> BrowserTab {
-  tab = scene.ann.open_tab("/series/{scene.id}")
-  tab.click("Change")
-  tab
-}
-
 fn fates(tab: BrowserTab) -> List<Text> { tab.texts(css(".fate")) }
 
 fn days(tab: BrowserTab) -> Text { tab.texts(css(".leaf")).join(", ") }
 
 test "a longer run shows which dates are new, and can be planned afresh" {
   play(() => {
-    scene = office()
-    _ = book(joined("bo"), "Demo", tuesdays("2027-04-06", "2027-04-06"))
-    tab = open_change(scene)
+    scene = crowded_office()
+    _ = book(scene.bo, "Demo", tuesdays("2027-04-06", "2027-04-06"))
+    tab = scene.open_change()
     expect request_in(tab) == "Tue, 10:30 AM, 11:30 AM, 2027-03-02, 2027-03-31, 6"
     expect tab.is_checked("Keep its rooms")
     review(tab, [("Until", "2027-04-13")])
@@ -45,14 +37,14 @@ test "a longer run shows which dates are new, and can be planned afresh" {
     expect tiles(tab) == "Atrium, Atrium, No room, Atrium, Cedar, Atrium, Atrium"
     expect fates(tab)[..2] == ["Changed from Cedar", "Unchanged"]
     tab.click(save_change)
-    expect outline(scene.ann, scene.id) == "Atrium Atrium - Atrium Cedar Atrium Atrium"
+    expect outline(scene.ann, scene.sync) == "Atrium Atrium - Atrium Cedar Atrium Atrium"
   })
 }
 
 test "a new time is saved from its From on, and is what Change opens with next" {
   play(() => {
-    scene = office()
-    tab = open_change(scene)
+    scene = crowded_office()
+    tab = scene.open_change()
     review(tab, eleven_from_the_16th)
     expect days(tab) == "Mar 16, Mar 23, Mar 30" and tiles(tab) == "Cedar, Cedar, Cedar"
     expect fates(tab)[..2]
@@ -61,8 +53,8 @@ test "a new time is saved from its From on, and is what Change opens with next" 
     expect tab.texts(css(".vacancies .count")) == ["Free on 3 of 3", "Free on 3 of 3"]
 
     tab.click(save_change)
-    expect tab.address() == "/series/{scene.id}" and tab.is_visible("Your change is saved.")
-    expect tab.is_visible("Tuesdays, 11:00 AM – 12:00 PM · 6 people · Organized by ann")
+    expect tab.address() == "/series/{scene.sync}" and tab.is_visible("Your change is saved.")
+    expect tab.is_visible("Tuesdays, 11:00 AM – 12:00 PM · 6 people · Organized by Ann Lee")
     expect tiles(tab) == "Cedar, Atrium, Cedar, Cedar, Cedar"
     expect tab.texts(css(".own")) == ["10:30 AM – 11:30 AM", "10:30 AM – 11:30 AM"]
     if each(true, false) { tab.click("Change") } else { tab.back() }
@@ -73,7 +65,7 @@ test "a new time is saved from its From on, and is what Change opens with next" 
 
 test "a date that would lose its room is named beside Save" {
   play(() => {
-    tab = open_change(office())
+    tab = crowded_office().open_change()
     review(tab, [("Head count", "9")])
     expect tab.is_visible("Your usual room is Atrium")
     expect tiles(tab) == "Atrium, Atrium, No room, Atrium, No room"
@@ -91,8 +83,8 @@ test "a date that would lose its room is named beside Save" {
 
 test "a smaller meeting keeps the rooms that are still in use" {
   play(() => {
-    scene = office()
-    tab = open_change(scene)
+    scene = crowded_office()
+    tab = scene.open_change()
     review(tab, [("Head count", "4")])
     expect tiles(tab) == "Cedar, Atrium, Nook, Cedar, Cedar"
     retire(scene.admin, "Cedar")
@@ -104,17 +96,17 @@ test "a smaller meeting keeps the rooms that are still in use" {
 
 test "a given-back date is shown as that, and can be booked at the new time afterwards" {
   play(() => {
-    (scene, (mia, _)) = (office(), invited("mia", :staff))
-    mia.send(giving_back(mia, scene.id, day("2027-03-23")))
-    tab = open_change(scene)
+    scene = crowded_office()
+    scene.mia.send(giving_back(scene.mia, scene.sync, day("2027-03-23")))
+    tab = scene.open_change()
     review(tab, [("From", "2027-03-23"), ("Until", "2027-03-23")])
     expect tab.is_visible("All of those dates are given back") and tab.is_disabled(save_change)
 
     review(tab, [("Starts", "2:00 PM"), ("From", "2027-03-02"), ("Until", "2027-03-31")])
-    expect tiles(tab) == "Cedar, Cedar, Cedar, Given back, Cedar" and fates(tab)[3] == "by mia"
+    expect tiles(tab) == "Cedar, Cedar, Cedar, Given back, Cedar" and fates(tab)[3] == "by Mia Park"
     expect tab.texts(css(".tally li")) == ["4 in Cedar", "1 given back"]
     tab.click(save_change)
-    expect tab.is_visible("by mia")
+    expect tab.is_visible("by Mia Park")
     tab.click("Book Cedar on Tue, Mar 23")
     tab.visit("/schedule?date=2027-03-23")
     expect tab.texts(css(".agenda .when")) == ["2:00 PM – 3:00 PM"]
@@ -123,7 +115,7 @@ test "a given-back date is shown as that, and can be booked at the new time afte
 
 test "another weekday shows the new dates among the dropped ones" {
   play(() => {
-    tab = open_change(office())
+    tab = crowded_office().open_change()
     tab.click("Thu")
     review(tab, [("From", "2027-03-10"), ("Until", "2027-03-25")])
     expect days(tab) == "Mar 11, Mar 16, Mar 18, Mar 23, Mar 25, Mar 30"
@@ -137,42 +129,42 @@ test "another weekday shows the new dates among the dropped ones" {
 
 test "a change that has gone stale is shown again, each time, before it's saved" {
   play(() => {
-    scene = office()
-    tab = open_change(scene)
+    scene = crowded_office()
+    tab = scene.open_change()
     review(tab, eleven_from_the_16th)
-    _ = book(joined("bo"), "Demo", Request {
+    _ = book(scene.bo, "Demo", Request {
       ..tuesdays("2027-03-23", "2027-03-23"),
       slot: Slot { start: 690, end: 750 },
     })
 
     tab.double_click(save_change)
-    expect outline(scene.ann, scene.id) == "Cedar Atrium - Cedar Cedar"
+    expect outline(scene.ann, scene.sync) == "Cedar Atrium - Cedar Cedar"
     expect tab.is_focused(css("#stale")) and tab.has_text(css("#stale"), "3 dates are different.")
     expect tab.is_visible("Your usual room is Atrium") and tiles(tab) == "Atrium, Atrium, Atrium"
 
-    second = open_change(scene)
+    second = scene.open_change()
     review(second, [("Until", "2027-04-06")])
     second.click(save_change)
     wait(2s)
     tab.click(save_change)
-    expect outline(scene.ann, scene.id) == "Cedar Atrium - Cedar Cedar Cedar"
+    expect outline(scene.ann, scene.sync) == "Cedar Atrium - Cedar Cedar Cedar"
     expect tiles(tab) == "Atrium, Atrium, Atrium, Dropped"
       and tab.has_text(css("#stale"), "1 date is different.")
     expect tab.texts(css(".tile:has(mark) .leaf")) == ["Apr 6"]
 
     wait(2s)
     tab.click(save_change)
-    expect outline(scene.ann, scene.id) == "Cedar Atrium Atrium Atrium Atrium"
+    expect outline(scene.ann, scene.sync) == "Cedar Atrium Atrium Atrium Atrium"
   })
 }
 
 test "only its organizer has a Change button, or can open that screen" {
   play(() => {
-    scene = office()
-    for other in [joined("bo"), invited("mia", :staff).0] {
-      tab = other.open_tab("/series/{scene.id}")
-      expect tab.title() == "Sync" and not tab.is_visible("Change")
-      tab.visit("/series/{scene.id}/change")
+    scene = crowded_office()
+    for other in [scene.bo, scene.mia] {
+      tab = other.open_tab("/series/{scene.sync}")
+      expect tab.title() == "Design sync" and not tab.is_visible("Change")
+      tab.visit("/series/{scene.sync}/change")
       expect tab.is_visible("That isn't your series.")
     }
   })
@@ -180,8 +172,8 @@ test "only its organizer has a Change button, or can open that screen" {
 
 test "a From before tomorrow is refused, on saving too" {
   play(() => {
-    scene = office()
-    tab = open_change(scene)
+    scene = crowded_office()
+    tab = scene.open_change()
     review(tab, [("From", "2027-03-01")])
     expect tab.texts(css(".field-error")) == ["A change can't start before tomorrow."]
     review(tab, [("From", "2027-03-02"), ("Head count", "9")])
@@ -190,10 +182,10 @@ test "a From before tomorrow is refused, on saving too" {
     expect notices_in(tab) == ""
     tab.click(save_change)
     expect tab.is_visible("From: A change can't start before tomorrow.")
-    expect outline(scene.ann, scene.id) == "Cedar Atrium - Cedar Cedar"
+    expect outline(scene.ann, scene.sync) == "Cedar Atrium - Cedar Cedar"
     review(tab, [("From", "2027-03-03")])
     expect not tab.has_text(css("body"), "before tomorrow")
     tab.click(save_change)
-    expect outline(scene.ann, scene.id) == "Cedar Atrium - Atrium -"
+    expect outline(scene.ann, scene.sync) == "Cedar Atrium - Atrium -"
   })
 }

@@ -5,10 +5,9 @@ import ../share/slots { day }
 import ./account { joined }
 import ./helpers/accounts { invited }
 import ./helpers/bookings { book, giving_back, outline, plan_for, rooms_in }
+import ./helpers/offices { crowd_tuesdays, furnish }
 import ./main { play }
 import ./office
-import ./plans { crowd_tuesdays }
-import ./rooms { furnish }
 import ./series
 
 with scenarios

@@ -7,8 +7,9 @@ import ../share/room_details { RoomDetails }
 import ../share/slots { day, hours }
 import ./changes
 import ./helpers/bookings { book, giving_back, outline, retire, rooms_in }
+import ./helpers/offices { furnish }
 import ./main { play }
-import ./rooms { furnish }
+import ./rooms
 import ./series
 
 type Week = Int where 0 <= it <= 4

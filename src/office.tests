@@ -6,11 +6,11 @@ import ../share/slots { day }
 import ./account { joined }
 import ./helpers/accounts { signed_in }
 import ./helpers/bookings { book }
+import ./helpers/offices { furnish, quiet_office }
 import ./helpers/screens { sign_in_by_form }
 import ./main { play }
-import ./rooms { furnish }
+import ./rooms
 import ./series
-import ./team { team }
 
 test "a manager finds the office's time zone, and its clock and date follow"
     with scenarios, test_tabs {
@@ -33,7 +33,7 @@ fn offers_for(tab: BrowserTab, typed: Str) -> List<Text> {
 test "the time zone's box offers no offsets, ignores extra spaces, and says what to type"
     with scenarios, test_tabs {
   play(() => {
-    tab = team().mia.open_tab("/rooms")
+    tab = quiet_office().mia.open_tab("/rooms")
     tab.click("Set time zone")
     for typed in ["GMT-5", "GMT+2", "Boston"] {
       expect offers_for(tab, typed) == []

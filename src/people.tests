@@ -4,10 +4,10 @@ import server/scenarios { anonymous, checkpoint, stored_rows }
 import ../share/requests { tuesdays }
 import ./helpers/accounts { id_of, invited, mailed_code, signed_in }
 import ./helpers/bookings { book, outline }
+import ./helpers/offices { furnish }
 import ./main { play }
 import ./people
 import ./reset
-import ./rooms { furnish }
 import ./series
 
 test "an admin invites someone as staff, demotes them, and disables them"

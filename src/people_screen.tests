@@ -2,17 +2,17 @@
 import test_tabs { BrowserTab, css }
 import server/scenarios
 import ./helpers/accounts { id_of, signed_in }
+import ./helpers/offices { Office, quiet_office }
 import ./main { play }
 import ./people
 import ./roles { Role }
-import ./team { Team, team }
 
 with scenarios, test_tabs
 
 // Mia has invited Di, and disabled Bo.
-fn open_people(office: Team) -> BrowserTab {
+fn open_people(office: Office) -> BrowserTab {
   office.mia.send(Server.people.invite("Di Fox", "di@example.com", :member))
-  _ = office.mia.send(Server.people.set_disabled(office.bo_id, true))
+  _ = office.mia.send(Server.people.set_disabled(id_of(office.mia, "bo"), true))
   office.mia.open_tab("/people")
 }
 
@@ -28,7 +28,7 @@ fn search(tab: BrowserTab, typed: Str) -> Text {
 
 test "people are found by their name, address, role and marks" {
   play(() => {
-    tab = open_people(team())
+    tab = open_people(quiet_office())
     expect search(tab, "office MANAGER") == "mia" and search(tab, "Employee") == "ann bo di"
     expect search(tab, "invited") == "di" and search(tab, "disabled") == "bo"
     expect search(tab, "admin") == "admin"
@@ -55,7 +55,7 @@ fn shown_rows(tab: BrowserTab) -> List<List<Text>> {
 test "a search finds just the rows that show each of its words" {
   set_time_limit(3m)
   play(() => {
-    (office, admin) = (team(), signed_in("admin"))
+    (office, admin) = (quiet_office(), signed_in("admin"))
     admin.send(Server.people.invite("Cy Young", "cy@example.com", :staff))
     _ = admin.send(Server.people.set_disabled(id_of(admin, "cy"), true))
     tab = open_people(office)
@@ -63,7 +63,7 @@ test "a search finds just the rows that show each of its words" {
     expect rows[3].join(" ") == "cy young cy@example.com office manager invited disabled"
 
     hidden: List<Text> =
-      Role.all.map(it => Text(it.name)) + ["true", "false", "change", office.bo_id]
+      Role.all.map(it => Text(it.name)) + ["true", "false", "change", id_of(office.mia, "bo")]
     var searches = Set.of(hidden)
     for row in rows {
       for i, word in row {
@@ -91,7 +91,7 @@ test "a search finds just the rows that show each of its words" {
 
 test "sorting by role goes from employees up to admins" {
   play(() => {
-    tab = open_people(team())
+    tab = open_people(quiet_office())
     tab.click("Role")
     expect listed(tab) == "ann bo di mia admin"
   })

@@ -4,10 +4,9 @@ import server/scenarios { TestClient, move_clock, wait }
 import ../share/requests { tuesdays }
 import ./account { joined }
 import ./helpers/bookings { book }
+import ./helpers/offices { crowd_tuesdays, furnish }
 import ./helpers/screens { hide_name, notices_in, request_in, sign_in_by_form, sign_out, tiles }
 import ./main { play }
-import ./plans { crowd_tuesdays }
-import ./rooms { furnish }
 import ./series
 
 with scenarios, test_tabs

@@ -5,10 +5,9 @@ import ../share/requests { tuesdays }
 import ./account { joined }
 import ./dates
 import ./helpers/bookings { book }
+import ./helpers/offices { crowd_tuesdays, furnish }
 import ./helpers/screens { ask, hide_name, tiles }
 import ./main { play }
-import ./plans { crowd_tuesdays }
-import ./rooms { furnish }
 import ./series
 
 with scenarios, test_tabs

@@ -3,10 +3,9 @@ import test_tabs { BrowserTab, css }
 import server/scenarios { move_clock, wait }
 import ../share/requests { Request, tuesdays }
 import ./helpers/bookings { book }
+import ./helpers/offices { crowd_tuesdays, furnish }
 import ./helpers/screens { hide_name, notices_in, request_in, save_button }
 import ./main { play }
-import ./plans { crowd_tuesdays }
-import ./rooms { furnish }
 
 with scenarios, test_tabs
 

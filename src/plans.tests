@@ -7,17 +7,11 @@ import ../share/slots { hours }
 import ./account { joined }
 import ./helpers/accounts { signed_in }
 import ./helpers/bookings { book, plan_for, rooms_in, titled }
+import ./helpers/offices { crowd_tuesdays, furnish }
 import ./main { play }
-import ./rooms { furnish }
+import ./rooms
 
 with scenarios
-
-// Takes Cedar on March 9, and both Cedar and the Atrium on the 16th, and the Atrium on the 30th.
-pub fn crowd_tuesdays(organizer: TestClient) {
-  _ = book(organizer, "Hiring", tuesdays("2027-03-09", "2027-03-16"))
-  _ = book(organizer, "Board", tuesdays("2027-03-16", "2027-03-16", 15))
-  _ = book(organizer, "Audit", tuesdays("2027-03-30", "2027-03-30", 15))
-}
 
 test "a plan works around what's booked, at that time alone" {
   play(() => {

@@ -1,20 +1,12 @@
 import test_tabs { css }
-import server/scenarios { TestClient, anonymous, wait }
+import server/scenarios { anonymous, wait }
 import ../share/requests { Request, tuesdays }
 import ./account { joined }
 import ./helpers/accounts { signed_in }
 import ./helpers/bookings { book, outline, plan_for, titled }
+import ./helpers/offices { furnish }
 import ./main { play }
 import ./plans
-
-// Lists three rooms, whose order by size isn't their order by name or by age. Returns the admin.
-pub fn furnish() -> TestClient {
-  admin = signed_in("admin")
-  admin.send(Server.rooms.add(RoomDetails { name: "Cedar", seats: 8 }))
-  admin.send(Server.rooms.add(RoomDetails { name: "Atrium", seats: 20 }))
-  admin.send(Server.rooms.add(RoomDetails { name: "Nook", seats: 4 }))
-  admin
-}
 
 test "a manager adds a room, and is told of each mistake" with scenarios, test_tabs {
   play(() => {

@@ -5,9 +5,9 @@ import server/scenarios { TestClient }
 import ../share/room_details { RoomDetails, RoomName, RoomNote }
 import ./helpers/accounts { signed_in }
 import ./helpers/bookings { retire }
+import ./helpers/offices { quiet_office }
 import ./main { play }
 import ./rooms
-import ./team { team }
 
 with scenarios, test_tabs
 
@@ -29,7 +29,7 @@ fn expect_to_read(tab: BrowserTab, note: Str) {
 test "everyone can read the whole of a room's location and equipment" {
   set_time_limit(2m)
   play(() => {
-    office = team()
+    office = quiet_office()
     tab = each(office.ann, office.mia).open_tab("/rooms")
     for note in [directions, RoomNote("W".repeat(120))] {
       describe_cedar(office.mia, note)

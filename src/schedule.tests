@@ -4,8 +4,8 @@ import ../share/requests { Request, tuesdays }
 import ../share/slots { hours }
 import ./account { joined }
 import ./helpers/bookings { book, giving_back }
+import ./helpers/offices { furnish }
 import ./main { play }
-import ./rooms { furnish }
 
 // Reads the hours that an element covers off the drawing, given the first and last that it shows.
 fn hours_drawn(tab: BrowserTab, target: Str, first: F64, last: F64) -> Text {

@@ -2,52 +2,14 @@
 import calls { Edit }
 import server/scenarios { TestClient, anonymous, move_clock }
 import ../share/heading { Heading, Title }
-import ../share/requests { Request, tuesdays }
 import ../share/slots { day, hours }
-import ./account { UserName }
 import ./changes
-import ./helpers/accounts { invited }
-import ./helpers/bookings { asking, book, giving_back, half_past_ten, once }
+import ./helpers/bookings { asking, book, giving_back, once }
+import ./helpers/offices { Office, varied_office }
 import ./main { play }
 import ./office
-import ./roles { Role }
-import ./rooms { furnish }
 
 with scenarios
-
-// Ann and Bo are employees, and Mia is an office manager. `budget` and `sync` are series' ids.
-pub data Firm {
-  ann: TestClient,
-  bo: TestClient,
-  mia: TestClient,
-  bo_id: Text,
-  budget: Text,
-  sync: Text,
-}
-
-pub fn hire(login: Str, name: UserName, role: Role) -> (TestClient, Text) {
-  (person, id) = invited(login, role)
-  _ = person.send(Server.account.rename(Edit.of(person.send(Server.account.my_name()), name)))
-  (person, id)
-}
-
-pub fn firm() -> Firm {
-  _ = furnish()
-  (ann, _) = hire("ann", "Ann Lee", :member)
-  (bo, bo_id) = hire("bo", "Bo Chan", :member)
-  (mia, _) = hire("mia", "Mia Park", :staff)
-  _ = book(bo, "All hands", once("2027-03-09", hours(10, 11), 15))
-  budget = book(bo, "Budget", once("2027-03-09", hours(10, 11), 6))
-  sync = book(ann, "Design sync", Request { ..tuesdays(), slot: half_past_ten })
-  _ = book(bo, "design review", Request {
-    ..tuesdays(head_count: 4),
-    weekday: 1,
-    slot: hours(14, 15),
-  })
-
-  _ = book(mia, "Annual planning", once("2027-03-05", hours(9, 12), 12))
-  Firm { ann, bo, mia, bo_id, budget, sync }
-}
 
 fn titles(viewer: TestClient, typed: SearchText) -> List<Text> {
   viewer.send(Server.search.find(typed)).listed.map(it => it.title)
@@ -63,7 +25,7 @@ fn next_dates(viewer: TestClient, typed: SearchText) -> List<Text> {
 
 test "every word has to be in the name or the organizer's, and stands for itself" {
   play(() => {
-    bo = firm().bo
+    bo = varied_office().bo
     expect titles(bo, "DESIGN") == ["design review", "Design sync"]
     expect titles(bo, "ann") == ["Annual planning", "Design sync"]
     for typed in ["sync lee", "  lee   des ", "sync\u{A0}lee", "SYNC sync"] {
@@ -86,7 +48,7 @@ test "every word has to be in the name or the organizer's, and stands for itself
 
 test "a visitor can't search, and nobody can with over 100 characters" {
   play(() => {
-    bo = firm().bo
+    bo = varied_office().bo
     expect anonymous().send(Server.search.find("sync")) fails e and e.kind is :signed_out
     expect titles(bo, SearchText("é".repeat(100))).is_empty()
     expect SearchText.of("e".repeat(101)) is none
@@ -95,7 +57,7 @@ test "a visitor can't search, and nobody can with over 100 characters" {
 
 test "a date is the next one until it's over" {
   play(() => {
-    ann = firm().ann
+    ann = varied_office().ann
     move_clock(5h + 30m)
     expect next_dates(ann, "review") == ["2027-03-01 14:00-15:00 Nook"]
     move_clock(30m)
@@ -109,7 +71,7 @@ test "a date is the next one until it's over" {
 
 test "a date is over by the office's clock" {
   play(() => {
-    scene = firm()
+    scene = varied_office()
     _ = scene.mia.send(Server.office.set_time_zone(Edit<Text?>.of(none, "Asia/Tokyo")))
     expect next_dates(scene.ann, "review") == ["2027-03-08 14:00-15:00 Nook"]
   })
@@ -117,7 +79,7 @@ test "a date is over by the office's clock" {
 
 test "a changed series goes by its new name, and by each date's own time" {
   play(() => {
-    Firm { ann, sync, .. } = firm()
+    Office { ann, sync, .. } = varied_office()
     change = asking(slot: hours(11, 12), from: "2027-03-16")
     review = ann.send(Server.changes.preview(sync, change)).review
     expect ann.send(Server.changes.save(sync, change, review)) is :saved
@@ -136,7 +98,7 @@ test "a changed series goes by its new name, and by each date's own time" {
 
 test "series of one name are in order of next date, and then of start" {
   play(() => {
-    Firm { ann, mia, .. } = firm()
+    Office { ann, mia, .. } = varied_office()
     _ = book(ann, "budget", once("2027-03-04", hours(16, 17)))
     _ = book(mia, "BUDGET", once("2027-03-09", hours(8, 9)))
     expect titles(ann, "budget") == ["budget", "BUDGET", "Budget"]
@@ -145,7 +107,7 @@ test "series of one name are in order of next date, and then of start" {
 
 test "only the first 20 are listed, and only those with a next date are counted" {
   play(() => {
-    ann = firm().ann
+    ann = varied_office().ann
     ids = List.filled_by(25, i => {
       book(
         ann,
@@ -164,7 +126,7 @@ test "only the first 20 are listed, and only those with a next date are counted"
 
 test "for everyone but its organizer, a private series is found and ordered as Private meeting" {
   play(() => {
-    Firm { ann, bo, mia, .. } = firm()
+    Office { ann, bo, mia, .. } = varied_office()
     _ = book(ann, "Appraisals", once("2027-03-03", hours(9, 10)), is_private: true)
     expect titles(ann, "lee") == ["Appraisals", "Design sync"]
     expect titles(ann, "apprais") == ["Appraisals"] and titles(ann, "private").is_empty()

@@ -9,8 +9,9 @@ import ./changes
 import ./dates
 import ./helpers/accounts { signed_in }
 import ./helpers/bookings { book, giving_back, plan_for }
+import ./helpers/offices { varied_office }
 import ./main { play }
-import ./search { Match, firm }
+import ./search { Match }
 import ./series
 
 with scenarios
@@ -117,7 +118,7 @@ test "a search finds what going through every series' page would" (
 ) {
   set_time_limit(2m)
   play(() => {
-    _ = firm()
+    _ = varied_office()
     var world = World { people: sign_everyone_in(), series: [] }
     for i, person in copy world.people {
       for shown in person.send(Server.series.mine()) { world.series.push((shown.id, u8(i))) }

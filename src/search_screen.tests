@@ -4,13 +4,14 @@ import server/scenarios { becomes_true, move_clock, wait }
 import ../share/heading { Title }
 import ../share/slots { Slot, day, hours }
 import ./dates
+import ./helpers/accounts { id_of }
 import ./helpers/bookings { book, giving_back, once }
+import ./helpers/offices { Office, varied_office }
 import ./helpers/screens {
   eleven_from_the_16th, notices_in, request_in, review, save_change, sign_in_by_form, sign_out,
 }
 import ./main { play }
 import ./people
-import ./search { Firm, firm }
 import ./series
 
 with scenarios, test_tabs
@@ -30,7 +31,7 @@ const both_designs: List<Text> = [
 
 test "results take the day's place, and Back returns to them" {
   play(() => {
-    scene = firm()
+    scene = varied_office()
     tab = scene.bo.open_tab("/schedule?date=2027-03-20")
     if each(true, false) { tab.resize(390, 800) }
     tab.type(box, "DESIGN")
@@ -52,7 +53,7 @@ test "results take the day's place, and Back returns to them" {
 
 test "the box says when nothing matches, and spaces alone show the day" {
   play(() => {
-    tab = firm().bo.open_tab("/schedule")
+    tab = varied_office().bo.open_tab("/schedule")
     tab.type(box, "  lee   des ")
     expect names(tab) == ["Design sync"] and tab.is_visible("1 meeting matches.")
     expect tab.value(box) == "  lee   des "
@@ -71,14 +72,15 @@ test "the box says when nothing matches, and spaces alone show the day" {
 
 test "results keep up with other people's changes" {
   play(() => {
-    Firm { ann, bo, mia, budget, sync, .. } = firm()
+    Office { ann, bo, mia, sync, .. } = varied_office()
     tab = mia.open_tab("/schedule")
     tab.type(box, "sync")
     ann.send(giving_back(ann, sync, day("2027-03-02")))
     next_week = "Design sync / Ann Lee / Tue, Mar 9, 2027 · 10:30 AM – 11:30 AM"
     expect becomes_true(3s, () => results(tab) == ["{next_week} / No room"])
 
-    bo.send(Server.dates.give_back_rest(budget))
+    budget = bo.send(Server.series.mine()).first_where(it => it.heading.title == "Budget")
+    bo.send(Server.dates.give_back_rest(budget?.id else panic("Bo has booked it")))
     offer = ann.send(Server.series.one(sync)).dates[1].offer else panic("Cedar is free")
     ann.send(Server.dates.book(sync, day("2027-03-09"), offer.id))
     expect becomes_true(3s, () => results(tab) == ["{next_week} / Cedar"])
@@ -89,7 +91,7 @@ test "results keep up with other people's changes" {
 
 test "results keep up with the clock" {
   play(() => {
-    tab = firm().bo.open_tab("/schedule")
+    tab = varied_office().bo.open_tab("/schedule")
     move_clock(5h + 59m)
     tab.type(box, "review")
     expect results(tab) == both_designs[..1]
@@ -100,8 +102,8 @@ test "results keep up with the clock" {
 
 test "a manager finds a leaver's series, and ends one" {
   play(() => {
-    scene = firm()
-    _ = scene.mia.send(Server.people.set_disabled(scene.bo_id, true))
+    scene = varied_office()
+    _ = scene.mia.send(Server.people.set_disabled(id_of(scene.mia, "bo"), true))
     tab = scene.mia.open_tab("/schedule")
     tab.type(box, "chan")
     expect names(tab) == ["All hands", "Budget", "design review"]
@@ -115,7 +117,7 @@ test "a manager finds a leaver's series, and ends one" {
 
 test "with more than 20 results, it says how many match in all" {
   play(() => {
-    ann = firm().ann
+    ann = varied_office().ann
     labs = List.filled_by(25, i => "Lab {(i + 1).zero_pad(2)}")
     for i, name in labs {
       _ = book(ann, Title(name), once("2027-03-03", Slot { start: i * 15, end: i * 15 + 15 }))
@@ -132,7 +134,7 @@ test "with more than 20 results, it says how many match in all" {
 
 test "the Schedule's link opens with no search, and Back still finds each earlier one" {
   play(() => {
-    tab = firm().bo.open_tab("/schedule")
+    tab = varied_office().bo.open_tab("/schedule")
     tab.type(box, "design")
     if each(true, false) { tab.click("Design sync") }
     tab.click("Schedule")
@@ -153,7 +155,7 @@ fn visit_a_result(tab: BrowserTab) {
 
 test "a search leaves an unsaved plan, an unsaved change and what's saved as they were" {
   play(() => {
-    Firm { ann, sync, .. } = firm()
+    Office { ann, sync, .. } = varied_office()
     saved = ann.send(Server.series.mine())
     tab = ann.open_tab("/series/{sync}/change")
     review(tab, eleven_from_the_16th)
@@ -175,7 +177,7 @@ test "a search leaves an unsaved plan, an unsaved change and what's saved as the
 
 test "whoever signs in next can't see a private name that was searched for" {
   play(() => {
-    ann = firm().ann
+    ann = varied_office().ann
     _ = book(ann, "Layoffs", once("2027-03-03", hours(9, 10)), is_private: true)
     tab = ann.open_tab("/schedule")
     tab.type(box, "Layoffs")
@@ -203,7 +205,7 @@ test "whoever signs in next can't see a private name that was searched for" {
 
 test "a search that's made offline shows no other search's results, and catches up" {
   play(() => {
-    tab = firm().bo.open_tab("/schedule")
+    tab = varied_office().bo.open_tab("/schedule")
     tab.type(box, "design")
     tab.set_network(:offline)
     tab.type(box, "annual")
@@ -216,7 +218,7 @@ test "a search that's made offline shows no other search's results, and catches 
 
 test "the box works on a device that can store nothing" {
   play(() => {
-    tab = firm().bo.open_tab("/schedule")
+    tab = varied_office().bo.open_tab("/schedule")
     tab.set_storage_full(true)
     tab.type(box, "design")
     tab.click("Design sync")

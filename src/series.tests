@@ -4,13 +4,12 @@ import server/scenarios { becomes_true, wait }
 import ../share/requests { tuesdays }
 import ../share/slots { day, hours }
 import ./account { joined }
-import ./changes { office }
 import ./helpers/accounts { signed_in }
 import ./helpers/bookings { asking, book, giving_back, outline, titled }
+import ./helpers/offices { crowd_tuesdays, crowded_office, furnish }
 import ./helpers/screens { hide_name, tiles }
 import ./main { play }
-import ./plans { crowd_tuesdays }
-import ./rooms { furnish }
+import ./rooms
 
 with scenarios, test_tabs
 
@@ -193,12 +192,12 @@ test "a private series stays private when it's renamed" {
 
 test "after a change, each date shows its own weekday, time and head count" {
   play(() => {
-    scene = office()
+    scene = crowded_office()
     scene.save(asking(slot: hours(11, 12), from: "2027-03-09"))
     scene.save(asking(slot: hours(11, 12), head_count: 9, from: "2027-03-16"))
     scene.save(asking(weekday: 4, slot: hours(11, 12), head_count: 9, from: "2027-03-24"))
-    tab = scene.ann.open_tab("/series/{scene.id}")
-    expect tab.is_visible("Thursdays, 11:00 AM – 12:00 PM · 9 people · Organized by ann")
+    tab = scene.ann.open_tab("/series/{scene.sync}")
+    expect tab.is_visible("Thursdays, 11:00 AM – 12:00 PM · 9 people · Organized by Ann Lee")
     expect tab.texts(css("dd")) == ["Atrium", "Mar 2, 2027", "Mar 25, 2027"]
     expect tab.texts(css(".own"))
       == ["Tuesday · 10:30 AM – 11:30 AM · 6 people", "Tuesday · 6 people", "Tuesday", "Tuesday"]
@@ -216,9 +215,9 @@ test "after a change, each date shows its own weekday, time and head count" {
 
 test "dates show their years if the series spans several" {
   play(() => {
-    scene = office()
+    scene = crowded_office()
     scene.save(asking(weekday: 4, from: "2028-03-01", until: "2028-03-02"))
-    tab = scene.ann.open_tab("/series/{scene.id}")
+    tab = scene.ann.open_tab("/series/{scene.sync}")
     expect tab.texts(css(".leaf"))[4..] == ["Mar 30 2027", "Mar 2 2028"]
     tab.click("Give back Thu, Mar 2, 2028")
     expect tab.is_visible("Give back Cedar on Thu, Mar 2, 2028?")

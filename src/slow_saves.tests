@@ -3,10 +3,10 @@ import test_tabs { BrowserTab, css }
 import server/scenarios { wait }
 import ../share/slots { hours }
 import ./helpers/bookings { book, half_past_ten, once, retire }
+import ./helpers/offices { Office, quiet_office }
 import ./helpers/screens { save_button, sign_in_by_form, tiles }
 import ./main { play }
 import ./series
-import ./team { Team, team }
 
 with scenarios, test_tabs
 
@@ -27,11 +27,11 @@ fn review_move(tab: BrowserTab) {
 
 fn times(count: Size, room: Text) -> Text { List.filled(count, room).join(", ") }
 
-fn take_nook(office: Team) {
+fn take_nook(office: Office) {
   _ = book(office.bo, "Call", once("2027-03-08", hours(10, 11), 4))
 }
 
-fn take_cedar(office: Team) {
+fn take_cedar(office: Office) {
   _ = book(office.bo, "Demo", once("2027-03-16", hours(13, 14), 6))
 }
 
@@ -47,7 +47,7 @@ const about_sync = "Nothing was saved. “Design sync” hasn't changed. Review 
 
 test "a plan that turns out stale says so on the Schedule, and links to the new one" {
   play(() => {
-    office = team()
+    office = quiet_office()
     tab = office.ann.open_tab("/plan")
     plan_retro(tab)
     take_nook(office)
@@ -68,7 +68,7 @@ test "a plan that turns out stale says so on the Schedule, and links to the new 
 
 test "a change that turns out stale says so on Rooms, and links to the new review" {
   play(() => {
-    office = team()
+    office = quiet_office()
     tab = office.ann.open_tab("/")
     review_move(tab)
     take_cedar(office)
@@ -86,7 +86,7 @@ test "a change that turns out stale says so on Rooms, and links to the new revie
 
 test "whoever stays on Plan gets just the notice above the new plan" {
   play(() => {
-    office = team()
+    office = quiet_office()
     tab = office.ann.open_tab("/plan")
     plan_retro(tab)
     take_nook(office)
@@ -100,7 +100,7 @@ test "whoever stays on Plan gets just the notice above the new plan" {
 
 test "a plan that's saved says so on the Schedule" {
   play(() => {
-    tab = team().ann.open_tab("/plan")
+    tab = quiet_office().ann.open_tab("/plan")
     plan_retro(tab)
     save_slowly(tab)
     tab.click("Schedule")
@@ -112,7 +112,7 @@ test "a plan that's saved says so on the Schedule" {
 
 test "a save that can't reach the server says that nothing was saved, once one has moved on" {
   play(() => {
-    tab = team().ann.open_tab("/plan")
+    tab = quiet_office().ann.open_tab("/plan")
     plan_retro(tab)
     tab.set_network(:offline)
     tab.click(css(save_button))
@@ -128,7 +128,7 @@ test "a save that can't reach the server says that nothing was saved, once one h
 }
 
 // Ann is on the Schedule, and neither her plan nor her change was saved.
-fn miss_both(office: Team) -> BrowserTab {
+fn miss_both(office: Office) -> BrowserTab {
   tab = office.ann.open_tab("/plan")
   plan_retro(tab)
   take_nook(office)
@@ -146,7 +146,7 @@ fn miss_both(office: Team) -> BrowserTab {
 
 test "each message stays until it's dismissed, or its own screen is opened by any route" {
   play(() => {
-    office = team()
+    office = quiet_office()
     tab = miss_both(office)
     _ = book(office.ann, "Standup", once("2027-03-10", hours(9, 10)))
     for link in ["Meetings", "Dates of Standup", "Change"] { tab.click(link) }
@@ -164,7 +164,7 @@ test "each message stays until it's dismissed, or its own screen is opened by an
 
 test "the messages name meetings, so they're hidden with the session, and from the next person" {
   play(() => {
-    office = team()
+    office = quiet_office()
     tab = miss_both(office)
     expect office.ann.post("/_calls/sign_out", "").status() == 204
     tab.hide()
@@ -180,7 +180,7 @@ test "the messages name meetings, so they're hidden with the session, and from t
 
 test "a message is in sight on a screen that's scrolled down" {
   play(() => {
-    tab = miss_both(team())
+    tab = miss_both(quiet_office())
     tab.resize(each(360, 1280), 400)
     tab.scroll_by(css("h1"), 0.0, 2000.0)
     wait(1s)
@@ -212,7 +212,7 @@ fn make_move(tab: BrowserTab, move: Move) {
 }
 
 fn expect_to_be_told(is_change: Bool, fate: Fate, moves: [Move]) {
-  office = team()
+  office = quiet_office()
   tab = office.ann.open_tab("/")
   for link in ["Schedule", "Meetings", "Plan"] { tab.click(link) }  // so that Back stays in the app
   if is_change { review_move(tab) } else { plan_retro(tab) }

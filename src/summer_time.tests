@@ -9,9 +9,10 @@ import ../share/slots { Slot, day, hours }
 import ./dates
 import ./helpers/accounts { signed_in }
 import ./helpers/bookings { book, outline, plan_for, rooms_in }
+import ./helpers/offices { furnish }
 import ./main { play }
 import ./office
-import ./rooms { furnish }
+import ./rooms
 import ./schedule
 import ./series
 

@@ -3,10 +3,9 @@ import test_tabs { BrowserTab, css }
 import server/scenarios { wait }
 import ../share/requests { tuesdays }
 import ./helpers/bookings { book }
+import ./helpers/offices { furnish, quiet_office }
 import ./helpers/screens { hide_name }
 import ./main { play }
-import ./rooms { furnish }
-import ./team { team }
 
 with scenarios, test_tabs
 
@@ -14,7 +13,7 @@ fn headings(tab: BrowserTab) -> List<Text> { tab.texts(css("h1")) }
 
 test "a private series' name heads its screens, but isn't their title" {
   play(() => {
-    tab = team().ann.open_tab("/plan")
+    tab = quiet_office().ann.open_tab("/plan")
     tab.click("Find rooms")
     tab.type("Name of the meeting", "Layoffs list")
     tab.click(hide_name)
@@ -27,7 +26,7 @@ test "a private series' name heads its screens, but isn't their title" {
 
 test "a name that's hidden as it's given is never the title" {
   play(() => {
-    office = team()
+    office = quiet_office()
     tab = office.ann.open_tab("/series/{office.sync}/change")
     expect tab.title() == "Change Design sync"
     tab.click("Discard")

@@ -4,10 +4,9 @@ import server/scenarios
 import ../share/requests { tuesdays }
 import ../share/room_details { Seats }
 import ./helpers/bookings { book }
+import ./helpers/offices { crowd_tuesdays, furnish }
 import ./helpers/screens { ask }
 import ./main { play }
-import ./plans { crowd_tuesdays }
-import ./rooms { furnish }
 
 with scenarios, test_tabs
 
