@@ -2,13 +2,14 @@
 import test_tabs { BrowserTab, css }
 import server/scenarios { move_clock, wait }
 import ../share/requests { Request, tuesdays }
-import ../share/slots { Slot, day }
+import ../share/slots { Slot, day, hours }
 import ./helpers/bookings { book, giving_back, outline, retire }
-import ./helpers/offices { crowded_office }
+import ./helpers/offices { Office, crowded_office, quiet_office }
 import ./helpers/screens {
   eleven_from_the_16th, notices_in, request_in, review, save_change, tiles,
 }
 import ./main { play }
+import ./series
 
 with scenarios, test_tabs
 
@@ -187,5 +188,53 @@ test "a From before tomorrow is refused, on saving too" {
     expect not tab.has_text(css("body"), "before tomorrow")
     tab.click(save_change)
     expect outline(scene.ann, scene.sync) == "Cedar Atrium - Atrium -"
+  })
+}
+
+// Bo takes both Cedar and the Atrium at 13:00 on March 9 and 16.
+fn take_afternoons(office: Office) {
+  afternoons = Request { ..tuesdays("2027-03-09", "2027-03-16"), slot: hours(13, 14) }
+  _ = (book(office.bo, "Hiring", afternoons), book(office.bo, "Board", afternoons))
+}
+
+test "several dates that would lose their rooms are named, and are saved as left over" {
+  play(() => {
+    office = quiet_office()
+    take_afternoons(office)
+    tab = office.open_change()
+    review(tab, [("Starts", "1:00 PM"), ("From", "2027-03-02")])
+    expect tiles(tab) == "Cedar, No room, No room, Cedar, Cedar"
+    expect tab.texts(css("form #losing")) == ["Mar 9 and Mar 16 would lose their rooms."]
+
+    tab.click(save_change)
+    expect tab.title() == "Design sync" and tiles(tab) == "Cedar, No room, No room, Cedar, Cedar"
+    expect tab.is_visible("Tuesdays, 1:00 PM – 2:00 PM · 6 people · Organized by Ann Lee")
+    expect office.ann.send(Server.series.one(office.sync)).dates.all(it => it.slot == hours(13, 14))
+  })
+}
+
+test "a change that has no room on any date shows Save, and says why it can't be pressed" {
+  play(() => {
+    office = quiet_office()
+    take_afternoons(office)
+    tab = office.open_change()
+    review(tab, [("Starts", "1:00 PM"), ("From", "2027-03-09"), ("Until", "2027-03-16")])
+    expect tab.texts(css("#plan")) == ["No room is free at that time"]
+    expect tab.is_visible(save_change) and tab.is_disabled(save_change)
+    expect tab.texts(css(".review form > .row + p"))
+      == ["A change needs a room on at least one date."]
+  })
+}
+
+test "a shorter run says who gave each date back, and what each dropped date had" {
+  play(() => {
+    office = quiet_office()
+    Office { ann, mia, sync, .. } = office
+    for date in ["2027-03-09", "2027-03-30"] { ann.send(giving_back(ann, sync, day(date))) }
+    mia.send(giving_back(mia, sync, day("2027-03-16")))
+    tab = office.open_change()
+    review(tab, [("Until", "2027-03-16")])
+    expect tiles(tab) == "Cedar, Given back, Given back, Dropped, Dropped"
+    expect fates(tab) == ["Unchanged", "by you", "by Mia Park", "Frees Cedar", "Was given back"]
   })
 }

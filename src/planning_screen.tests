@@ -5,7 +5,7 @@ import ../share/requests { tuesdays }
 import ./account { joined }
 import ./dates
 import ./helpers/bookings { book }
-import ./helpers/offices { crowd_tuesdays, furnish }
+import ./helpers/offices { crowd_tuesdays, furnish, quiet_office }
 import ./helpers/screens { ask, hide_name, tiles }
 import ./main { play }
 import ./series
@@ -256,5 +256,18 @@ test "on a phone, messages stay clear of the navigation" {
     tab.click("Give it back")
     wait(6s)
     expect not tab.bounding_box(css("#notices")).overlaps(navigation)
+  })
+}
+
+test "a meeting that starts in the day's last quarter of an hour ends at midnight" {
+  play(() => {
+    tab = quiet_office().ann.open_tab("/plan")
+    tab.type("Starts", "11:45 PM")
+    expect tab.texts(css("option:checked")) == ["11:45 PM", "12:00 AM"]
+    tab.click("Find rooms")
+    tab.type("Name of the meeting", "Late")
+    tab.click("Save and book 12 dates")
+    expect tab.title() == "Late" and tiles(tab) == List.filled(12, Text("Nook")).join(", ")
+    expect tab.is_visible("Mondays, 11:45 PM – 12:00 AM · 4 people · Organized by Ann Lee")
   })
 }

@@ -4,7 +4,7 @@ import ../share/requests { Request, tuesdays }
 import ../share/slots { hours }
 import ./account { joined }
 import ./helpers/bookings { book, giving_back }
-import ./helpers/offices { furnish }
+import ./helpers/offices { furnish, quiet_office }
 import ./main { play }
 
 // Reads the hours that an element covers off the drawing, given the first and last that it shows.
@@ -68,5 +68,17 @@ test "a retired room is on the schedule only while it has meetings" with scenari
     (monday, tuesday) = (Server.schedule.day(none), Server.schedule.day(slots.day("2027-03-02")))
     expect admin.send(monday).rooms.map(it => it.room.name) == ["Nook", "Atrium"]
     expect admin.send(tuesday).rooms.map(it => it.room.name) == ["Nook", "Atrium", "Cedar"]
+  })
+}
+
+test "a day that has passed can't be planned from, and Today comes back from it"
+    with scenarios, test_tabs {
+  play(() => {
+    tab = quiet_office().bo.open_tab("/schedule")
+    tab.click("Previous week")
+    expect tab.is_visible("Monday, February 22, 2027") and tab.is_visible("Nothing is booked.")
+    expect not tab.is_visible("Plan from here")
+    tab.click("Today")
+    expect tab.is_visible("Monday, March 1, 2027") and tab.is_visible("Plan from here")
   })
 }

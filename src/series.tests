@@ -6,7 +6,7 @@ import ../share/slots { day, hours }
 import ./account { joined }
 import ./helpers/accounts { signed_in }
 import ./helpers/bookings { asking, book, giving_back, outline, titled }
-import ./helpers/offices { crowd_tuesdays, crowded_office, furnish }
+import ./helpers/offices { crowd_tuesdays, crowded_office, furnish, quiet_office }
 import ./helpers/screens { hide_name, tiles }
 import ./main { play }
 import ./rooms
@@ -223,5 +223,32 @@ test "dates show their years if the series spans several" {
     expect tab.is_visible("Give back Cedar on Thu, Mar 2, 2028?")
     tab.click("Give it back")
     expect tab.is_visible("Book Cedar on Thu, Mar 2, 2028")
+  })
+}
+
+test "ending a series asks first, and then moves it to Finished" {
+  play(() => {
+    office = quiet_office()
+    tab = office.ann.open_tab("/series/{office.sync}")
+    tab.click("End series")
+    tab.click("Keep them")
+    expect tiles(tab) == "Cedar, Cedar, Cedar, Cedar, Cedar"
+    expect outline(office.ann, office.sync) == "Cedar Cedar Cedar Cedar Cedar"
+
+    tab.click("End series")
+    tab.click("Give them all back")
+    tab.click("Meetings")
+    expect tab.is_visible("You have no meetings to come.")
+    expect tab.is_visible("You have no current series.")
+    expect tab.texts(css("[role=tab]")) == ["Current (0)", "Finished (1)"]
+  })
+}
+
+test "an address that's no series' says so, and leads back to the start" {
+  play(() => {
+    tab = quiet_office().bo.open_tab("/series/nonsense")
+    expect tab.texts(css("h1")) == ["There's no such series."]
+    tab.click("Back to the start")
+    expect tab.texts(css("h1")) == ["Your meetings"]
   })
 }

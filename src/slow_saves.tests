@@ -84,6 +84,23 @@ test "a change that turns out stale says so on Rooms, and links to the new revie
   })
 }
 
+test "a change that turned out stale can be discarded, which leaves no message" {
+  play(() => {
+    office = quiet_office()
+    tab = office.ann.open_tab("/")
+    review_move(tab)
+    take_cedar(office)
+    save_slowly(tab)
+    tab.click("Rooms")
+    wait(5s)
+    tab.click(css("a", text: "Review the change"))
+    tab.click("Discard")
+    expect tab.address() == "/series/{office.sync}"
+    expect tab.is_visible("Tuesdays, 10:30 AM – 11:30 AM · 6 people · Organized by Ann Lee")
+    expect not tab.screen().contains("Nothing was saved")
+  })
+}
+
 test "whoever stays on Plan gets just the notice above the new plan" {
   play(() => {
     office = quiet_office()
