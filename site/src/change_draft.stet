@@ -1,7 +1,7 @@
 // All that an organizer has entered to change a series, or been shown for that, and hasn't saved.
 import ../../share/requests { Request }
 import ../../src/changes { ChangeProposal, Review }
-import ./plan_draft { Entries }
+import ./entries { Entries }
 
 // As in a PlanDraft, `number` keeps a late reply out of the wrong draft, and `proposal` isn't live.
 pub data ChangeDraft {

@@ -4,7 +4,7 @@ import ../../share/plan { RoomLabel }
 import ../../share/requests { Request }
 import ../../src/changes { ReplacedDate, Review }
 import ./date_tiles { DateKind, DateTile, DateTiles, Tally, kind_for }
-import ./plan_review { LeftOverNotice, PlanHeading }
+import ./review_parts { LeftOverNotice, ReviewHeading }
 import ./wording
 
 // What a change does to a date. One that's placed with no room is left over.
@@ -52,7 +52,7 @@ pub view ChangeReview(request: Request, review: Review, stale_review: Review?) {
   live updated = differing_dates(review, stale_review else review)
   live usual = review.plan.usual
 
-  <PlanHeading plan={review.plan} request={request}/>
+  <ReviewHeading plan={review.plan} request={request}/>
   <Tally kinds={@lines.map(it => kind_of(it.fate, @usual))} usual={@usual}/>
   <div class="fates">
     <DateTiles>

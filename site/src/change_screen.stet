@@ -10,8 +10,8 @@ import ./change_draft { ChangeDraft }
 import ./change_review { ChangeReview }
 import ./layout { Shell }
 import ./other_times { OtherTimesForChange }
-import ./plan_review { StaleNotice }
 import ./request_form { RequestForm }
+import ./review_parts { OutdatedNotice, StaleNotice }
 import ./unsaved { Unsaved }
 import ./vacancy_chart { VacancyChart }
 import ./wording
@@ -175,9 +175,7 @@ view SaveChangeForm(proposal: ChangeProposal, is_outdated: Bool, on.save) {
       </button>
     </div>
     if is_outdated {
-      <p role="status" class="warning">
-        "You've changed the request. Find rooms again before you save."
-      </p>
+      <OutdatedNotice/>
     } else if @plan.placed_count() == 0 {
       <p class="muted">"A change needs a room on at least one date."</p>
     }

@@ -1,16 +1,14 @@
 // A plan, as its organizer sees it before saving.
-import locale
 import ../../share/plan { Placement, Plan }
-import ../../share/requests { Request }
 import ../../src/plans { Proposal }
 import ./date_tiles { DateTile, DateTiles, Tally, kind_for }
-import ./wording
+import ./review_parts { LeftOverNotice, ReviewHeading }
 
 // `stale_plan` is the one that this has replaced, if any. The differences are marked.
 pub view PlanReview(proposal: Proposal, stale_plan: Plan?) {
   live plan = proposal.plan
 
-  <PlanHeading plan={@plan} request={proposal.request}/>
+  <ReviewHeading plan={@plan} request={proposal.request}/>
   <Tally kinds={@plan.placements.map(it => kind_for(it.room, @plan.usual))} usual={@plan.usual}/>
   <DateTiles>
     for placement in @plan.placements {
@@ -34,21 +32,6 @@ pub view PlanReview(proposal: Proposal, stale_plan: Plan?) {
   <LeftOverNotice plan={@plan}/>
 }
 
-pub view PlanHeading(plan: Plan, request: Request) {
-  <hgroup>
-    <h2 id="plan" tabindex="-1">
-      if plan.placements.is_empty() {
-        "All of those dates are given back"
-      } else if plan.placed_count() == 0 {
-        "No room is free at that time"
-      } else {
-        "Your usual room is {plan.usual.name}"
-      }
-    </h2>
-    <p>{wording.weekly(request)}</p>
-  </hgroup>
-}
-
 // Returns where the stale plan had this date, if that was somewhere else.
 fn moved_from(stale_plan: Plan, placement: Placement) -> Placement? {
   stale_plan.placements.first_where(
@@ -58,30 +41,4 @@ fn moved_from(stale_plan: Plan, placement: Placement) -> Placement? {
 
 pub fn moved_count(plan: Plan, stale_plan: Plan) -> Int {
   plan.placements.count(it => moved_from(stale_plan, it) is not none)
-}
-
-pub view LeftOverNotice(plan: Plan) {
-  live dates =
-    plan.placements.filter(it => it.room is none).map(it => locale.date(it.date, :month_and_day))
-
-  if 0 < plan.placed_count() < plan.placements.size {
-    <div class="alert danger">
-      <p>
-        <strong>"Left over: {locale.list(@dates)}."</strong>
-        " Every room that fits is taken. You can save the rest now, and your series will offer you any room that comes free."
-      </p>
-    </div>
-  }
-}
-
-pub view StaleNotice(different_count: Int) {
-  <div id="stale" class="alert warning" role="alert" tabindex="-1">
-    <p>
-      <strong>"Nothing was saved."</strong>
-      " Things have changed since you made that plan, so here's a new one to review."
-      if different_count > 0 {
-        " {different_count.with_noun("date is", "dates are")} different."
-      }
-    </p>
-  </div>
 }

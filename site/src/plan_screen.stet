@@ -7,9 +7,10 @@ import ../../src/office
 import ../../src/plans { Proposal }
 import ./layout { Shell }
 import ./other_times { OtherTimes }
-import ./plan_draft { Entries, PlanDraft }
-import ./plan_review { PlanReview, StaleNotice }
+import ./plan_draft { PlanDraft, suggested_entries }
+import ./plan_review { PlanReview }
 import ./request_form { RequestForm }
+import ./review_parts { StaleNotice }
 import ./save_form { SaveForm }
 import ./vacancy_chart { VacancyChart }
 
@@ -18,7 +19,7 @@ import ./vacancy_chart { VacancyChart }
 var kept: PlanDraft? = none
 
 fn start_over(first_date: Date) {
-  @kept = PlanDraft { number: (@kept?.number else 0) + 1, entries: Entries.suggested(first_date) }
+  @kept = PlanDraft { number: (@kept?.number else 0) + 1, entries: suggested_entries(first_date) }
 }
 
 view PlanScreen(edit from: Date? = none) at "/plan" in Shell {
@@ -26,7 +27,7 @@ view PlanScreen(edit from: Date? = none) at "/plan" in Shell {
   live today = @clock.shows.today
 
   // The server draws this, since it runs no tasks.
-  var blank = PlanDraft { entries: Entries.suggested(@from else @today) }
+  var blank = PlanDraft { entries: suggested_entries(@from else @today) }
 
   task open_draft {
     if @from is some(first_date) {

@@ -3,9 +3,9 @@ import locale
 import time { Date }
 import ../../share/requests { Request, Weekday }
 import ../../share/room_details { Seats }
-import ../../share/slots { Minute, Slot, minutes_per_day, minutes_per_step }
+import ../../share/slots { Slot, minutes_per_day, minutes_per_step }
+import ./entries { Entries }
 import ./layout { Field }
-import ./plan_draft { Entries }
 import ./wording
 
 // `children` are any more fields.

@@ -4,6 +4,7 @@ import widgets/toasts
 import ../../share/heading { Heading }
 import ../../src/plans { Proposal }
 import ./layout { Field }
+import ./review_parts { OutdatedNotice }
 import ./unsaved { Unsaved }
 
 // `is_outdated` means that the request has been edited since the plan was made.
@@ -63,10 +64,6 @@ pub view SaveForm(
         "Save and book {proposal.plan.placed_count().with_noun("date", "dates")}"
       </button>
     </div>
-    if is_outdated {
-      <p role="status" class="warning">
-        "You've changed the request. Find rooms again before you save."
-      </p>
-    }
+    if is_outdated { <OutdatedNotice/> }
   </form>
 }
