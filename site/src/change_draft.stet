@@ -1,28 +1,26 @@
-// All that an organizer has entered to change a series, or been shown for that, and hasn't saved.
+// The draft of a change to a saved series.
 import ../../share/requests { Request }
-import ../../src/changes { ChangeProposal, Review }
+import ../../src/changes { ChangeProposal }
+import ./change_review
+import ./drafts { Draft }
 import ./entries { Entries }
 
-// As in a PlanDraft, `number` keeps a late reply out of the wrong draft, and `proposal` isn't live.
-pub data ChangeDraft {
-  key number: Int,
-  first_entries: Entries,
-  entries: Entries,
-  keeps_rooms: Bool = true,
-  proposal: ChangeProposal? = none,
-  stale_review: Review? = none,
+pub data ChangeExtras { first_entries: Entries, keeps_rooms: Bool = true }
+pub type ChangeDraft = Draft<ChangeProposal, ChangeExtras>
+
+pub fn opened_with(request: Request, number: Int) -> ChangeDraft {
+  entries = Entries.of(request)
+  Draft { number, entries, extras: ChangeExtras { first_entries: entries } }
 }
 
-pub fn ChangeDraft.opened_with(request: Request, number: Int) -> ChangeDraft {
-  ChangeDraft { number, first_entries: Entries.of(request), entries: Entries.of(request) }
+pub fn is_untouched(draft: ChangeDraft) -> Bool {
+  draft.proposal is none
+    and draft.extras.keeps_rooms
+    and draft.entries == draft.extras.first_entries
 }
 
-pub fn ChangeDraft.is_untouched(self) -> Bool {
-  @proposal is none and @keeps_rooms and @entries == @first_entries
-}
-
-// Whether the form no longer asks for what was reviewed.
-pub fn ChangeDraft.is_edited(self) -> Bool {
-  reviewed = @proposal?.change else return false
-  @entries != Entries.of(reviewed.request) or @keeps_rooms != reviewed.keeps_rooms
+// Whether the form no longer asks for what was reviewed, which includes "Keep its rooms".
+pub fn is_outdated(draft: ChangeDraft) -> Bool {
+  reviewed = draft.proposal?.change else return false
+  draft.has_other_request() or draft.extras.keeps_rooms != reviewed.keeps_rooms
 }

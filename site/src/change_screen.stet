@@ -1,19 +1,15 @@
 // Asking for a change to a saved series, reviewing it and saving it.
-import icons { Icon }
 import locale
 import router
 import widgets/toasts
 import ../../share/requests { Change, Request }
-import ../../share/slots { Slot }
 import ../../src/changes { ChangeProposal }
 import ./change_draft { ChangeDraft }
 import ./change_review { ChangeReview }
+import ./draft_editor { DraftEditor }
 import ./layout { Shell }
-import ./other_times { OtherTimesForChange }
-import ./request_form { RequestForm }
-import ./review_parts { OutdatedNotice, StaleNotice }
+import ./review_parts { OutdatedNotice }
 import ./unsaved { Unsaved }
-import ./vacancy_chart { VacancyChart }
 import ./wording
 
 // By series id. Like a plan that isn't saved, these outlast the screen, but they're only in memory.
@@ -22,7 +18,7 @@ var opened_count = 0
 
 fn start_over(id: Text, latest: Request) {
   @opened_count += 1
-  @kept[id] = ChangeDraft.opened_with(latest, @opened_count)
+  @kept[id] = change_draft.opened_with(latest, @opened_count)
 }
 
 // This leaves a fresh draft, since the form stays in use until the series' screen has loaded.
@@ -35,11 +31,11 @@ view ChangeScreen(id: Text) at "/series/{id}/change" in Shell {
   live opening = await Server.changes.opening(id)
 
   // The server draws this, since it runs no tasks.
-  var blank = ChangeDraft.opened_with(@opening.request, 0)
+  var blank = change_draft.opened_with(@opening.request, 0)
 
   // The day or the series may have changed since an untouched draft was opened.
   task open_draft {
-    if @kept.get(id).map(it => it.is_untouched()) else true { start_over(id, @opening.request) }
+    if @kept.get(id).map(change_draft.is_untouched) else true { start_over(id, @opening.request) }
   }
 
   <title>"Change {@opening.heading.public_title()}"</title>
@@ -58,31 +54,18 @@ view ChangeScreen(id: Text) at "/series/{id}/change" in Shell {
       </button>
     </header>
     if @kept.get(id) is some(draft) {
-      <Changer key={draft.number} id={id} title={@opening.heading.title} draft={edit draft}/>
+      <ChangeEditor key={draft.number} id={id} title={@opening.heading.title} draft={edit draft}/>
     } else {
-      <Changer id={id} title={@opening.heading.title} draft={edit @blank}/>
+      <ChangeEditor id={id} title={@opening.heading.title} draft={edit @blank}/>
     }
   </main>
 }
 
-view Changer(id: Text, title: Text, edit draft: ChangeDraft) {
-  live is_edited = @draft.is_edited()
+view ChangeEditor(id: Text, title: Text, edit draft: ChangeDraft) {
+  live is_outdated = change_draft.is_outdated(@draft)
 
-  fn find_rooms(request: Request) {
-    noticed = copy @draft.stale_review
-    found = await Server.changes.preview(id, Change { request, keeps_rooms: @draft.keeps_rooms })
-    if @kept.get(id)?.number != @draft.number { return }
-    @draft.proposal = found
-
-    // If a save turned out stale meanwhile, its notice hasn't been read yet.
-    if @draft.stale_review != noticed { return }
-    @draft.stale_review = none
-    Window.focus("plan")
-  }
-
-  fn try_time(request: Request, other_slot: Slot) {
-    @draft.entries.slot = other_slot
-    await find_rooms(Request { ..request, slot: other_slot })
+  fn preview(request: Request) -> ChangeProposal {
+    await Server.changes.preview(id, Change { request, keeps_rooms: @draft.extras.keeps_rooms })
   }
 
   fn save(seen: ChangeProposal) {
@@ -92,64 +75,54 @@ view Changer(id: Text, title: Text, edit draft: ChangeDraft) {
       link_text: "Review the change",
     }
 
-    outcome = await Server.changes.save(id, seen.change, seen.review) catch error {
-      unsaved.report_failure(if_unsaved, error)
-      fail error
-    }
+    outcome = await unsaved.watch(
+      if_unsaved,
+      () => await Server.changes.save(id, seen.change, seen.review),
+      is_stale: it => it is :stale(_),
+    )
 
     match outcome {
       :saved => {
         toasts.show("Your change is saved.", kind: :success)
         close(id, seen.change.request)
       }
-      :stale(fresh) => {
-        unsaved.report(if_unsaved)
-        @draft.stale_review = seen.review
-        @draft.proposal = fresh
-        Window.focus("stale")  // so that a second press of Enter can't save it unread
-      }
+      :stale(fresh) => @draft.show_again(fresh, in_place_of: seen)
     }
   }
 
-  <div class="planner">
-    <RequestForm entries={edit @draft.entries} on.find={await find_rooms(value)}>
-      <label><input type="checkbox" checked={edit @draft.keeps_rooms}/>"Keep its rooms"</label>
-    </RequestForm>
-    if @draft.proposal is some(proposal) {
-      (request, review) = (proposal.change.request, proposal.review)
-      <div class="stack review">
-        if @draft.stale_review is some(stale) {
-          <StaleNotice different_count={change_review.differing_dates(review, stale).size}/>
-        }
-        <div class="stack review" class.outdated={@is_edited}>
-          <ChangeReview request={request} review={review} stale_review={@draft.stale_review}/>
-          if review.plan.has_gaps() and not @is_edited {
-            <OtherTimesForChange
-              series_id={id}
-              request={request}
-              on.pick={await try_time(request, value)}
-            />
-          }
-          if not review.plan.placements.is_empty() {
-            <VacancyChart vacancies={proposal.vacancies} plan={review.plan}/>
-          }
-        </div>
-        // The key clears the refusal of an earlier request.
-        <SaveChangeForm
-          key={request}
-          proposal={proposal}
-          is_outdated={@is_edited}
-          on.save={await save(proposal)}
-        />
-      </div>
-    } else {
-      <div class="empty">
-        <Icon name={icons.calendar_search}/>
-        <h2>"Your change will appear here"</h2>
-        <p>"Dates before From stay as they are. The new run replaces all the others."</p>
-      </div>
+  <DraftEditor
+    draft={edit @draft}
+    replaced_id={id}
+    kept_number={() => @kept.get(id)?.number}
+    is_outdated={@is_outdated}
+    preview={request => await preview(request)}
+  >
+    view more_fields() {
+      <label>
+        <input type="checkbox" checked={edit @draft.extras.keeps_rooms}/>"Keep its rooms"
+      </label>
     }
-  </div>
+    view review(proposal) {
+      <ChangeReview
+        request={proposal.change.request}
+        review={proposal.review}
+        stale_review={@draft.stale?.review}
+      />
+    }
+    view save_form(proposal) {
+      // The key clears the refusal of an earlier request.
+      <SaveChangeForm
+        key={proposal.change.request}
+        proposal={proposal}
+        is_outdated={@is_outdated}
+        on.save={await save(proposal)}
+      />
+    }
+    view placeholder() {
+      <h2>"Your change will appear here"</h2>
+      <p>"Dates before From stay as they are. The new run replaces all the others."</p>
+    }
+  </DraftEditor>
 }
 
 view SaveChangeForm(proposal: ChangeProposal, is_outdated: Bool, on.save) {

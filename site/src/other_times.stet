@@ -5,13 +5,22 @@ import ../../src/changes
 import ../../src/plans
 import ./wording
 
-pub view OtherTimes(request: Request, on.pick: Slot) {
+// `replaced_id` is the series that's being changed, if any.
+pub view OtherTimes(request: Request, replaced_id: Text?, on.pick: Slot) {
+  if replaced_id is some(id) {
+    <TimesForChange series_id={id} request={request} on.pick={await on.pick(value)}/>
+  } else {
+    <TimesForPlan request={request} on.pick={await on.pick(value)}/>
+  }
+}
+
+view TimesForPlan(request: Request, on.pick: Slot) {
   live slots = Server.plans.other_times(request)
 
   <TimeChoices slots={@slots else []} on.pick={await on.pick(value)}/>
 }
 
-pub view OtherTimesForChange(series_id: Text, request: Request, on.pick: Slot) {
+view TimesForChange(series_id: Text, request: Request, on.pick: Slot) {
   live slots = Server.changes.other_times(series_id, request)
 
   <TimeChoices slots={@slots else []} on.pick={await on.pick(value)}/>

@@ -1,25 +1,23 @@
 // Asking for a weekly series, reviewing its plan and saving it.
-import icons { Icon }
+import router
 import time { Date }
-import ../../share/requests { Request }
-import ../../share/slots { Slot }
+import widgets/toasts
+import ../../share/heading { Heading }
 import ../../src/office
 import ../../src/plans { Proposal }
-import ./layout { Shell }
-import ./other_times { OtherTimes }
-import ./plan_draft { PlanDraft, suggested_entries }
+import ./draft_editor { DraftEditor }
+import ./layout { Field, Shell }
+import ./plan_draft { Naming, PlanDraft }
 import ./plan_review { PlanReview }
-import ./request_form { RequestForm }
-import ./review_parts { StaleNotice }
-import ./save_form { SaveForm }
-import ./vacancy_chart { VacancyChart }
+import ./review_parts { OutdatedNotice }
+import ./unsaved { Unsaved }
 
 // This outlasts the screen, but it's only in memory. The page is loaded afresh whenever someone
 // signs out or someone else signs in, so nobody else can find it.
 var kept: PlanDraft? = none
 
 fn start_over(first_date: Date) {
-  @kept = PlanDraft { number: (@kept?.number else 0) + 1, entries: suggested_entries(first_date) }
+  @kept = plan_draft.opened_on(first_date, (@kept?.number else 0) + 1)
 }
 
 view PlanScreen(edit from: Date? = none) at "/plan" in Shell {
@@ -27,13 +25,13 @@ view PlanScreen(edit from: Date? = none) at "/plan" in Shell {
   live today = @clock.shows.today
 
   // The server draws this, since it runs no tasks.
-  var blank = PlanDraft { entries: suggested_entries(@from else @today) }
+  var blank = plan_draft.opened_on(@from else @today, 0)
 
   task open_draft {
     if @from is some(first_date) {
       start_over(first_date)
       @from = none  // Otherwise Back to this address would start over again.
-    } else if @kept.map(it => it.is_old_blank(@today)) else true {
+    } else if @kept.map(it => plan_draft.is_old_blank(it, @today)) else true {
       start_over(@today)
     }
   }
@@ -51,74 +49,94 @@ view PlanScreen(edit from: Date? = none) at "/plan" in Shell {
       </button>
     </header>
     if @kept is some(draft) {
-      <Planner key={draft.number} draft={edit draft} on.saved={start_over(@today)}/>
+      <PlanEditor key={draft.number} draft={edit draft} on.saved={start_over(@today)}/>
     } else {
-      <Planner draft={edit @blank}/>
+      <PlanEditor draft={edit @blank}/>
     }
   </main>
 }
 
-view Planner(edit draft: PlanDraft, on.saved) {
-  live is_edited = @draft.is_edited()
+view PlanEditor(edit draft: PlanDraft, on.saved) {
+  live is_outdated = @draft.has_other_request()
 
-  fn find_rooms(request: Request) {
-    noticed = copy @draft.stale_plan
-    found = await Server.plans.preview(request)
-    if @kept?.number != @draft.number { return }
-    @draft.proposal = found
-
-    // If a save turned out stale meanwhile, its notice hasn't been read yet.
-    if @draft.stale_plan != noticed { return }
-    @draft.stale_plan = none
-    Window.focus("plan")
-  }
-
-  fn try_time(request: Request, other_slot: Slot) {
-    @draft.entries.slot = other_slot
-    await find_rooms(Request { ..request, slot: other_slot })
-  }
-
-  // Moving the focus keeps a second press of Enter from saving the new plan unread.
-  fn show_again(fresh: Proposal) {
-    @draft.stale_plan = @draft.proposal?.plan
-    @draft.proposal = fresh
-    Window.focus("stale")
-  }
-
-  <div class="planner">
-    <RequestForm entries={edit @draft.entries} on.find={await find_rooms(value)}/>
-    if @draft.proposal is some(proposal) {
-      <div class="stack review">
-        if @draft.stale_plan is some(stale_plan) {
-          <StaleNotice different_count={plan_review.moved_count(proposal.plan, stale_plan)}/>
-        }
-        <div class="stack review" class.outdated={@is_edited}>
-          <PlanReview proposal={proposal} stale_plan={@draft.stale_plan}/>
-          if proposal.plan.has_gaps() and not @is_edited {
-            <OtherTimes
-              request={proposal.request}
-              on.pick={await try_time(proposal.request, value)}
-            />
-          }
-          <VacancyChart vacancies={proposal.vacancies} plan={proposal.plan}/>
-        </div>
-        <SaveForm
-          proposal={proposal}
-          title={edit @draft.title}
-          is_private={edit @draft.is_private}
-          is_outdated={@is_edited}
-          on.saved={await on.saved()}
-          on.stale={show_again(value)}
-        />
-      </div>
-    } else {
-      <div class="empty">
-        <Icon name={icons.calendar_search}/>
-        <h2>"Your plan will appear here"</h2>
-        <p>
-          "The room that's free most often becomes your usual one. When it's taken, you get the smallest free room that fits."
-        </p>
-      </div>
+  fn save(seen: Proposal, heading: Heading) {
+    if_unsaved = Unsaved {
+      address: "/plan",
+      consequence: "“{heading.title}” isn't booked.",
+      link_text: "Review the plan",
     }
-  </div>
+
+    outcome = await unsaved.watch(
+      if_unsaved,
+      () => await Server.plans.save(seen.request, seen.plan, heading),
+      is_stale: it => it is :stale(_),
+    )
+
+    match outcome {
+      :saved(id) => {
+        toasts.show("Your series is saved.", kind: :success)
+        router.push("/series/{id}")
+        await on.saved()
+      }
+      // A change is compared with `seen`, but a plan with the one on the screen. Those only differ
+      // if "Find rooms" was answered during the save, and no rule asks for the difference.
+      :stale(fresh) => @draft.show_again(fresh, in_place_of: @draft.proposal)
+    }
+  }
+
+  <DraftEditor
+    draft={edit @draft}
+    replaced_id={none}
+    kept_number={() => @kept?.number}
+    is_outdated={@is_outdated}
+    preview={request => await Server.plans.preview(request)}
+  >
+    view review(proposal) {
+      <PlanReview proposal={proposal} stale_plan={@draft.stale?.plan}/>
+    }
+    view save_form(proposal) {
+      // Unlike a change's, this has no key, so a refusal outlasts its plan (README.md, Known
+      // flaws).
+      <SavePlanForm
+        proposal={proposal}
+        naming={edit @draft.extras}
+        is_outdated={@is_outdated}
+        on.save={await save(proposal, value)}
+      />
+    }
+    view placeholder() {
+      <h2>"Your plan will appear here"</h2>
+      <p>
+        "The room that's free most often becomes your usual one. When it's taken, you get the smallest free room that fits."
+      </p>
+    }
+  </DraftEditor>
+}
+
+view SavePlanForm(proposal: Proposal, edit naming: Naming, is_outdated: Bool, on.save: Heading) {
+  // The name may be private, so it's kept off the device. With no room, there's nothing to name.
+  <form
+    class="card"
+    data-never-store=""
+    hidden={proposal.plan.placed_count() == 0}
+    on.submit={await on.save(form)}
+  >
+    <Field
+      label="Name of the meeting"
+      name="title"
+      value={edit @naming.title}
+      required
+      autocomplete="off"
+    />
+    <div class="row">
+      <label>
+        <input type="checkbox" name="is_private" checked={edit @naming.is_private}/>
+        "Hide the name from everyone else"
+      </label>
+      <button class="primary end" disabled={is_outdated}>
+        "Save and book {proposal.plan.placed_count().with_noun("date", "dates")}"
+      </button>
+    </div>
+    if is_outdated { <OutdatedNotice/> }
+  </form>
 }

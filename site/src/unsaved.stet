@@ -15,15 +15,26 @@ live open_address: Text? = if router.url == router.shown_url() {
   none
 }
 
-// The screen that sent a save says what became of it, so this is only for those who have left.
-pub fn report(unsaved: Unsaved) {
-  forget(unsaved.address)
-  if @open_address != unsaved.address { @messages.push(unsaved) }
+// Sends a save, and reports it if it fails or turns out stale. For the two kinds of failure here,
+// Stet only shows the reason. After one that's :uncertain, the save may have worked.
+pub fn watch<T>(
+  if_unsaved: Unsaved,
+  save: fn() -> T fails CallError,
+  is_stale: fn(T) -> Bool,
+) -> T {
+  outcome = await save() catch error {
+    if error.kind is :invalid | :unreachable { report(if_unsaved) }
+    fail error
+  }
+
+  if is_stale(outcome) { report(if_unsaved) }
+  outcome
 }
 
-// For these two, Stet only shows the reason. After one that's :uncertain, the save may have worked.
-pub fn report_failure(unsaved: Unsaved, error: CallError) {
-  if error.kind is :invalid | :unreachable { report(unsaved) }
+// The screen that sent a save says what became of it, so this is only for those who have left.
+fn report(unsaved: Unsaved) {
+  forget(unsaved.address)
+  if @open_address != unsaved.address { @messages.push(unsaved) }
 }
 
 fn forget(address: Text) { @messages.retain(it => it.address != address) }
