@@ -9,10 +9,12 @@ import ../share/room_details { Seats }
 import ../share/slots { OfficeTime, Slot }
 import ./access
 import ./choices
+import ./placing
 import ./planner
-import ./plans
+import ./run_dates
 import ./series { Standing }
 import ./state { Meeting, MeetingKey, Meetings, Series, State }
+import ./suggestions
 import ./vacancies
 
 // A date that the series has now, on or after the change's From.
@@ -69,7 +71,7 @@ export query other_times(
 ) -> List<Slot> {
   claim if succeeds {
     every it in result {
-      plans.has_one_room(db, db.office_time(now), Request { ..request, slot: it }, id)
+      suggestions.has_one_room(db, db.office_time(now), Request { ..request, slot: it }, id)
     }
   }
 
@@ -78,7 +80,7 @@ export query other_times(
 
   // A review that's left open overnight still asks for this, and a refusal would be shown unasked.
   if request.from <= clock.today { return [] }
-  plans.nearby_times(db, clock, request, id)
+  suggestions.nearby_times(db, clock, request, id)
 }
 
 // `seen` comes from the browser, so it's only compared with a review that's made here and now.
@@ -157,12 +159,12 @@ export mutation save(
   proposal = propose(db, db.office_time(tx.now), id, saved, change)
   if proposal.review != seen { return :stale(proposal) }
   plan = proposal.review.plan
-  plans.check_has_a_room(plan)
+  placing.check_has_a_room(plan)
 
   db.begin_change(id)
   db.series.put(id, Series { ..saved, request: change.request, usual_room_id: plan.usual.id })
   clear_dates(edit db.meetings, id, change.request)
-  plans.add_meetings(edit db.meetings, id, change.request, plan.placements)
+  placing.add_meetings(edit db.meetings, id, change.request, plan.placements)
   :saved
 }
 
@@ -222,7 +224,7 @@ spec fn can_be_changed(
 ) -> Bool {
   db.series.row(id)?.organizer_id == user.id
     and clock.today < request.from
-    and plans.can_be_planned(db, clock, request)
+    and run_dates.can_be_planned(db, clock, request)
 }
 
 // Whether this is a review that the rules allow, for the rooms and meetings that are stored.
@@ -235,7 +237,7 @@ spec fn is_right_review(
 ) -> Bool {
   plan = review.plan
   dates = plan.placements.map(it => it.date)
-  plans.lists_dates_to_place(db, dates, change.request, clock, id)
+  run_dates.lists_dates_to_place(db, dates, change.request, clock, id)
     and is_right_usual(db, id, change, dates, plan.usual.id)
     and (every it in plan.placements {
       is_right_room(db, id, change, plan.usual.id, it.date, it.room?.id)
@@ -308,7 +310,7 @@ fn propose(
   change: Change,
 ) -> ChangeProposal {
   claim succeeds
-    == (clock.today < change.request.from and plans.can_be_planned(db, clock, change.request))
+    == (clock.today < change.request.from and run_dates.can_be_planned(db, clock, change.request))
   claim if succeeds and db.series.row(id) == saved {
     result.change == change and is_right_review(db, clock, id, change, result.review)
   }
@@ -339,9 +341,9 @@ fn propose(
     fail calls.invalid("A change can't start before tomorrow.", field: "from")
   }
 
-  dates = plans.dates_to_place(db, clock, request, id)
+  dates = run_dates.dates_to_place(db, clock, request, id)
   found = vacancies.find(db, request.slot, dates, replaced_id: id)
-  usual = usual_room(found, saved, change) else fail plans.nothing_fits(found)
+  usual = usual_room(found, saved, change) else fail vacancies.nothing_fits(found)
   placements =
     dates.map(date => Placement { date, room: room_on(db, found, id, change, usual.id, date) })
   ChangeProposal {
@@ -350,7 +352,7 @@ fn propose(
       plan: Plan { usual, placements },
       replaced: replaced_dates(db, id, saved, request),
     },
-    vacancies: plans.large_enough(found, request.head_count),
+    vacancies: vacancies.large_enough(found, request.head_count),
   }
 }
 

@@ -11,6 +11,7 @@ import ./helpers/bookings {
 }
 import ./helpers/offices { Office, crowded_office, quiet_office }
 import ./main { play }
+import ./plans
 import ./rooms
 import ./schedule
 

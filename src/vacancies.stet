@@ -1,4 +1,5 @@
 // Finds out from the store which rooms are free.
+import calls
 import time { Date }
 import unicode
 import ../share/plan { RoomLabel, Vacancy }
@@ -64,4 +65,15 @@ fn is_free(db: State, room_id: Str, date: Date, slot: Slot, replaced_id: Text?) 
 
   booked = db.meetings.all_with_key(it => it.room_day, (room_id, date)).to_list()
   booked.all(((key, meeting)) => replaced_id == key.0 or not meeting.slot.overlaps(slot))
+}
+
+pub fn large_enough(found: [Vacancy], head_count: Int) -> List<Vacancy> {
+  found.filter(it => it.room.seats >= head_count).sorted_by(it => it.room.seats)
+}
+
+pub fn nothing_fits(found: [Vacancy]) -> calls.CallError {
+  largest = found.max_by(vacancy => vacancy.room.seats)?.room else return calls.invalid(
+    "There are no rooms to book yet. Ask your office manager to list them."
+  )
+  calls.invalid("The largest room, {largest.name}, seats {largest.seats}.", field: "head_count")
 }
