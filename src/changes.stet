@@ -238,42 +238,11 @@ spec fn is_right_review(
   plan = review.plan
   dates = plan.placements.map(it => it.date)
   run_dates.lists_dates_to_place(db, dates, change.request, clock, id)
-    and is_right_usual(db, id, change, dates, plan.usual.id)
+    and choices.is_right_usual_for_change(db, id, change, dates, plan.usual.id)
     and (every it in plan.placements {
-      is_right_room(db, id, change, plan.usual.id, it.date, it.room?.id)
+      choices.is_right_room_for_change(db, id, change, plan.usual.id, it.date, it.room?.id)
     })
     and lists_replaced_dates(db, id, change.request, review.replaced)
-}
-
-spec fn is_right_usual(db: State, id: Text, change: Change, dates: [Date], usual_id: Str) -> Bool {
-  (slot, head_count) = (change.request.slot, change.request.head_count)
-  if change.keeps_rooms
-      and db.series.row(id) is some(was)
-      and choices.fits(db, was.usual_room_id, head_count)
-      and ((was.request.weekday == change.request.weekday and was.request.slot == slot)
-        or choices.is_free_most(db, was.usual_room_id, dates, slot, head_count, id)) {
-    usual_id == was.usual_room_id
-  } else {
-    choices.is_right_usual(db, usual_id, dates, slot, head_count, id)
-  }
-}
-
-spec fn is_right_room(
-  db: State,
-  id: Text,
-  change: Change,
-  usual_id: Str,
-  date: Date,
-  chosen: Text?,
-) -> Bool {
-  (slot, head_count) = (change.request.slot, change.request.head_count)
-  if change.keeps_rooms
-      and choices.own_room(db, id, date, slot) is some(own_id)
-      and choices.can_host(db, own_id, date, slot, head_count, id) {
-    chosen == own_id
-  } else {
-    choices.is_right_room(db, chosen, usual_id, date, slot, head_count, id)
-  }
 }
 
 // Each of the series' dates from the request's From on is listed, as it's stored.
@@ -343,9 +312,12 @@ fn propose(
 
   dates = run_dates.dates_to_place(db, clock, request, id)
   found = vacancies.find(db, request.slot, dates, replaced_id: id)
-  usual = usual_room(found, saved, change) else fail vacancies.nothing_fits(found)
-  placements =
-    dates.map(date => Placement { date, room: room_on(db, found, id, change, usual.id, date) })
+  usual = usual_for_change(found, saved, change) else fail vacancies.nothing_fits(found)
+  placements = dates.map(date => Placement {
+    date,
+    room: room_for_change(db, found, id, change, usual.id, date),
+  })
+
   ChangeProposal {
     change,
     review: Review {
@@ -356,14 +328,14 @@ fn propose(
   }
 }
 
-fn usual_room(found: [Vacancy], saved: Series, change: Change) -> RoomLabel? {
+fn usual_for_change(found: [Vacancy], saved: Series, change: Change) -> RoomLabel? {
   (was, request) = (saved.request, change.request)
   if not change.keeps_rooms { return planner.usual_room(found, request.head_count)?.room }
   is_same_time = was.weekday == request.weekday and was.slot == request.slot
   planner.usual_room_again(found, request.head_count, saved.usual_room_id, is_same_time)?.room
 }
 
-fn room_on(
+fn room_for_change(
   db: State,
   found: [Vacancy],
   id: Text,
@@ -372,7 +344,7 @@ fn room_on(
   date: Date,
 ) -> RoomLabel? {
   claim if lists_free_rooms(db, found, id, change.request.slot, date) {
-    is_right_room(db, id, change, usual_id, date, result?.id)
+    choices.is_right_room_for_change(db, id, change, usual_id, date, result?.id)
   }
 
   request = change.request
@@ -380,8 +352,7 @@ fn room_on(
       and db.meetings.get((id, date)) is some(was)
       and was.slot == request.slot
       and was.status is :booked(own_id)
-      and planner.room_on(found, request.head_count, own_id, date) is some(room)
-      and room.id == own_id {
+      and planner.room_if_it_will_do(found, request.head_count, own_id, date) is some(room) {
     return room
   }
 

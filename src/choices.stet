@@ -2,6 +2,7 @@
 // what the claims in plans.stet, changes.stet and dates.stet hold the planner to, so it shares no
 // code with it. `replaced_id` is a series that's being changed, whose own rooms count as free.
 import time { Date }
+import ../share/requests { Change }
 import ../share/slots { Slot }
 import ./state { MeetingKey, State }
 
@@ -21,34 +22,6 @@ pub spec fn is_right_usual(
         or (free_count(db, other_id, dates, slot, replaced_id) == most
           and seats(db, usual_id) <= seats(db, other_id))
     }
-  }
-}
-
-// Whether no room that fits is free on more of the dates than this one, which fits too.
-pub spec fn is_free_most(
-  db: State,
-  room_id: Str,
-  dates: [Date],
-  slot: Slot,
-  head_count: Int,
-  replaced_id: Text?,
-) -> Bool {
-  fits(db, room_id, head_count) and every other_id: Text {
-    if fits(db, other_id, head_count) {
-      free_count(db, other_id, dates, slot, replaced_id)
-        <= free_count(db, room_id, dates, slot, replaced_id)
-    }
-  }
-}
-
-// The room that a series has on this date, if that's at this very time.
-pub spec fn own_room(db: State, series_id: Text, date: Date, slot: Slot) -> Text? {
-  if db.meetings.row((series_id, date)) is some(meeting)
-      and meeting.slot == slot
-      and meeting.status is :booked(room_id) {
-    some(room_id)
-  } else {
-    none
   }
 }
 
@@ -75,6 +48,75 @@ pub spec fn is_right_room(
           }
         }
       }
+  }
+}
+
+// With "Keep its rooms", the usual room stays if it still fits, and either the weekday and time
+// stay too or no room is free more often. Otherwise it's chosen as for a plan.
+pub spec fn is_right_usual_for_change(
+  db: State,
+  id: Text,
+  change: Change,
+  dates: [Date],
+  usual_id: Str,
+) -> Bool {
+  (slot, head_count) = (change.request.slot, change.request.head_count)
+  if change.keeps_rooms
+      and db.series.row(id) is some(was)
+      and fits(db, was.usual_room_id, head_count)
+      and ((was.request.weekday == change.request.weekday and was.request.slot == slot)
+        or is_free_most(db, was.usual_room_id, dates, slot, head_count, id)) {
+    usual_id == was.usual_room_id
+  } else {
+    is_right_usual(db, usual_id, dates, slot, head_count, id)
+  }
+}
+
+// Whether no room that fits is free on more of the dates than this one, which fits too.
+spec fn is_free_most(
+  db: State,
+  room_id: Str,
+  dates: [Date],
+  slot: Slot,
+  head_count: Int,
+  replaced_id: Text?,
+) -> Bool {
+  fits(db, room_id, head_count) and every other_id: Text {
+    if fits(db, other_id, head_count) {
+      free_count(db, other_id, dates, slot, replaced_id)
+        <= free_count(db, room_id, dates, slot, replaced_id)
+    }
+  }
+}
+
+// With "Keep its rooms", a date whose time stays keeps its room, if that can still have it.
+// Otherwise its room is chosen as for a plan.
+pub spec fn is_right_room_for_change(
+  db: State,
+  id: Text,
+  change: Change,
+  usual_id: Str,
+  date: Date,
+  chosen: Text?,
+) -> Bool {
+  (slot, head_count) = (change.request.slot, change.request.head_count)
+  if change.keeps_rooms
+      and own_room(db, id, date, slot) is some(own_id)
+      and can_host(db, own_id, date, slot, head_count, id) {
+    chosen == own_id
+  } else {
+    is_right_room(db, chosen, usual_id, date, slot, head_count, id)
+  }
+}
+
+// The room that a series has on this date, if that's at this very time.
+pub spec fn own_room(db: State, series_id: Text, date: Date, slot: Slot) -> Text? {
+  if db.meetings.row((series_id, date)) is some(meeting)
+      and meeting.slot == slot
+      and meeting.status is :booked(room_id) {
+    some(room_id)
+  } else {
+    none
   }
 }
 

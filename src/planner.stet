@@ -34,6 +34,7 @@ pub fn place(vacancies: [Vacancy], head_count: Int, dates: [Date]) -> Plan? {
   Plan { usual, placements }
 }
 
+// The claims go by this, and the code by `will_do`, so that a slip in one isn't shared.
 spec fn suits(vacancy: Vacancy, head_count: Int, date: Date) -> Bool {
   head_count <= vacancy.room.seats and vacancy.free_dates.has(date)
 }
@@ -86,7 +87,20 @@ pub fn room_on(vacancies: [Vacancy], head_count: Int, usual_id: Str, date: Date)
     }
   }
 
-  free = vacancies.filter(it => it.room.seats >= head_count and it.free_dates.has(date))
-  if free.first_where(it => it.room.id == usual_id) is some(usual) { return usual.room }
-  free.min_by(it => it.room.seats)?.room
+  if room_if_it_will_do(vacancies, head_count, usual_id, date) is some(usual) { return usual }
+  vacancies.filter(it => will_do(it, head_count, date)).min_by(it => it.room.seats)?.room
+}
+
+// Returns that one room, if it will do on this date.
+pub fn room_if_it_will_do(
+  vacancies: [Vacancy],
+  head_count: Int,
+  id: Str,
+  date: Date,
+) -> RoomLabel? {
+  vacancies.first_where(it => it.room.id == id and will_do(it, head_count, date))?.room
+}
+
+fn will_do(vacancy: Vacancy, head_count: Int, date: Date) -> Bool {
+  vacancy.room.seats >= head_count and vacancy.free_dates.has(date)
 }
