@@ -41,11 +41,7 @@ pub spec fn is_discreet(db: State, user: User, series_id: Str, shown: Str) -> Bo
 
 // This is the only function that can read a saved title, as main.stet claims.
 pub fn title(db: State, user: User, series_id: Str) -> Title {
-  claim if db.series.row(series_id) is some(row)
-      and row.is_private
-      and row.organizer_id != user.id {
-    result == hidden_title
-  }
+  claim is_discreet(db, user, series_id, result)
 
   saved = db.series.get(series_id) else panic("a series is never removed")
   if saved.is_private and saved.organizer_id != user.id { return hidden_title }

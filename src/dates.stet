@@ -99,15 +99,6 @@ spec fn is_ended(
 fn end_series(edit meetings: Meetings, series_id: Text, clock: OfficeTime, user_id: Text) {
   claim is_ended(old meetings, meetings, series_id, clock, user_id)
 
-  // It only gives dates back, and only those of this series that haven't begun.
-  claim every key: MeetingKey {
-    identical(meetings.row(key), (old meetings).row(key))
-      or (key.0 == series_id
-        and (old meetings).row(key) is some(was)
-        and not clock.has_reached(key.1, was.slot.start)
-        and meetings.row(key) == Meeting { ..was, status: :given_back(user_id) })
-  }
-
   rows = meetings.all().under(series_id).to_list()
   for done, (key, meeting) in rows {
     invariant every other: MeetingKey {

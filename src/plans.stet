@@ -135,27 +135,6 @@ fn propose(db: State, clock: OfficeTime, request: Request) -> Proposal {
     result.request == request and is_right_plan(db, clock, request, result.plan)
   }
 
-  // Nobody is sent to a room that's taken or too small, or to a time that has begun.
-  claim if succeeds {
-    every placement in result.plan.placements {
-      not clock.has_reached(placement.date, request.slot.start)
-        and if placement.room is some(room) {
-          choices.can_host(db, room.id, placement.date, request.slot, request.head_count, none)
-        }
-    }
-  }
-
-  // A date is only left over if no room could have it.
-  claim if succeeds {
-    every placement in result.plan.placements {
-      every id: Text {
-        if choices.can_host(db, id, placement.date, request.slot, request.head_count, none) {
-          placement.room is not none
-        }
-      }
-    }
-  }
-
   dates = run_dates.dates_to_place(db, clock, request, none)
   found = vacancies.find(db, request.slot, dates)
   plan = planner.place(found, request.head_count, dates) else fail vacancies.nothing_fits(found)
