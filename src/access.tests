@@ -6,7 +6,6 @@ import server/two_worlds
 import ../share/heading { Heading, Title }
 import ../share/requests { Change, tuesdays }
 import ../share/room_details { RoomDetails, RoomName }
-import ./account { joined }
 import ./changes
 import ./dates
 import ./helpers/accounts { id_of, invited, signed_in }
@@ -43,7 +42,7 @@ test "each route keeps users apart" with scenarios {
 test "only staff can tell what a member's email address is" with scenarios {
   set_time_limit(5m)
   two_worlds.run(play, worlds => {
-    (admin, (bo, _)) = (furnish(), invited("bo"))
+    (admin, bo) = (furnish(), invited("bo"))
     _ = worlds.secretly_either(
       owner: admin,
       outsiders: [bo, anonymous()],
@@ -59,7 +58,7 @@ test "only staff can tell what a member's email address is" with scenarios {
 test "nobody else, not even an admin, can tell what a private series is called" with scenarios {
   set_time_limit(5m)
   two_worlds.run(play, worlds => {
-    (admin, ann, bo) = (furnish(), joined("ann"), joined("bo"))
+    (admin, ann, bo) = (furnish(), invited("ann"), invited("bo"))
     plan = plan_for(ann, tuesdays())
     _ = worlds.secretly_either(
       owner: ann,
@@ -107,10 +106,10 @@ const only_for_admins = """
 // This is called for each of two users, on one server. If the test can't make an export work, it
 // prints a line to add here, and a release waits for that.
 fn set_up_users(name: Str) -> Customer {
-  (user, signed_out, admin) = (joined(name), joined("old-{name}"), signed_in("admin"))
+  (user, signed_out, admin) = (invited(name), invited("old-{name}"), signed_in("admin"))
   expect signed_out.post("/_calls/sign_out", "").status() == 204
-  ((clerk, _), (leaver, leaver_id)) =
-    (invited("clerk-{name}", :staff), invited("left-{name}", :staff))
+  (clerk, leaver) = (invited("clerk-{name}", :staff), invited("left-{name}", :staff))
+  leaver_id = id_of(admin, "left-{name}")
   admin.send(Server.people.invite("Guest", "guest-{name}@example.com", :member))
   guest_id = id_of(admin, "guest-{name}")
   _ = admin.send(Server.people.set_role(guest_id, :staff))

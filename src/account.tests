@@ -1,23 +1,12 @@
 import test_tabs { open_tab }
-import server/scenarios { Reply, TestClient, anonymous, as_user, checkpoint }
-import ./helpers/accounts { invited, mailed_code, signed_in }
+import server/scenarios { anonymous }
+import ./helpers/accounts { invited, signed_in }
 import ./helpers/screens { sign_in_by_form, sign_out }
 import ./main { play }
 
-pub fn joined(name: Str) -> TestClient {
-  if not anyone_may_join { return invited(name).0 }
-  since = checkpoint()
-  _ = post_join(name, none)
-  as_user(name).with_login(post_join(name, mailed_code(name, since)))
-}
-
-fn post_join(name: Str, code: Text?) -> Reply {
-  anonymous().post_call(Server.account.join(name, "{name}@example.com", "a-password", code))
-}
-
 test "signing in takes the right password, which its owner can change" with scenarios, test_tabs {
   play(() => {
-    (_, tab) = (joined("ann"), open_tab("/"))
+    (_, tab) = (invited("ann"), open_tab("/"))
     sign_in_by_form(tab, "ann", "a-wrong-one")
     expect tab.is_visible("Those details don't match an account.")
     sign_in_by_form(tab, "ann", "a-password")
@@ -29,20 +18,24 @@ test "signing in takes the right password, which its owner can change" with scen
   })
 }
 
-test "nobody joins without the code that was mailed to their address" with scenarios {
+test "nobody joins by themselves, with a code or without" with scenarios {
   play(() => {
-    since = checkpoint()
-    _ = post_join("ann", none)
-    code = if anyone_may_join { mailed_code("ann", since) } else { "" }
-    refusal = if anyone_may_join { "That code is wrong" } else { "You need an invitation" }
-    expect post_join("bo", code).contains(refusal)
+    for code in [none, some(Text("")), some(Text("k7qm-2x9d-ht4b"))] {
+      expect anonymous()
+          .send(Server.account.join("bo", "bo@example.com", "a-password", code)) fails e
+        and (e.kind is :forbidden and e.message == "You need an invitation to join.")
+    }
+
+    // This is written out, since `Server.account.join` would follow a renamed parameter.
+    fields = `{"name": "bo", "email": "bo@example.com", "password": "a-password"}`
+    expect anonymous().post("/_calls/account/join", fields).contains("You need an invitation")
     expect anonymous().send(Server.account.sign_in("bo@example.com", "a-password")) fails _
   })
 }
 
 test "signing out clears every tab" with scenarios, test_tabs {
   play(() => {
-    (_, tab) = (joined("ann"), open_tab("/account"))
+    (_, tab) = (invited("ann"), open_tab("/account"))
     sign_in_by_form(tab, "ann", "a-password")
     other = open_tab("/account")
     sign_out(other)

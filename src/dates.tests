@@ -2,7 +2,6 @@ import calls { Edit, ExportCall }
 import server/scenarios { TestClient, anonymous, kill, start, wait }
 import ../share/requests { Request, tuesdays }
 import ../share/slots { day }
-import ./account { joined }
 import ./helpers/accounts { invited }
 import ./helpers/bookings { book, giving_back, outline, plan_for, rooms_in }
 import ./helpers/offices { crowd_tuesdays, furnish }
@@ -19,7 +18,7 @@ fn refusal(caller: TestClient, call: ExportCall<()>) -> Text {
 
 test "giving back a date frees just that date, and leaves the rest where they were" {
   play(() => {
-    (admin, ann) = (furnish(), joined("ann"))
+    (admin, ann) = (furnish(), invited("ann"))
     hiring = book(admin, "Hiring", tuesdays("2027-03-09", "2027-03-09"))
     _ = book(admin, "Audit", tuesdays("2027-03-30", "2027-03-30", 15))
     sync = book(ann, "Sync", tuesdays())
@@ -36,7 +35,7 @@ test "giving back a date frees just that date, and leaves the rest where they we
 
 test "a manager can give back someone's dates, and a colleague or a visitor can't" {
   play(() => {
-    (_, ann, bo, (mia, _)) = (furnish(), joined("ann"), joined("bo"), invited("mia", :staff))
+    (_, ann, bo, mia) = (furnish(), invited("ann"), invited("bo"), invited("mia", :staff))
     sync = book(ann, "Sync", tuesdays())
     giving = each(giving_back(ann, sync, day("2027-03-02")), Server.dates.give_back_rest(sync))
     expect refusal(bo, giving) == "That isn't your series."
@@ -99,7 +98,7 @@ test "an offer that has gone stale books nothing" {
 
 test "a date is offered its usual room before a smaller one, and only its organizer can accept" {
   play(() => {
-    (admin, ann) = (furnish(), joined("ann"))
+    (admin, ann) = (furnish(), invited("ann"))
     _ = book(admin, "Hiring", tuesdays("2027-03-09", "2027-03-09"))
     sync = book(ann, "Sync", tuesdays())
     ann.send(giving_back(ann, sync, day("2027-03-02")))

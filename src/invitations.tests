@@ -10,7 +10,7 @@ import ./reset
 
 with scenarios, test_tabs
 
-fn admins() -> (TestClient, TestClient) { (invited("ada", :admin).0, invited("ben", :admin).0) }
+fn admins() -> (TestClient, TestClient) { (invited("ada", :admin), invited("ben", :admin)) }
 
 fn change(tab: BrowserTab, name: Str, choice: Str) {
   tab.click("Change {name}@example.com")
@@ -78,7 +78,7 @@ test "an invitation rests on whoever changed its role" {
 
 test "an invitation rests on whoever sent it last" {
   play(() => {
-    ((ada, _), (mia, _)) = (invited("ada", :admin), invited("mia", :staff))
+    (ada, mia) = (invited("ada", :admin), invited("mia", :staff))
     _ = send_invitation(mia, "di")
     link = send_invitation(ada, "di")
     tab = ada.open_tab("/people")

@@ -3,8 +3,7 @@ import server/scenarios { wait }
 import ../share/requests { Request, tuesdays }
 import ../share/room_details { RoomDetails }
 import ../share/slots { day }
-import ./account { joined }
-import ./helpers/accounts { signed_in }
+import ./helpers/accounts { invited, signed_in }
 import ./helpers/bookings { book }
 import ./helpers/offices { furnish, quiet_office }
 import ./helpers/screens { sign_in_by_form }
@@ -116,7 +115,7 @@ test "the box's example is the device's own zone, unless that's an offset"
 
 test "only a manager sets the time zone, and only to a real one" with scenarios {
   play(() => {
-    expect joined("ann")
+    expect invited("ann")
         .send(Server.office.set_time_zone(Edit<Text?>.of(none, "Asia/Tokyo"))) fails e
       and e.kind is :forbidden
     expect signed_in("admin")

@@ -35,7 +35,7 @@ test "an admin invites someone as staff, demotes them, and disables them"
 
 test "staff can't give a role, or change their equals or an admin" with scenarios {
   play(() => {
-    ((ann, _), _) = (invited("ann", :staff), invited("bo", :staff))
+    (ann, _) = (invited("ann", :staff), invited("bo", :staff))
     inviting = Server.people.invite("cy", "cy@example.com", :staff)
     expect ann.send(inviting) fails e and e.kind is :forbidden
     for person in ann.send(Server.people.list()) {
@@ -46,7 +46,8 @@ test "staff can't give a role, or change their equals or an admin" with scenario
 
 test "an admin can disable another, even the first, but not themselves" with scenarios {
   play(() => {
-    ((ann, ann_id), first) = (invited("ann", :admin), signed_in("admin"))
+    (ann, first) = (invited("ann", :admin), signed_in("admin"))
+    ann_id = id_of(first, "ann")
     _ = ann.send(Server.people.set_disabled(id_of(ann, "admin"), true))
     expect first.send(Server.people.list()) fails e and e.kind is :signed_out
     expect ann.send(Server.people.set_disabled(ann_id, true)) fails e and e.kind is :forbidden
@@ -56,7 +57,7 @@ test "an admin can disable another, even the first, but not themselves" with sce
 test "a manager withdraws an invitation, which ends its link and frees its address"
     with scenarios, test_tabs {
   play(() => {
-    ((mia, _), since) = (invited("mia", :staff), checkpoint())
+    (mia, since) = (invited("mia", :staff), checkpoint())
     mia.send(Server.people.invite("ann", "ann@example.com", :member))
     code = mailed_code("ann", since)
     office = mia.open_tab("/people")
@@ -66,7 +67,7 @@ test "a manager withdraws an invitation, which ends its link and frees its addre
     expect stored_rows("names").size == 2
     expect anonymous().send(Server.reset.set_password(code, "a-password")) fails _
 
-    (ann, _) = invited("ann")
+    ann = invited("ann")
     expect anonymous().send(Server.reset.set_password(code, "another-password")) fails _
     expect ann.send(Server.account.my_name()) == "ann"
   })
@@ -74,7 +75,8 @@ test "a manager withdraws an invitation, which ends its link and frees its addre
 
 test "an invitation can't be withdrawn once it's accepted, or from below" with scenarios {
   play(() => {
-    (admin, (mia, _), (ann, ann_id)) = (signed_in("admin"), invited("mia", :staff), invited("ann"))
+    (admin, mia, ann) = (signed_in("admin"), invited("mia", :staff), invited("ann"))
+    ann_id = id_of(admin, "ann")
     admin.send(Server.people.invite("bo", "bo@example.com", :member))
     admin.send(Server.people.invite("cy", "cy@example.com", :admin))
     before = admin.send(Server.people.list())
@@ -107,19 +109,12 @@ test "an invitation that's accepted just as it's withdrawn ends one way or the o
 
 test "a disabled account keeps its series, and can sign in once it's enabled" with scenarios {
   play(() => {
-    (admin, (ann, ann_id)) = (furnish(), invited("ann"))
-    sync = book(ann, "Sync", tuesdays())
+    (admin, ann) = (furnish(), invited("ann"))
+    (ann_id, sync) = (id_of(admin, "ann"), book(ann, "Sync", tuesdays()))
     _ = admin.send(Server.people.set_disabled(ann_id, true))
     expect anonymous().send(Server.account.sign_in("ann@example.com", "a-password")) fails _
     expect outline(admin, sync) == "Cedar Cedar Cedar Cedar Cedar"
     _ = admin.send(Server.people.set_disabled(ann_id, false))
     expect signed_in("ann").send(Server.series.mine()).map(it => it.id) == [sync]
-  })
-}
-
-test "nobody can join without an invitation" with scenarios {
-  play(() => {
-    joining = Server.account.join("eve", "eve@example.com", "a-password", none)
-    expect anonymous().send(joining) fails e and e.message == "You need an invitation to join."
   })
 }

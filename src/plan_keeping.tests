@@ -2,7 +2,7 @@
 import test_tabs { BrowserTab, css }
 import server/scenarios { TestClient, move_clock, wait }
 import ../share/requests { tuesdays }
-import ./account { joined }
+import ./helpers/accounts { invited }
 import ./helpers/bookings { book }
 import ./helpers/offices { crowd_tuesdays, furnish }
 import ./helpers/screens { hide_name, notices_in, request_in, sign_in_by_form, sign_out, tiles }
@@ -14,7 +14,7 @@ with scenarios, test_tabs
 // Ann has found rooms and named her meeting, but hasn't saved it.
 fn plan_pay_review() -> (TestClient, BrowserTab) {
   crowd_tuesdays(furnish())
-  ann = joined("ann")
+  ann = invited("ann")
   tab = ann.open_tab("/plan")
   tab.click("Tue")
   tab.type("Starts", "10:30 AM")
@@ -54,7 +54,7 @@ test "a plan outlasts a look at the Schedule, and saving clears it" {
     expect tab.texts(css("h1")) == ["Pay review"] and tab.title() == "Private meeting"
     expect tiles(tab) == "Cedar, Atrium, No room, Cedar, Cedar"
     expect ann.send(Server.series.mine())[0].request.slot.start == 10 * 60 + 30
-    expect joined("bo").open_tab(tab.address()).texts(css("h1")) == ["Private meeting"]
+    expect invited("bo").open_tab(tab.address()).texts(css("h1")) == ["Private meeting"]
     if each(true, false) { tab.click("Plan") } else { tab.back() }
     expect_fresh_start(tab)
   })
@@ -64,7 +64,7 @@ test "a plan that went stale while its organizer was away is shown again on savi
   play(() => {
     (ann, tab) = plan_pay_review()
     tab.click("Rooms")
-    _ = book(joined("bo"), "Demo", tuesdays("2027-03-23", "2027-03-23"))
+    _ = book(invited("bo"), "Demo", tuesdays("2027-03-23", "2027-03-23"))
     tab.click("Plan")
     expect_pay_review(tab)
 
@@ -91,7 +91,7 @@ test "a changed request still keeps its plan from being saved, until it's all cl
     if each(true, false) {
       tab.click("Start over")
     } else {
-      _ = joined("bo")
+      _ = invited("bo")
       sign_out(tab)
       sign_in_by_form(tab, "bo", "a-password")
       tab.click("Plan")
@@ -185,7 +185,7 @@ fn shows_name(tab: BrowserTab) -> Bool { tab.screen().contains("Pay review") }
 test "once a session has ended, only the plan's organizer gets it back" {
   play(() => {
     (ann, tab) = plan_pay_review()
-    _ = joined("bo")
+    _ = invited("bo")
     expect shows_name(tab)
     doing = each("waiting", "looking away", "saving")
     if doing == "looking away" { tab.click("Schedule") }
@@ -219,7 +219,7 @@ test "the name isn't left on the device for a reload to find" {
 test "whoever signs in next can't go Back to the plan" {
   play(() => {
     (_, tab) = plan_pay_review()
-    _ = joined("bo")
+    _ = invited("bo")
     tab.click("Schedule")
     sign_out(tab)
     sign_in_by_form(tab, "bo", "a-password")

@@ -2,8 +2,8 @@
 import test_tabs { css }
 import server/scenarios { becomes_true, move_clock, wait }
 import ../share/requests { tuesdays }
-import ./account { joined }
 import ./dates
+import ./helpers/accounts { invited }
 import ./helpers/bookings { book }
 import ./helpers/offices { crowd_tuesdays, furnish, quiet_office }
 import ./helpers/screens { ask, hide_name, tiles }
@@ -15,7 +15,7 @@ with scenarios, test_tabs
 test "an organizer reviews a plan with a gap and a date left over, and saves it" {
   play(() => {
     crowd_tuesdays(furnish())
-    tab = ask(joined("ann"))
+    tab = ask(invited("ann"))
     expect tab.is_visible("Your usual room is Cedar") and tab.is_visible("Left over: Mar 16.")
     expect tab.texts(css(".leaf")) == ["Mar 2", "Mar 9", "Mar 16", "Mar 23", "Mar 30"]
     expect tiles(tab) == "Cedar, Atrium, No room, Cedar, Cedar"
@@ -30,13 +30,13 @@ test "an organizer reviews a plan with a gap and a date left over, and saves it"
     tab.click("Save and book 4 dates")
     expect tab.texts(css("h1")) == ["Sync"] and tab.title() == "Private meeting"
     expect tiles(tab) == "Cedar, Atrium, No room, Cedar, Cedar"
-    expect joined("bo").open_tab(tab.address()).texts(css("h1")) == ["Private meeting"]
+    expect invited("bo").open_tab(tab.address()).texts(css("h1")) == ["Private meeting"]
   })
 }
 
 test "a plan that has gone stale is shown again, with what changed, before it's saved" {
   play(() => {
-    (admin, ann) = (furnish(), joined("ann"))
+    (admin, ann) = (furnish(), invited("ann"))
     tab = ask(ann)
     tab.type("Name of the meeting", "Sync")
     crowd_tuesdays(admin)
@@ -165,7 +165,7 @@ test "a private name outlasts a stale plan that has no room left" {
     expect tab.is_checked(hide_name)
     tab.click("Save and book 5 dates")
     expect tab.texts(css("h1")) == ["Layoffs"] and tab.title() == "Private meeting"
-    expect joined("bo").open_tab(tab.address()).texts(css("h1")) == ["Private meeting"]
+    expect invited("bo").open_tab(tab.address()).texts(css("h1")) == ["Private meeting"]
   })
 }
 
@@ -218,7 +218,7 @@ test "a plan with gaps suggests nearby times that have none" {
 test "tabs that are left open overnight catch up, and go on following changes" {
   set_time_limit(3m)
   play(() => {
-    (admin, ann) = (furnish(), joined("ann"))
+    (admin, ann) = (furnish(), invited("ann"))
     crowd_tuesdays(admin)
     tab = ask(ann, until: "2027-05-31")
     tab.type("Name of the meeting", "Sync")

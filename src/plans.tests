@@ -4,8 +4,7 @@ import server/scenarios { TestClient, anonymous, kill, start, wait }
 import ../share/requests { tuesdays }
 import ../share/room_details { RoomDetails }
 import ../share/slots { hours }
-import ./account { joined }
-import ./helpers/accounts { signed_in }
+import ./helpers/accounts { invited, signed_in }
 import ./helpers/bookings { book, plan_for, rooms_in, titled }
 import ./helpers/offices { crowd_tuesdays, furnish }
 import ./main { play }
@@ -48,7 +47,7 @@ test "a request that can't be planned is refused, with the reason" {
 
 test "a stale plan saves nothing, and comes back as it would be now" {
   play(() => {
-    (admin, ann) = (furnish(), joined("ann"))
+    (admin, ann) = (furnish(), invited("ann"))
     seen = plan_for(ann, tuesdays())
     crowd_tuesdays(admin)
     expect ann.send(Server.plans.save(tuesdays(), seen, titled("Sync"))) is :stale(fresh)
@@ -91,7 +90,7 @@ test "of four people who save the same plan at once, exactly one gets it" {
   play(() => {
     simulate(only: [], () => {
       seen = plan_for(furnish(), tuesdays())
-      rivals = ["ann", "bo", "cy", "di"].map(name => joined(name))
+      rivals = ["ann", "bo", "cy", "di"].map(name => invited(name))
       saving = Server.plans.save(tuesdays(), seen, titled("Sync"))
       outcomes = tasks.map_index(rivals.size, i => rivals[i].send(saving))
       expect outcomes.count(outcome => outcome is :saved(_)) == 1

@@ -1,8 +1,7 @@
 import test_tabs { css }
 import server/scenarios { anonymous, wait }
 import ../share/requests { Request, tuesdays }
-import ./account { joined }
-import ./helpers/accounts { signed_in }
+import ./helpers/accounts { invited, signed_in }
 import ./helpers/bookings { book, outline, plan_for, titled }
 import ./helpers/offices { furnish }
 import ./main { play }
@@ -28,7 +27,7 @@ test "a manager adds a room, and is told of each mistake" with scenarios, test_t
 
 test "an employee can't add a room, and a visitor can't see any" with scenarios, test_tabs {
   play(() => {
-    ann = joined("ann")
+    ann = invited("ann")
     tab = ann.open_tab("/rooms")
     expect tab.is_visible("No rooms have been listed yet.") and not tab.is_visible("Add a room")
     expect ann.send(Server.rooms.add(RoomDetails { name: "Mine", seats: 1 })) fails e
@@ -75,7 +74,7 @@ test "a retired room keeps its meetings, and gets no more until it's back"
 
 test "an employee can't edit or retire a room" with scenarios, test_tabs {
   play(() => {
-    (_, ann) = (furnish(), joined("ann"))
+    (_, ann) = (furnish(), invited("ann"))
     expect ann.open_tab("/rooms").count(css("tbody button")) == 0
     nook = copy ann.send(Server.rooms.list())[0]
     change = Edit.of(nook.details, RoomDetails { name: "Mine", seats: 1 })

@@ -2,7 +2,7 @@ import test_tabs { BrowserTab, css }
 import server/scenarios
 import ../share/requests { Request, tuesdays }
 import ../share/slots { hours }
-import ./account { joined }
+import ./helpers/accounts { invited }
 import ./helpers/bookings { book, giving_back }
 import ./helpers/offices { furnish, quiet_office }
 import ./main { play }
@@ -17,7 +17,7 @@ fn hours_drawn(tab: BrowserTab, target: Str, first: F64, last: F64) -> Text {
 test "the schedule draws each of a day's meetings in its room, at its time"
     with scenarios, test_tabs {
   play(() => {
-    (admin, ann) = (furnish(), joined("ann"))
+    (admin, ann) = (furnish(), invited("ann"))
     _ = book(
       admin,
       "Layoffs",

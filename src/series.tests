@@ -3,8 +3,7 @@ import test_tabs { css }
 import server/scenarios { becomes_true, wait }
 import ../share/requests { tuesdays }
 import ../share/slots { day, hours }
-import ./account { joined }
-import ./helpers/accounts { signed_in }
+import ./helpers/accounts { invited, signed_in }
 import ./helpers/bookings { asking, book, giving_back, outline, titled }
 import ./helpers/offices { crowd_tuesdays, crowded_office, furnish, quiet_office }
 import ./helpers/screens { hide_name, tiles }
@@ -16,7 +15,7 @@ with scenarios, test_tabs
 test "an organizer sees each date's room, and gives one back" {
   play(() => {
     crowd_tuesdays(furnish())
-    ann = joined("ann")
+    ann = invited("ann")
     tab = ann.open_tab("/series/{book(ann, "Sync", tuesdays())}")
     expect tab.is_visible("Tuesdays, 10:00 AM – 11:00 AM · 6 people · Organized by ann")
     expect tab.texts(css("dd")) == ["Cedar", "Mar 2, 2027", "Mar 30, 2027"]
@@ -38,10 +37,10 @@ test "an organizer sees each date's room, and gives one back" {
 
 test "a colleague follows a private series, without its name or its buttons" {
   play(() => {
-    (admin, ann) = (furnish(), joined("ann"))
+    (admin, ann) = (furnish(), invited("ann"))
     address =
       "/series/{book(ann, "Layoffs", tuesdays("2027-03-01", "2027-03-09"), is_private: true)}"
-    (tab, office) = (joined("bo").open_tab(address), admin.open_tab(address))
+    (tab, office) = (invited("bo").open_tab(address), admin.open_tab(address))
     expect tab.is_visible("Private meeting") and not tab.received_text().contains("Layoffs")
     expect tiles(tab) == "Cedar, Cedar" and tab.count(css("main button")) == 0
 
@@ -80,7 +79,7 @@ test "a date is given back with no complaint, whatever the network does" {
 
 test "agreeing to give back one room doesn't give back another" {
   play(() => {
-    (admin, ann, date) = (furnish(), joined("ann"), day("2027-03-02"))
+    (admin, ann, date) = (furnish(), invited("ann"), day("2027-03-02"))
     sync = book(ann, "Sync", tuesdays())
     [_, cedar, atrium] = admin.send(Server.rooms.list()) else panic("there are three")
     admin.send(Server.rooms.set_retired(cedar.id, true))
@@ -100,7 +99,7 @@ test "agreeing to give back one room doesn't give back another" {
 
 test "a left-over date is offered a room that comes free" {
   play(() => {
-    (admin, ann) = (furnish(), joined("ann"))
+    (admin, ann) = (furnish(), invited("ann"))
     board = book(admin, "Board", tuesdays("2027-03-09", "2027-03-09", 15))
     tab = ann.open_tab("/series/{book(ann, "Sync", tuesdays("2027-03-01", "2027-03-16", 15))}")
     expect tab.is_visible("None that fits is free")
@@ -114,7 +113,7 @@ test "a left-over date is offered a room that comes free" {
 
 test "the first screen has the user's own series, and their next five meetings in order" {
   play(() => {
-    (admin, ann) = (furnish(), joined("ann"))
+    (admin, ann) = (furnish(), invited("ann"))
     crowd_tuesdays(admin)
     sync = book(ann, "Sync", tuesdays())
     _ = book(ann, "Standup", Request { ..tuesdays(head_count: 3), weekday: 1 })
@@ -138,7 +137,7 @@ test "the first screen has the user's own series, and their next five meetings i
 
 test "the first screen says when a room comes free, or a manager gives dates back" {
   play(() => {
-    (admin, ann) = (furnish(), joined("ann"))
+    (admin, ann) = (furnish(), invited("ann"))
     board = book(admin, "Board", tuesdays("2027-03-09", "2027-03-16", 15))
     sync = book(ann, "Sync", tuesdays(head_count: 15))
     ann.send(giving_back(ann, sync, day("2027-03-02")))
@@ -153,7 +152,7 @@ test "the first screen says when a room comes free, or a manager gives dates bac
 
 test "a new office's first screen says what to do" {
   play(() => {
-    tab = joined("ann").open_tab("/")
+    tab = invited("ann").open_tab("/")
     expect tab.is_visible("There are no rooms yet") and not tab.is_visible("List the rooms")
     expect signed_in("admin").open_tab("/").is_visible("List the rooms")
     expect furnish().open_tab("/").is_visible("You haven't planned anything yet")
@@ -162,7 +161,7 @@ test "a new office's first screen says what to do" {
 
 test "only its organizer can rename a series, or make its name public" {
   play(() => {
-    (admin, ann) = (furnish(), joined("ann"))
+    (admin, ann) = (furnish(), invited("ann"))
     id = book(ann, "Party", tuesdays(), is_private: true)
     exposing = Edit.of(admin.send(Server.series.one(id)).heading, titled("Exposed"))
     expect admin.send(Server.series.rename(id, exposing)) fails e and e.kind is :forbidden
@@ -179,7 +178,7 @@ test "only its organizer can rename a series, or make its name public" {
 
 test "a private series stays private when it's renamed" {
   play(() => {
-    (admin, ann) = (furnish(), joined("ann"))
+    (admin, ann) = (furnish(), invited("ann"))
     id = book(ann, "Party", tuesdays(), is_private: true)
     tab = ann.open_tab("/series/{id}")
     tab.click("Rename")

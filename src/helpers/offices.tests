@@ -63,7 +63,7 @@ fn open_office(book_first: fn(TestClient, TestClient)) -> Office {
 }
 
 fn hire(login: Str, name: UserName, role: Role = :member) -> TestClient {
-  (person, _) = invited(login, role)
+  person = invited(login, role)
   _ = person.send(Server.account.rename(Edit.of(person.send(Server.account.my_name()), name)))
   person
 }
