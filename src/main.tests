@@ -1,8 +1,8 @@
-// Scenes run the real main on a simulated network, disk and clock. series.tests has examples.
+// Scenes run the real main on a simulated network, disk and clock. Their helpers are in helpers/.
 import server/scenarios
 import ./helpers/accounts { invited }  // so that stet eval has it
 
-// Starts the server and runs a scene. Put any settings that the server needs here, as in "LIMIT=5".
+// Starts the server and runs a scene.
 pub fn play(scene: fn()) {
   settings: [Str] = [
     "ADMIN_EMAIL=admin@example.com",

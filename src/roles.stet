@@ -5,7 +5,7 @@ import calls
 // The page calls these employee, office manager and admin.
 pub type Role = member | staff | admin
 
-// The gap is for roles that you add later, since a saved rank can't change its meaning.
+// The gap leaves room for more roles, since a saved rank can't change its meaning.
 pub table Role.rank(self) -> Int {
   :member => 0
   :staff  => 1
