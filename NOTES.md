@@ -41,7 +41,7 @@ Plans and changes:
 
 Changes alone:
 - "Change" opens with the series' latest request, from tomorrow at the earliest. A date that isn't in the new run is dropped: it leaves the series, and is new if a later change brings it back, even if it had been given back.
-- "Why these rooms?" follows the change's plan in counting the series' own rooms as free and leaving out its given-back dates. "Keep its rooms" still applies at a suggested time that's the series' own, so that may have gaps until it's unticked.
+- Suggested times and "Why these rooms?" follow the change's plan in counting the series' own rooms as free and leaving out its given-back dates. "Keep its rooms" still applies at a suggested time that's the series' own, so that may have gaps until it's unticked.
 - The review shows each date from its From on as unchanged, changed (and from what), new, given back or dropped. A date is changed if its room, time or head count is. Beside Save, it names any date that has a room now and would be left over.
 
 Before a plan or a change is saved:
@@ -54,11 +54,11 @@ Before a plan or a change is saved:
 Saved series:
 - A series' heading gives its latest request and usual room, and that room is offered first for any of its dates. A date with another weekday, time or head count shows its own, and goes by it. Dates show their years if the series spans several.
 - Giving back a date, or accepting its offer, names only the room. If a change has just given that date another time in the same room, it goes ahead at the new time.
-- Ending a series gives back its left-over dates too. A meeting that's under way keeps its room, unless it's given back by itself.
+- A meeting that's under way can still be given back by itself, though ending its series leaves it.
 - When a manager gives back someone's dates, the organizer's first screen says so until those dates are over or booked again. No mail is sent.
 
 "Find a meeting":
-- It takes up to 100 characters, and a part of a word is enough. Capitals and the order of the words don't matter. Any kind of space separates words, and every other character stands for itself, so "cafe" doesn't find "Café".
+- It takes up to 100 characters, and a part of a word is enough. The order of the words doesn't matter, and capitals affect neither what's found nor its order. Any kind of space separates words, and every other character stands for itself, so "cafe" doesn't find "Café".
 - For everyone but its organizer, even an admin, a private series is matched and ordered as "Private meeting". They can still find it by its organizer's name.
 - Results say how many match in all if that's over 20, and "No room" for a next date that's left over. They take the place of the day until the box is empty or has only spaces, and keep up with other people's changes.
 - Back or a reload returns to the same search, and the "Schedule" link opens with none. What's typed may be a private name, so it's never in the address. It's kept for that tab and account alone, and erased by signing out.
@@ -76,4 +76,5 @@ People:
 - The search on People finds those whose row has each word, or part of one, in its name, address, role or the marks "Invited" and "Disabled", even in a hidden column. It goes by nothing else, and capitals don't matter.
 
 Every screen:
+- A series' name that was public when its page was visited stays in that browser's history after it's hidden.
 - On a phone, messages stay clear of the navigation at the bottom.
