@@ -103,6 +103,7 @@ export mutation save(
   proposal = propose(db, db.office_time(tx.now), request)
   if proposal.plan != seen { return :stale(proposal) }
   plan = proposal.plan
+  prove (plan.placed_count() > 0) == (any it in seen.placements { it.room is not none })
   placing.check_has_a_room(plan)
 
   id = tx.new_id()
