@@ -1,15 +1,16 @@
 // These scenes call the server directly, as anyone could. They start on Monday, March 1, at 9:00.
-import calls { Edit }
+import calls { Edit, ExportCall }
 import tasks
-import server/scenarios { anonymous, kill, move_clock, start }
+import server/scenarios { TestClient, anonymous, kill, move_clock, start }
 import ../share/requests { tuesdays }
 import ../share/room_details { RoomDetails }
 import ../share/slots { day, hours }
 import ./dates
+import ./helpers/accounts { invited }
 import ./helpers/bookings {
   asking, book, giving_back, half_past_ten, outline, plan_for, retire, rooms_in, titled,
 }
-import ./helpers/offices { Office, crowded_office, quiet_office }
+import ./helpers/offices { Office, crowd_tuesdays, crowded_office, furnish, quiet_office }
 import ./main { play }
 import ./plans
 import ./rooms
@@ -280,48 +281,53 @@ test "a change from tomorrow is refused if it's saved after midnight" {
   })
 }
 
+// Returns the admin, Ann and her series, as in `crowded_office`. The races leave out its hiring,
+// since a shorter scene is run in more orders.
+fn before_a_race() -> (TestClient, TestClient, Text) {
+  (admin, ann) = (furnish(), invited("ann"))
+  crowd_tuesdays(admin)
+  (admin, ann, book(ann, "Design sync", asking().request))
+}
+
+fn saving_as_reviewed(
+  organizer: TestClient,
+  id: Text,
+  change: Change,
+) -> ExportCall<ChangeOutcome> {
+  Server.changes.save(id, change, organizer.send(Server.changes.preview(id, change)).review)
+}
+
 test "of two changes and a plan that want the same room at once, exactly one gets it" {
   play(() => {
-    simulate(only: [], () => {
-      (scene, change) = (crowded_office(), asking(slot: hours(14, 15), head_count: 9))
-      bo = scene.bo
-      rival = Office {
-        ..scene,
-        sync: book(scene.ann, "Retro", Request { ..tuesdays(), slot: hours(8, 9) }),
-      }
+    ((_, ann, sync), bo) = (before_a_race(), invited("bo"))
+    retro = book(ann, "Retro", Request { ..tuesdays(), slot: hours(8, 9) })
+    change = asking(slot: hours(14, 15), head_count: 9)
+    (moves, plan) =
+      ([sync, retro].map(id => saving_as_reviewed(ann, id, change)), plan_for(bo, change.request))
+    are_saved = simulate(only: [], () => tasks.map_index(3, i => match i {
+      0 | 1 => ann.send(moves[i]) is :saved
+      else => bo.send(Server.plans.save(change.request, plan, titled("Demo"))) is :saved(_)
+    }))
 
-      (seen, rival_seen, plan) =
-        (scene.review(change), rival.review(change), plan_for(bo, change.request))
-      are_saved = tasks.map_index(3, i => match i {
-        0 => scene.ann.send(Server.changes.save(scene.sync, change, seen)) is :saved
-        1 => scene.ann.send(Server.changes.save(rival.sync, change, rival_seen)) is :saved
-        else => bo.send(Server.plans.save(change.request, plan, titled("Demo"))) is :saved(_)
-      })
-
-      expect are_saved.count(it => it) == 1
-      moved = "Atrium Atrium Atrium Atrium Atrium"
-      expect outline(bo, scene.sync)
-        == if are_saved[0] { moved } else { "Cedar Atrium - Cedar Cedar" }
-      expect outline(bo, rival.sync)
-        == if are_saved[1] { moved } else { "Cedar Cedar Cedar Cedar Cedar" }
-    })
+    expect are_saved.count(it => it) == 1
+    moved = "Atrium Atrium Atrium Atrium Atrium"
+    expect outline(bo, sync) == if are_saved[0] { moved } else { "Cedar Atrium - Cedar Cedar" }
+    expect outline(bo, retro) == if are_saved[1] { moved } else { "Cedar Cedar Cedar Cedar Cedar" }
   })
 }
 
 test "a date that's given back just as a change is saved stays given back" {
   play(() => {
-    simulate(only: [], () => {
-      (scene, change) = (crowded_office(), asking(slot: hours(14, 15)))
-      saving = Server.changes.save(scene.sync, change, scene.review(change))
-      giving = giving_back(scene.admin, scene.sync, day("2027-03-23"))
-      are_done = tasks.map_index(2, i => {
-        if i == 0 { return scene.ann.send(saving) is :saved }
-        scene.admin.send(giving)
-        true
-      })
+    (admin, ann, sync) = before_a_race()
+    moving = saving_as_reviewed(ann, sync, asking(slot: hours(14, 15)))
+    giving = giving_back(admin, sync, day("2027-03-23"))
+    are_done = simulate(only: [], () => tasks.map_index(2, i => {
+      if i == 0 { return ann.send(moving) is :saved }
+      admin.send(giving)
+      true
+    }))
 
-      expect outline(scene.ann, scene.sync)
-        == if are_done[0] { "Cedar Cedar Cedar x Cedar" } else { "Cedar Atrium - x Cedar" }
-    })
+    expect outline(ann, sync)
+      == if are_done[0] { "Cedar Cedar Cedar x Cedar" } else { "Cedar Atrium - x Cedar" }
   })
 }
